@@ -1,0 +1,19 @@
+# Notes
+
+## Open questions
+- **Should coordinates wrap at the 180th meridian?** The spec speaks only of rectangles, so they lie on a plane and don't wrap. A chart of Fiji carries its longitudes on past 180°.
+- **Is a file inconsistent if its features aren't in Hilbert order?** It's accepted, since order changes only how fast a query is, and never its answer.
+
+## Rules that must always hold
+1. I see every feature whose box touches my view, even at one corner.
+2. I see nothing else, and nothing twice, however full the last nodes are.
+3. What I get back for a feature is what I put in, byte for byte.
+4. A chart that's cut short, damaged or at odds with itself is refused when I open it, and doesn't crash the display.
+5. A contour that's split into pieces has no gaps.
+6. Redrawing takes no memory: what I get are slices of the file.
+7. Two million features pack in seconds, and a harbour comes up in well under a millisecond.
+
+## Other rules
+- The same features, added in the same order, give the same file. Features with the same centre stay in the order that they were added.
+- A feature that's added twice is two features.
+- A chart may have no features, and a feature may have no bytes.

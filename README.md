@@ -1,0 +1,2 @@
+# seachart
+Packs buoys, wrecks and depth contours into a static Hilbert-ordered R-tree, and returns whatever is in view as slices of the file.
