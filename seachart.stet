@@ -3,7 +3,11 @@
 
 pub module
 
+import ./src/builder
+import ./src/format
 import ./src/geometry
 
 pub type Point = geometry.Point
 pub type Rect = geometry.Rect
+pub type Kind = format.Kind
+pub type Builder = builder.Builder

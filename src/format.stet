@@ -1,0 +1,108 @@
+// The chart file's format. Numbers are little-endian, and the four parts follow with no gaps.
+//
+// header   "SEACHART", the version (u32), the CRC-32C of all that follows it (u32), the file's size
+//          (u64) and the number of features (u64).
+// nodes    The levels of the tree, from the leaves up to the root, which is a single node. A node
+//          has 16 boxes, stored as 16 min_x, 16 min_y, 16 max_x and 16 max_y (i32), so that vector
+//          instructions can test them together. Box i of the lowest level is feature i's. Box i of
+//          any other level is the union of node i of the level below, so there are no pointers.
+//          Only a level's last node can have empty slots, and those are zero.
+// entries  A u64 for each feature. Its low 48 bits are the offset in the file of the feature's
+//          record, and the rest are its kind. One more u64 repeats the file's size, so each record
+//          ends where the next entry points.
+// records  The bytes of each feature.
+
+import crc
+import ./geometry { Rect }
+
+pub const magic = "SEACHART"
+pub const version: u32 = 1
+
+pub const version_at = 8
+pub const checksum_at = 12
+pub const file_size_at = 16
+pub const count_at = 24
+pub const header_size = 32
+
+pub const node_slots = 16
+pub const column_size = 4 * node_slots
+pub const node_size = 4 * column_size
+pub const entry_size = 8
+
+// No list of bytes is longer than this, so it doesn't limit a chart.
+pub const max_file_size = 1 << 48
+
+// This many levels have a slot for each byte of the largest file.
+pub const max_levels = 12
+
+pub type Count = Int where 0 <= it <= max_file_size
+pub type Level = Int where 0 <= it < max_levels
+pub type Slot = Int where 0 <= it < node_slots
+
+// A file stores a kind as its position here, so a new one goes last.
+pub type Kind = buoy | wreck | contour
+
+pub fn checksum(file: [u8]) -> u32 {
+  require file.size >= header_size
+
+  crc.crc32c(0, file[checksum_at + 4..])
+}
+
+// Where each part of a file is. All of it follows from the number of features.
+pub type Layout {
+  pub readonly count: Count,
+  pub readonly root_level: Level,
+  level_starts: [Size; max_levels],
+  entries_start: Size,
+}
+
+pub fn Layout.new(count: Count) -> Layout {
+  var level_starts: [Size; max_levels] = [0; max_levels], root_level = 0, end = header_size
+  for level in 0..max_levels {
+    root_level = level
+    level_starts[level] = end
+
+    // A chart with no features still has a root.
+    nodes = boxes_at(count, level).ceil_div(node_slots)
+    end += max(nodes, 1) * node_size
+    if nodes <= 1 { break }
+  }
+
+  Layout { count, root_level, level_starts, entries_start: end }
+}
+
+fn boxes_at(count: Count, level: Level) -> Count { (count + (1 << (4 * level)) - 1) >> (4 * level) }
+
+// Returns how many boxes a level has, which is how many nodes the level below has.
+pub fn Layout.boxes(self, level: Level) -> Count { boxes_at(@count, level) }
+
+// Returns how many of a node's slots are in use.
+pub fn Layout.slots_used(self, level: Level, node: Count) -> Int {
+  min(@boxes(level) - node * node_slots, node_slots)
+}
+
+pub fn Layout.node_at(self, level: Level, node: Count) -> Size {
+  @level_starts[level] + node * node_size
+}
+
+// Returns the offset of a box's min_x. Its other three numbers are each a column further on.
+pub fn Layout.box_at(self, level: Level, index: Count) -> Size {
+  @node_at(level, index / node_slots) + 4 * (index % node_slots)
+}
+
+pub fn Layout.entry_at(self, index: Count) -> Size { @entries_start + index * entry_size }
+
+pub fn Layout.records_start(self) -> Size { @entry_at(@count) + entry_size }
+
+pub fn store_box(edit file: [u8], at: Size, box: Rect) {
+  file.store_le32(at, u32.wrap(box.min_x))
+  file.store_le32(at + column_size, u32.wrap(box.min_y))
+  file.store_le32(at + 2 * column_size, u32.wrap(box.max_x))
+  file.store_le32(at + 3 * column_size, u32.wrap(box.max_y))
+}
+
+pub fn store_entry(edit file: [u8], at: Size, record_at: Size, kind: Kind) {
+  require record_at < max_file_size
+
+  file.store_le64(at, u64(record_at) | (u64(Int(kind)) << 48))
+}
