@@ -4,10 +4,14 @@
 pub module
 
 import ./src/builder
+import ./src/chart
 import ./src/format
 import ./src/geometry
+import ./src/validate
 
 pub type Point = geometry.Point
 pub type Rect = geometry.Rect
 pub type Kind = format.Kind
 pub type Builder = builder.Builder
+pub type Chart = chart.Chart
+pub type Refusal = validate.Refusal

@@ -28,6 +28,7 @@ pub const node_slots = 16
 pub const column_size = 4 * node_slots
 pub const node_size = 4 * column_size
 pub const entry_size = 8
+pub const empty_slot = Rect { min_x: 0, min_y: 0, max_x: 0, max_y: 0 }
 
 // No list of bytes is longer than this, so it doesn't limit a chart.
 pub const max_file_size = 1 << 48
@@ -101,8 +102,32 @@ pub fn store_box(edit file: [u8], at: Size, box: Rect) {
   file.store_le32(at + 3 * column_size, u32.wrap(box.max_y))
 }
 
+// Returns none if the box is inside out.
+pub fn load_box(file: [u8], at: Size) -> Rect? {
+  min_x = i32.wrap(file.load_le32(at))
+  min_y = i32.wrap(file.load_le32(at + column_size))
+  max_x = i32.wrap(file.load_le32(at + 2 * column_size))
+  max_y = i32.wrap(file.load_le32(at + 3 * column_size))
+  if min_x <= max_x and min_y <= max_y { Rect { min_x, min_y, max_x, max_y } } else { none }
+}
+
 pub fn store_entry(edit file: [u8], at: Size, record_at: Size, kind: Kind) {
   require record_at < max_file_size
 
   file.store_le64(at, u64(record_at) | (u64(Int(kind)) << 48))
+}
+
+// Returns the offsets at which an entry's record starts and ends, and its kind if that's a known
+// one.
+pub fn load_entry(file: [u8], at: Size) -> (Size, Size, Kind?) {
+  entry = file.load_le64(at)
+  next = file.load_le64(at + entry_size)
+  kind: Kind? = match entry >> 48 {
+    0 => :buoy
+    1 => :wreck
+    2 => :contour
+    else => none
+  }
+
+  (Int(entry % max_file_size), Int(next % max_file_size), kind)
 }

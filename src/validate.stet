@@ -1,0 +1,107 @@
+// Checks a whole chart file, so that queries can trust it.
+//
+// The checksum catches accidents. The other checks don't rely on it, since a faulty or hostile
+// writer would give a bad file the right checksum.
+
+import ./format { Count, Layout, Level, header_size, node_slots }
+import ./geometry { Rect }
+
+pub type Refusal =
+  | not_a_chart
+  | unknown_version(u32)
+  | truncated
+  | trailing_bytes
+  | bad_checksum
+  | inconsistent(Size)  // The offset of a count, a box or an entry that disagrees with the rest.
+
+pub Refusal is Shown {
+  fn text(self) -> Text {
+    match self {
+      :not_a_chart => "this isn't a chart file"
+      :unknown_version(version) => "the chart's format is version {version}, which isn't supported"
+      :truncated => "the chart file is cut short"
+      :trailing_bytes => "there's more data after the end of the chart"
+      :bad_checksum => "the chart file is damaged: its checksum is wrong"
+      :inconsistent(offset) => "the chart file is inconsistent at byte {offset}"
+    }
+  }
+}
+
+// Returns the file's layout, if the file is sound.
+pub fn validate(file: [u8]) -> Layout fails Refusal {
+  layout = check_header(file)
+  check_tree(file, layout)
+  check_entries(file, layout)
+  layout
+}
+
+fn check_header(file: [u8]) -> Layout fails Refusal {
+  if not format.magic.bytes.starts_with(file.first_items(format.magic.size)) { fail :not_a_chart }
+  if file.size < header_size { fail :truncated }
+  version = file.load_le32(format.version_at)
+  if version != format.version { fail :unknown_version(version) }
+
+  file_size = file.load_le64(format.file_size_at)
+  if u64(file.size) < file_size { fail :truncated }
+  if u64(file.size) > file_size { fail :trailing_bytes }
+  if file.load_le32(format.checksum_at) != format.checksum(file) { fail :bad_checksum }
+
+  count = file.load_le64(format.count_at)
+  if count > file_size { fail :inconsistent(format.count_at) }
+  layout = Layout.new(Int(count))
+  if layout.records_start() > file.size { fail :inconsistent(format.count_at) }
+  layout
+}
+
+// Checks that each box above the leaves is exactly the union of its node. A smaller one would hide
+// features from queries.
+fn check_tree(file: [u8], layout: Layout) fails Refusal {
+  for level in 0..layout.root_level {
+    for node in 0..layout.boxes(level + 1) {
+      at = layout.box_at(level + 1, node)
+      if check_node(file, layout, level, node) != format.load_box(file, at) {
+        fail :inconsistent(at)
+      }
+    }
+  }
+
+  _ = check_node(file, layout, layout.root_level, 0)
+}
+
+// Returns the union of a node's boxes, or none if it has none.
+fn check_node(file: [u8], layout: Layout, level: Level, node: Count) -> Rect? fails Refusal {
+  start = layout.node_at(level, node)
+  used = layout.slots_used(level, node)
+  var union: Rect? = none
+  for slot in 0..node_slots {
+    at = start + 4 * slot
+    box = format.load_box(file, at) else fail :inconsistent(at)
+    if slot < used {
+      union = box.union(union else box)
+    } else if box != format.empty_slot {
+      // No query would find a feature that was here.
+      fail :inconsistent(at)
+    }
+  }
+
+  union
+}
+
+// Checks that the records follow one another, from the end of the entries to the end of the file.
+fn check_entries(file: [u8], layout: Layout) fails Refusal {
+  var expected = layout.records_start()
+  for index in 0..layout.count {
+    at = layout.entry_at(index)
+    (start, end, kind) = format.load_entry(file, at)
+    if start != expected or end < start or end > file.size or kind is none {
+      fail :inconsistent(at)
+    }
+
+    expected = end
+  }
+
+  last_at = layout.entry_at(layout.count)
+  if expected != file.size or file.load_le64(last_at) != u64(file.size) {
+    fail :inconsistent(last_at)
+  }
+}
