@@ -15,3 +15,5 @@ pub type Kind = format.Kind
 pub type Builder = builder.Builder
 pub type Chart = chart.Chart
 pub type Refusal = validate.Refusal
+pub type Query = chart.Query
+pub type Feature = chart.Feature

@@ -1,13 +1,103 @@
 // Reads a chart file in place.
 
-import ./format { Layout }
+import masks
+import ./format { Count, Kind, Layout, Level, column_size, max_levels, node_size, node_slots }
+import ./geometry { Rect }
 import ./validate { Refusal, validate }
 
 // An open chart. It borrows the file's bytes, and has none of its own.
 pub type Chart { file: [u8], layout: Layout }
 
 // Checks the whole file, so that no query has to.
-pub fn Chart.open(file: [u8]) -> Chart fails Refusal { Chart { file, layout: validate(file) } }
+pub fn Chart.open(file: [u8]) -> Chart fails Refusal {
+  claim never allocates
+
+  Chart { file, layout: validate(file) }
+}
 
 // Returns the number of features.
 pub fn Chart.count(self) -> Size { @layout.count }
+
+// A feature in view. Its bytes are a slice of the file.
+pub data Feature { kind: Kind, bounds: Rect, bytes: [u8] }
+
+// Returns the features whose boxes touch the view, each once and in the file's order. They're found
+// as you loop over them.
+pub fn Chart.query(self, view: Rect) -> Query {
+  claim never allocates
+
+  root_level = @layout.root_level
+  var pending = [u16(0); max_levels]
+  pending[root_level] = @slots_touching(view, root_level, 0)
+  Query { chart: self, view, level: root_level, node: 0, pending }
+}
+
+// A depth-first walk of the tree, which is at one node of one level. It needs no stack of nodes,
+// since a node's parent is its number divided by 16. For that node and each one above it, `pending`
+// has a bit for each slot that touches the view and hasn't been visited.
+pub type Query {
+  chart: read Chart,
+  view: Rect,
+  level: Level,
+  node: Count,
+  pending: [u16; max_levels],
+}
+
+pub Query is Iterator {
+  inline fn next(edit self) -> Feature? {
+    claim never allocates
+
+    if @pending[0] == 0 and not @find_leaf() { return none }
+    index = @take_slot(0)
+    @chart.feature(index)
+  }
+}
+
+// Moves on to the next leaf that has a feature in view. Returns false if there are no more.
+simd fn Query.find_leaf(edit self) -> Bool {
+  while @pending[0] == 0 {
+    if @pending[@level] != 0 {
+      @node = @take_slot(@level)
+      @level -= 1
+      @pending[@level] = @chart.slots_touching(@view, @level, @node)
+    } else if @level < @chart.layout.root_level {
+      @node /= node_slots
+      @level += 1
+    } else {
+      return false
+    }
+  }
+
+  true
+}
+
+// Marks the current node's first pending slot as visited, and returns its box's index in the level.
+inline fn Query.take_slot(edit self, level: Level) -> Count {
+  slots = @pending[level]
+  @pending[level] = slots & (slots - 1)
+  @node * node_slots + slots.trailing_zeros()
+}
+
+// Returns a bit for each of a node's boxes that touches the view.
+inline fn Chart.slots_touching(self, view: Rect, level: Level, node: Count) -> u16 {
+  start = @layout.node_at(level, node)
+  boxes = @file[start..start + node_size]
+  touching = masks.bitmask_x16(slot => {
+    (i32.wrap(boxes.load_le32(4 * slot)) <= view.max_x)
+      & (i32.wrap(boxes.load_le32(4 * slot + column_size)) <= view.max_y)
+      & (i32.wrap(boxes.load_le32(4 * slot + 2 * column_size)) >= view.min_x)
+      & (i32.wrap(boxes.load_le32(4 * slot + 3 * column_size)) >= view.min_y)
+  })
+
+  // Empty slots have to be left out by count. Whatever they held would touch a large enough view.
+  touching & u16((1 << @layout.slots_used(level, node)) - 1)
+}
+
+inline fn Chart.feature(self, index: Count) -> Feature {
+  (start, end, kind) = format.load_entry(@file, @layout.entry_at(index))
+  Feature {
+    kind: kind else panic("open checked every kind"),
+    bounds: format.load_box(@file, @layout.box_at(0, index)) else panic("open checked every box"),
+    bytes: @file[start..end],
+  }
+}
