@@ -1,14 +1,25 @@
 // Collects features, and packs them into a chart file.
 
 import ./format { Kind, Layout, node_slots }
-import ./geometry { Rect }
+import ./geometry { Point, Rect }
 import ./hilbert
+import ./points { put_point }
+
+// Shorter pieces have tighter boxes, so less is drawn outside the view, but they take more room.
+const segments_per_piece = 32
+
+// A contour with no points has no place on a chart.
+pub data EmptyContour {}
+
+pub EmptyContour is Shown {
+  fn text(self) -> Text { "a contour needs at least one point" }
+}
 
 // The features' records are all in one list, so adding one seldom allocates.
 pub type Builder { items: List<Item>, records: List<u8> }
 
 // A feature, whose record is at start..end of the builder's records.
-type Item { bounds: Rect, start: Size, end: Size, kind: Kind }
+type Item { bounds: Rect, start: Size, end: Size, kind: Kind, point_count: u8 }
 
 pub fn Builder.new() -> Builder { Builder { items: [], records: [] } }
 
@@ -16,7 +27,35 @@ pub fn Builder.new() -> Builder { Builder { items: [], records: [] } }
 pub fn Builder.add(edit self, kind: Kind, bounds: Rect, bytes: [u8]) {
   start = @records.size
   @records.extend(bytes)
-  @items.push(Item { bounds, start, end: @records.size, kind })
+  @items.push(Item { bounds, start, end: @records.size, kind, point_count: 0 })
+}
+
+// Adds a contour line, in pieces of up to 32 segments. Each piece starts at the point where the one
+// before it ends, and is a feature with its own copy of the bytes.
+pub fn Builder.add_contour(edit self, line: [Point], bytes: [u8]) fails EmptyContour {
+  claim fails == line.is_empty()
+
+  if line.is_empty() { fail EmptyContour {} }
+
+  // A single point has no segments, but is still a piece.
+  for first in 0..max(line.size - 1, 1) by segments_per_piece {
+    @add_piece(line[first..min(first + segments_per_piece + 1, line.size)], bytes)
+  }
+}
+
+fn Builder.add_piece(edit self, piece: [Point], bytes: [u8]) {
+  require 1 <= piece.size <= segments_per_piece + 1
+
+  start = @records.size
+  var bounds = Rect.at(piece[0])
+  for point in piece {
+    put_point(edit @records, point)
+    bounds = bounds.union(Rect.at(point))
+  }
+
+  @records.extend(bytes)
+  point_count = u8(piece.size)
+  @items.push(Item { bounds, start, end: @records.size, kind: :contour, point_count })
 }
 
 // Returns the chart file.
@@ -28,7 +67,7 @@ pub fn Builder.pack(self) -> List<u8> {
   for index, ranked in order {
     item = @items[ranked.item]
     boxes.push(item.bounds)
-    format.store_entry(edit file, layout.entry_at(index), record_at, item.kind)
+    format.store_entry(edit file, layout.entry_at(index), record_at, item.kind, item.point_count)
     record = @records[item.start..item.end]
     file[record_at..record_at + record.size].copy_from(record)
     record_at += record.size

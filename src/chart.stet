@@ -3,6 +3,7 @@
 import masks
 import ./format { Count, Kind, Layout, Level, column_size, max_levels, node_size, node_slots }
 import ./geometry { Rect }
+import ./points { Points }
 import ./validate { Refusal, validate }
 
 // An open chart. It borrows the file's bytes, and has none of its own.
@@ -18,8 +19,11 @@ pub fn Chart.open(file: [u8]) -> Chart fails Refusal {
 // Returns the number of features.
 pub fn Chart.count(self) -> Size { @layout.count }
 
-// A feature in view. Its bytes are a slice of the file.
-pub data Feature { kind: Kind, bounds: Rect, bytes: [u8] }
+// A feature in view. Both `bytes` and `point_bytes` are slices of the file.
+pub data Feature { kind: Kind, bounds: Rect, bytes: [u8], point_bytes: [u8] }
+
+// Returns the points of a piece that `add_contour` made. Any other feature has none.
+pub fn Feature.points(self) -> Points { Points.new(@point_bytes) }
 
 // Returns the features whose boxes touch the view, each once and in the file's order. They're found
 // as you loop over them.
@@ -94,10 +98,11 @@ inline fn Chart.slots_touching(self, view: Rect, level: Level, node: Count) -> u
 }
 
 inline fn Chart.feature(self, index: Count) -> Feature {
-  (start, end, kind) = format.load_entry(@file, @layout.entry_at(index))
+  entry = format.load_entry(@file, @layout.entry_at(index))
   Feature {
-    kind: kind else panic("open checked every kind"),
+    kind: entry.kind else panic("open checked every kind"),
     bounds: format.load_box(@file, @layout.box_at(0, index)) else panic("open checked every box"),
-    bytes: @file[start..end],
+    bytes: @file[entry.points_end..entry.end],
+    point_bytes: @file[entry.start..entry.points_end],
   }
 }

@@ -8,12 +8,14 @@
 //          any other level is the union of node i of the level below, so there are no pointers.
 //          Only a level's last node can have empty slots, and those are zero.
 // entries  A u64 for each feature. Its low 48 bits are the offset in the file of the feature's
-//          record, and the rest are its kind. One more u64 repeats the file's size, so each record
-//          ends where the next entry points.
-// records  The bytes of each feature.
+//          record, the next 8 are its kind, and the top 8 are its number of points. One more u64
+//          repeats the file's size, so each record ends where the next entry points.
+// records  Each feature's points, which only a contour can have, and then the bytes that were
+//          supplied. If a feature has points, its box is the smallest that has them all.
 
 import crc
 import ./geometry { Rect }
+import ./points { point_size }
 
 pub const magic = "SEACHART"
 pub const version: u32 = 1
@@ -111,23 +113,25 @@ pub fn load_box(file: [u8], at: Size) -> Rect? {
   if min_x <= max_x and min_y <= max_y { Rect { min_x, min_y, max_x, max_y } } else { none }
 }
 
-pub fn store_entry(edit file: [u8], at: Size, record_at: Size, kind: Kind) {
+pub fn store_entry(edit file: [u8], at: Size, record_at: Size, kind: Kind, point_count: u8) {
   require record_at < max_file_size
 
-  file.store_le64(at, u64(record_at) | (u64(Int(kind)) << 48))
+  file.store_le64(at, u64(record_at) | (u64(Int(kind)) << 48) | (u64(point_count) << 56))
 }
 
-// Returns the offsets at which an entry's record starts and ends, and its kind if that's a known
-// one.
-pub fn load_entry(file: [u8], at: Size) -> (Size, Size, Kind?) {
-  entry = file.load_le64(at)
-  next = file.load_le64(at + entry_size)
-  kind: Kind? = match entry >> 48 {
+// A record is at start..end, and its points are at start..points_end. An unknown kind is none.
+pub data Entry { start: Size, points_end: Size, end: Size, kind: Kind? }
+
+pub fn load_entry(file: [u8], at: Size) -> Entry {
+  word = file.load_le64(at)
+  start = Int(word % max_file_size)
+  end = Int(file.load_le64(at + entry_size) % max_file_size)
+  kind: Kind? = match u8.wrap(word >> 48) {
     0 => :buoy
     1 => :wreck
     2 => :contour
     else => none
   }
 
-  (Int(entry % max_file_size), Int(next % max_file_size), kind)
+  Entry { start, points_end: start + Int(word >> 56) * point_size, end, kind }
 }

@@ -3,8 +3,9 @@
 // The checksum catches accidents. The other checks don't rely on it, since a faulty or hostile
 // writer would give a bad file the right checksum.
 
-import ./format { Count, Layout, Level, header_size, node_slots }
+import ./format { Count, Entry, Layout, Level, header_size, node_slots }
 import ./geometry { Rect }
+import ./points
 
 pub type Refusal =
   | not_a_chart
@@ -92,16 +93,22 @@ fn check_entries(file: [u8], layout: Layout) fails Refusal {
   var expected = layout.records_start()
   for index in 0..layout.count {
     at = layout.entry_at(index)
-    (start, end, kind) = format.load_entry(file, at)
-    if start != expected or end < start or end > file.size or kind is none {
-      fail :inconsistent(at)
-    }
-
-    expected = end
+    entry = format.load_entry(file, at)
+    box = format.load_box(file, layout.box_at(0, index))
+    if entry.start != expected or not is_sound(file, entry, box) { fail :inconsistent(at) }
+    expected = entry.end
   }
 
   last_at = layout.entry_at(layout.count)
   if expected != file.size or file.load_le64(last_at) != u64(file.size) {
     fail :inconsistent(last_at)
   }
+}
+
+fn is_sound(file: [u8], entry: Entry, box: Rect?) -> Bool {
+  if entry.kind is none or entry.points_end > entry.end or entry.end > file.size { return false }
+  if entry.points_end == entry.start { return true }
+
+  // A line that strayed from its box would be missing from some views that it crosses.
+  entry.kind == :contour and points.bounds_of(file[entry.start..entry.points_end]) == box
 }

@@ -1,4 +1,5 @@
 import ./builder { Builder }
+import ./geometry { Point }
 
 // Wrecks along a diagonal, each with a record of two bytes.
 fn sample(count: Size) -> List<u8> {
@@ -106,4 +107,19 @@ test "records that overlap, leave a gap or run past the end are refused" {
 test "an unknown kind is refused" {
   at = Layout.new(3).entry_at(each(0..=3))
   expect validate(with_u32(sample(3), at + 4, 3 << 16)) fails :inconsistent(_)
+}
+
+test "points that disagree with their box, their record or their kind are refused" {
+  var builder = Builder.new()
+  builder.add_contour([Point { x: 1, y: 2 }, Point { x: 3, y: 4 }], "5 m")
+  file = builder.pack()
+  layout = Layout.new(1)
+  entry_at = layout.entry_at(0)
+  expect refusal(file) is none
+  expect refusal(with_u32(file, layout.records_start(), 0)) == :inconsistent(entry_at)
+
+  // The top two bytes of an entry are its kind and its number of points.
+  (kind, point_count) = each((2, 1), (2, 3), (2, 255), (0, 2), (1, 2))
+  expect refusal(with_u32(file, entry_at + 4, (kind << 16) + (point_count << 24)))
+    == :inconsistent(entry_at)
 }

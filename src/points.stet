@@ -1,0 +1,33 @@
+// The points of a piece of contour, read in place. Each is stored as its x and then its y (i32).
+
+import ./geometry { Point, Rect }
+
+pub const point_size = 8
+
+// Loop over it to get the points in order. The bytes are those of the points that are left.
+pub type Points { bytes: [u8] }
+
+internal fn Points.new(bytes: [u8]) -> Points { Points { bytes } }
+
+pub Points is Iterator {
+  inline fn next(edit self) -> Point? {
+    claim never allocates
+
+    if @bytes.size < point_size { return none }
+    point = Point { x: i32.wrap(@bytes.load_le32(0)), y: i32.wrap(@bytes.load_le32(4)) }
+    @bytes = @bytes[point_size..]
+    point
+  }
+}
+
+// Returns the smallest rectangle that has all the points, or none if there are no points.
+internal fn bounds_of(bytes: [u8]) -> Rect? {
+  var bounds = Rect.at(try Points.new(bytes).first())
+  for point in Points.new(bytes) { bounds = bounds.union(Rect.at(point)) }
+  bounds
+}
+
+internal fn put_point(edit output: List<u8>, point: Point) {
+  output.put_le32(u32.wrap(point.x))
+  output.put_le32(u32.wrap(point.y))
+}
