@@ -1,0 +1,63 @@
+// Changes bytes of a file and then mends its checksum, as only a faulty or hostile writer would.
+
+import crc
+import random
+import seachart { Builder, Chart, Point, Rect }
+
+fn sample() -> List<u8> {
+  var builder = Builder.new()
+  for i in 0..20 {
+    corner = Point { x: i32(7 * i - 70), y: i32(i * i % 23 - 11) }
+    builder.add(:buoy, Rect.at(corner), "{i}")
+    builder.add(:wreck, Rect.spanning(corner, Point { x: corner.x + 9, y: 0 }), "")
+  }
+
+  builder.add_contour(List.filled_by(40, i => Point { x: i32(i), y: i32(i % 3) }), "5 m")
+  builder.pack()
+}
+
+// Returns whether the file was accepted.
+fn expect_refused_or_sound(take file: List<u8>) -> Bool {
+  file.store_le32(12, crc.crc32c(0, file[16..]))
+  chart = Chart.open(file) catch _ { return false }
+  everything = chart.query(Rect.everywhere()).list()
+  expect everything.size == chart.count()
+  for feature in everything {
+    expect feature.points().all(point => feature.bounds.has(point))
+
+    // A parent that's too small would hide a feature from one of its own corners.
+    box = feature.bounds
+    for corner in [Point { x: box.min_x, y: box.min_y }, Point { x: box.max_x, y: box.max_y }] {
+      expect chart.query(Rect.at(corner)).count()
+        == everything.count(other => other.bounds.has(corner))
+    }
+  }
+
+  true
+}
+
+test "whichever byte is changed, the file is refused or its queries are still exact" {
+  file = sample()
+  var accepted = 0
+  for at in 0..file.size {
+    var changed = copy file
+    changed[at] +%= 1
+    accepted += Int(expect_refused_or_sound(changed))
+  }
+
+  // Some changes give another valid chart, such as one to a buoy's name.
+  expect 0 < accepted < file.size
+}
+
+test "so is a file with several bytes changed" (seed: Int) {
+  var rng = random.new(seed), file = sample()
+  for _ in 0..20 {
+    var changed = copy file
+    for _ in 0..=rng.below(3) { changed[rng.below(file.size)] = u8(rng.below(256)) }
+
+    // Building on each accepted change reaches files that are far from the sample.
+    if expect_refused_or_sound(changed) { file = changed }
+  }
+
+  expect expect_refused_or_sound(file)
+}
