@@ -12,6 +12,8 @@ pub type Chart { file: [u8], layout: Layout }
 // Checks the whole file, so that no query has to.
 pub fn Chart.open(file: [u8]) -> Chart fails Refusal {
   claim never allocates
+  claim never panics
+  claim terminates
 
   Chart { file, layout: validate(file) }
 }

@@ -55,29 +55,51 @@ pub fn checksum(file: [u8]) -> u32 {
 pub type Layout {
   pub readonly count: Count,
   pub readonly root_level: Level,
+  level_boxes: [Count; max_levels],
   level_starts: [Size; max_levels],
   entries_start: Size,
 }
-
-pub fn Layout.new(count: Count) -> Layout {
-  var level_starts: [Size; max_levels] = [0; max_levels], root_level = 0, end = header_size
-  for level in 0..max_levels {
-    root_level = level
-    level_starts[level] = end
-
-    // A chart with no features still has a root.
-    nodes = boxes_at(count, level).ceil_div(node_slots)
-    end += max(nodes, 1) * node_size
-    if nodes <= 1 { break }
+  claim @level_boxes[0] == @count and @entries_start <= 1 << 54
+  claim every level in 0..@root_level { @level_boxes[level + 1] == nodes_for(@level_boxes[level]) }
+  claim every level in 0..=@root_level {
+    @level_starts[level] + nodes_for(@level_boxes[level]) * node_size <= @entries_start
   }
 
-  Layout { count, root_level, level_starts, entries_start: end }
+pub fn Layout.new(count: Count) -> Layout {
+  claim result.count == count
+
+  var level_boxes: [Count; max_levels] = [count; max_levels]
+  var level_starts: [Size; max_levels] = [header_size; max_levels]
+  var level: Level = 0
+  loop {
+    invariant level_boxes[0] == count and level_boxes[level] <= max_file_size >> (4 * level)
+    invariant level_starts[level] + 32 * level_boxes[level] <= 32 * count + 512 * (level + 1)
+    invariant every below in 0..level {
+      level_boxes[below + 1] == nodes_for(level_boxes[below])
+        and level_starts[below] + nodes_for(level_boxes[below]) * node_size <= level_starts[level]
+    }
+
+    nodes = nodes_for(level_boxes[level])
+    end = level_starts[level] + nodes * node_size
+    if nodes == 1 {
+      return Layout { count, root_level: level, level_boxes, level_starts, entries_start: end }
+    }
+
+    level += 1
+    level_boxes[level] = nodes
+    level_starts[level] = end
+  }
 }
 
-fn boxes_at(count: Count, level: Level) -> Count { (count + (1 << (4 * level)) - 1) >> (4 * level) }
+// A chart with no features still has a root.
+fn nodes_for(boxes: Count) -> Count { max((boxes + node_slots - 1) / node_slots, 1) }
 
 // Returns how many boxes a level has, which is how many nodes the level below has.
-pub fn Layout.boxes(self, level: Level) -> Count { boxes_at(@count, level) }
+pub fn Layout.boxes(self, level: Level) -> Count { @level_boxes[level] }
+
+pub spec fn Layout.has_node(self, level: Level, node: Int) -> Bool {
+  level <= @root_level and 0 <= node < nodes_for(@level_boxes[level])
+}
 
 // Returns how many of a node's slots are in use.
 pub fn Layout.slots_used(self, level: Level, node: Count) -> Int {

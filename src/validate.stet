@@ -37,6 +37,8 @@ pub fn validate(file: [u8]) -> Layout fails Refusal {
 }
 
 fn check_header(file: [u8]) -> Layout fails Refusal {
+  claim if succeeds { result.records_start() <= file.size }
+
   if not format.magic.bytes.starts_with(file.first_items(format.magic.size)) { fail :not_a_chart }
   if file.size < header_size { fail :truncated }
   version = file.load_le32(format.version_at)
@@ -57,6 +59,8 @@ fn check_header(file: [u8]) -> Layout fails Refusal {
 // Checks that each box above the leaves is exactly the union of its node. A smaller one would hide
 // features from queries.
 fn check_tree(file: [u8], layout: Layout) fails Refusal {
+  require layout.records_start() <= file.size
+
   for level in 0..layout.root_level {
     for node in 0..layout.boxes(level + 1) {
       at = layout.box_at(level + 1, node)
@@ -71,6 +75,8 @@ fn check_tree(file: [u8], layout: Layout) fails Refusal {
 
 // Returns the union of a node's boxes, or none if it has none.
 fn check_node(file: [u8], layout: Layout, level: Level, node: Count) -> Rect? fails Refusal {
+  proved require layout.records_start() <= file.size and layout.has_node(level, node)
+
   start = layout.node_at(level, node)
   used = layout.slots_used(level, node)
   var union: Rect? = none
@@ -90,6 +96,8 @@ fn check_node(file: [u8], layout: Layout, level: Level, node: Count) -> Rect? fa
 
 // Checks that the records follow one another, from the end of the entries to the end of the file.
 fn check_entries(file: [u8], layout: Layout) fails Refusal {
+  require layout.records_start() <= file.size
+
   var expected = layout.records_start()
   for index in 0..layout.count {
     at = layout.entry_at(index)
