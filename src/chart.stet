@@ -86,6 +86,13 @@ inline fn Query.take_slot(edit self, level: Level) -> Count {
 
 // Returns a bit for each of a node's boxes that touches the view.
 inline fn Chart.slots_touching(self, view: Rect, level: Level, node: Count) -> u16 {
+  // The vector code agrees with the plain test, and never reports an empty slot.
+  claim every slot in 0..node_slots {
+    if format.load_box(@file, @layout.node_at(level, node) + 4 * slot) is some(box) {
+      has_bit(result, slot) == (slot < @layout.slots_used(level, node) and box.touches(view))
+    }
+  }
+
   start = @layout.node_at(level, node)
   boxes = @file[start..start + node_size]
   touching = masks.bitmask_x16(slot => {
