@@ -1,5 +1,12 @@
 // Packs buoys, wrecks and depth contours into a static Hilbert-ordered R-tree, and returns whatever
 // is in view as slices of the file.
+//
+//     var builder = Builder.new()
+//     builder.add(:buoy, Rect.at(Point { x: 100, y: 90 }), "No 2, red")
+//     file = builder.pack()
+//
+//     chart = Chart.open(file)
+//     for feature in chart.query(Rect.everywhere()) { Console.print(feature.bytes.utf8_lossy()) }
 
 pub module
 
@@ -10,13 +17,32 @@ import ./src/geometry
 import ./src/points
 import ./src/validate
 
+// A place on the plane, as `x` and `y`.
 pub type Point = geometry.Point
+
+// A feature's box or a view, including its edges.
 pub type Rect = geometry.Rect
+
+// A buoy, a wreck or a contour.
 pub type Kind = format.Kind
+
+// Collects features by `add` and `add_contour`, and makes the file by `pack`.
 pub type Builder = builder.Builder
+
+// What `add_contour` fails with if it's given no points.
 pub type EmptyContour = builder.EmptyContour
+
+// A file that `Chart.open` has checked, ready to `query`.
 pub type Chart = chart.Chart
+
+// Why `Chart.open` refused a file.
 pub type Refusal = validate.Refusal
+
+// An iterator over the features in a view.
 pub type Query = chart.Query
+
+// One result of a query, with its `kind`, `bounds`, `bytes` and `points()`.
 pub type Feature = chart.Feature
+
+// An iterator over the points of a piece of contour.
 pub type Points = points.Points
