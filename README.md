@@ -59,11 +59,11 @@ To run it: `stet build bench/main.stet -o tmp/bench && tmp/bench`.
 - If a file opens, then it doesn't open when it's cut short, wherever the cut is.
 - Opening a chart, querying it and stepping through the results and their points never allocate.
 - Two rectangles touch exactly when they share a point, and a view that touches either of two boxes touches their union.
-- Within one node, the vector test picks exactly the boxes that touch the view, and never an empty slot.
+- Within one node, the vector test picks exactly the slots in use whose boxes touch the view. Finding the node and counting its slots are only tested.
 - `add_contour` fails only if it's given no points.
 
 ## What's only tested
 - That a whole query matches a full scan, with each feature once and its bytes unchanged. The walk from node to node and the packing aren't proved. They're tested at every size up to 290 features, around 4,096, on generated charts and on two million features.
-- That damaged and inconsistent files are refused, and that queries on any file that opens are exact and don't panic. The tests flip every bit of one file, and change every byte of another and then mend its checksum. A query's reads are also bounds-checked at run time.
+- That what's packed opens, that damaged and inconsistent files are refused, and that queries on any file that opens are exact and don't panic. The tests flip every bit of one file, and change every byte of another and then mend its checksum. A query's reads are also bounds-checked at run time.
 - That features are in Hilbert order, and that a contour's pieces have each segment once.
 - The speed. test/two_million.sh fails if packing takes over 10 s, or the mean harbour view over 0.5 ms.
