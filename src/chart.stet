@@ -1,7 +1,9 @@
 // Reads a chart file in place.
 
 import masks
-import ./format { Count, Kind, Layout, Level, column_size, max_levels, node_size, node_slots }
+import ./format {
+  Count, Kind, Layout, Level, Slot, column_size, entry_size, max_levels, node_size, node_slots,
+}
 import ./geometry { Rect }
 import ./points { Points }
 import ./validate { Refusal, validate }
@@ -35,35 +37,58 @@ pub fn Chart.query(self, view: Rect) -> Query {
   root_level = @layout.root_level
   var pending = [u16(0); max_levels]
   pending[root_level] = @slots_touching(view, root_level, 0)
-  Query { chart: self, view, level: root_level, node: 0, pending }
+  walk = Walk { chart: self, view, level: root_level, node: 0, pending }
+  Query { file: @file, leaf: walk.leaf(), walk }
 }
 
-// A depth-first walk of the tree, which is at one node of one level. It needs no stack of nodes,
-// since a node's parent is its number divided by 16. For that node and each one above it, `pending`
-// has a bit for each slot that touches the view and hasn't been visited.
-pub type Query {
-  chart: read Chart,
-  view: Rect,
-  level: Level,
-  node: Count,
-  pending: [u16; max_levels],
-}
+// All that a result needs is in `file` and `leaf`, which stay in registers in the caller's loop.
+pub type Query { file: [u8], leaf: Leaf, walk: Walk }
+
+// A leaf's boxes, the file from its first entry on, and a bit for each result that's still to come.
+type Leaf { boxes: [u8], entries: [u8], slots: u16 } where boxes.size == node_size
 
 pub Query is Iterator {
   inline fn next(edit self) -> Feature? {
     claim never allocates
 
-    if @pending[0] == 0 and not @find_leaf() { return none }
-    index = @take_slot(0)
-    @chart.feature(index)
+    if @leaf.slots == 0 {
+      if not @walk.find_leaf() { return none }
+      @leaf = @walk.leaf()
+    }
+
+    slot = take_slot(edit @leaf.slots)
+    entry = format.load_entry(@leaf.entries[slot * entry_size..][..2 * entry_size], 0)
+
+    Feature {
+      kind: entry.kind else panic("open checked every kind"),
+      bounds: format.load_box(@leaf.boxes, 4 * slot) else panic("open checked every box"),
+      bytes: @file[entry.points_end..entry.end],
+      point_bytes: @file[entry.start..entry.points_end],
+    }
+  }
+}
+
+// A depth-first walk of the tree, which is at one node of one level. It needs no stack of nodes,
+// since a node's parent is its number divided by 16. For that node and each one above it, `pending`
+// has a bit for each slot that touches the view and hasn't been visited.
+type Walk { chart: read Chart, view: Rect, level: Level, node: Count, pending: [u16; max_levels] }
+
+// Returns the leaf that the walk is at. If it's still at a higher node, the leaf has no results.
+inline fn Walk.leaf(self) -> Leaf {
+  start = @chart.layout.node_at(0, @node)
+  Leaf {
+    boxes: @chart.file[start..start + node_size],
+    entries: @chart.file[@chart.layout.entry_at(@node * node_slots)..],
+    slots: @pending[0],
   }
 }
 
 // Moves on to the next leaf that has a feature in view. Returns false if there are no more.
-simd fn Query.find_leaf(edit self) -> Bool {
+simd fn Walk.find_leaf(edit self) -> Bool {
+  @pending[0] = 0
   while @pending[0] == 0 {
     if @pending[@level] != 0 {
-      @node = @take_slot(@level)
+      @node = @node * node_slots + take_slot(edit @pending[@level])
       @level -= 1
       @pending[@level] = @chart.slots_touching(@view, @level, @node)
     } else if @level < @chart.layout.root_level {
@@ -77,11 +102,13 @@ simd fn Query.find_leaf(edit self) -> Bool {
   true
 }
 
-// Marks the current node's first pending slot as visited, and returns its box's index in the level.
-inline fn Query.take_slot(edit self, level: Level) -> Count {
-  slots = @pending[level]
-  @pending[level] = slots & (slots - 1)
-  @node * node_slots + slots.trailing_zeros()
+// Clears the lowest bit that's set, and returns its position.
+inline fn take_slot(edit slots: u16) -> Slot {
+  require slots != 0
+
+  slot = masks.first_set_bit(slots)
+  slots &= slots - 1
+  slot
 }
 
 // Returns a bit for each of a node's boxes that touches the view.
@@ -104,14 +131,4 @@ inline fn Chart.slots_touching(self, view: Rect, level: Level, node: Count) -> u
 
   // Empty slots have to be left out by count. Whatever they held would touch a large enough view.
   touching & u16((1 << @layout.slots_used(level, node)) - 1)
-}
-
-inline fn Chart.feature(self, index: Count) -> Feature {
-  entry = format.load_entry(@file, @layout.entry_at(index))
-  Feature {
-    kind: entry.kind else panic("open checked every kind"),
-    bounds: format.load_box(@file, @layout.box_at(0, index)) else panic("open checked every box"),
-    bytes: @file[entry.points_end..entry.end],
-    point_bytes: @file[entry.start..entry.points_end],
-  }
 }

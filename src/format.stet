@@ -45,6 +45,9 @@ pub type Slot = Int where 0 <= it < node_slots
 // A file stores a kind as its position here, so a new one goes last.
 pub type Kind = buoy | wreck | contour
 
+// A lookup here takes no branch, where a match on a chart's mixed kinds would be mispredicted.
+const kinds: [Kind; 3] = [:buoy, :wreck, :contour]
+
 pub fn checksum(file: [u8]) -> u32 {
   require file.size >= header_size
 
@@ -148,12 +151,6 @@ pub fn load_entry(file: [u8], at: Size) -> Entry {
   word = file.load_le64(at)
   start = Int(word % max_file_size)
   end = Int(file.load_le64(at + entry_size) % max_file_size)
-  kind: Kind? = match u8.wrap(word >> 48) {
-    0 => :buoy
-    1 => :wreck
-    2 => :contour
-    else => none
-  }
-
+  kind = kinds.get(u8.wrap(word >> 48))
   Entry { start, points_end: start + Int(word >> 56) * point_size, end, kind }
 }
