@@ -2,7 +2,7 @@
 
 import masks
 import ./format {
-  Count, Kind, Layout, Level, Slot, column_size, entry_size, max_levels, node_size, node_slots,
+  Count, Kind, Layout, Level, column_size, entry_size, max_levels, node_size, node_slots,
 }
 import ./geometry { Rect }
 import ./points { Points }
@@ -56,7 +56,7 @@ pub Query is Iterator {
       @leaf = @walk.leaf()
     }
 
-    slot = take_slot(edit @leaf.slots)
+    slot = format.take_slot(edit @leaf.slots)
     entry = format.load_entry(@leaf.entries[slot * entry_size..][..2 * entry_size], 0)
 
     Feature {
@@ -88,7 +88,7 @@ simd fn Walk.find_leaf(edit self) -> Bool {
   @pending[0] = 0
   while @pending[0] == 0 {
     if @pending[@level] != 0 {
-      @node = @node * node_slots + take_slot(edit @pending[@level])
+      @node = @node * node_slots + format.take_slot(edit @pending[@level])
       @level -= 1
       @pending[@level] = @chart.slots_touching(@view, @level, @node)
     } else if @level < @chart.layout.root_level {
@@ -100,15 +100,6 @@ simd fn Walk.find_leaf(edit self) -> Bool {
   }
 
   true
-}
-
-// Clears the lowest bit that's set, and returns its position.
-inline fn take_slot(edit slots: u16) -> Slot {
-  require slots != 0
-
-  slot = masks.first_set_bit(slots)
-  slots &= slots - 1
-  slot
 }
 
 // Returns a bit for each of a node's boxes that touches the view.

@@ -14,6 +14,7 @@
 //          supplied. If a feature has points, its box is the smallest that has them all.
 
 import crc
+import masks
 import ./geometry { Rect }
 import ./points { point_size }
 
@@ -22,6 +23,7 @@ pub const version: u32 = 1
 
 pub const version_at = 8
 pub const checksum_at = 12
+pub const summed_from = checksum_at + 4
 pub const file_size_at = 16
 pub const count_at = 24
 pub const header_size = 32
@@ -46,12 +48,12 @@ pub type Slot = Int where 0 <= it < node_slots
 pub type Kind = buoy | wreck | contour
 
 // A lookup here takes no branch, where a match on a chart's mixed kinds would be mispredicted.
-const kinds: [Kind; 3] = [:buoy, :wreck, :contour]
+pub const kinds: [Kind; 3] = [:buoy, :wreck, :contour]
 
 pub fn checksum(file: [u8]) -> u32 {
   require file.size >= header_size
 
-  crc.crc32c(0, file[checksum_at + 4..])
+  crc.crc32c(0, file[summed_from..])
 }
 
 // Where each part of a file is. All of it follows from the number of features.
@@ -122,6 +124,15 @@ pub fn Layout.entry_at(self, index: Count) -> Size { @entries_start + index * en
 
 pub fn Layout.records_start(self) -> Size { @entry_at(@count) + entry_size }
 
+// Takes the lowest slot out of a set that has a bit for each.
+pub inline fn take_slot(edit slots: u16) -> Slot {
+  require slots != 0
+
+  slot = masks.first_set_bit(slots)
+  slots &= slots - 1
+  slot
+}
+
 pub fn store_box(edit file: [u8], at: Size, box: Rect) {
   file.store_le32(at, u32.wrap(box.min_x))
   file.store_le32(at + column_size, u32.wrap(box.min_y))
@@ -138,19 +149,27 @@ pub fn load_box(file: [u8], at: Size) -> Rect? {
   if min_x <= max_x and min_y <= max_y { Rect { min_x, min_y, max_x, max_y } } else { none }
 }
 
-pub fn store_entry(edit file: [u8], at: Size, record_at: Size, kind: Kind, point_count: u8) {
+pub fn store_entry(edit file: [u8], at: Size, record_at: Size, kind: Kind, points: u8) {
   require record_at < max_file_size
 
-  file.store_le64(at, u64(record_at) | (u64(Int(kind)) << 48) | (u64(point_count) << 56))
+  file.store_le64(at, u64(record_at) | (u64(Int(kind)) << 48) | (u64(points) << 56))
 }
+
+// These are the three fields of an entry.
+pub fn record_start(word: u64) -> Size { Int(word % max_file_size) }
+pub fn kind_number(word: u64) -> Int { Int((word >> 48) & 255) }
+pub fn point_count(word: u64) -> Int { Int(word >> 56) }
 
 // A record is at start..end, and its points are at start..points_end. An unknown kind is none.
 pub data Entry { start: Size, points_end: Size, end: Size, kind: Kind? }
 
 pub fn load_entry(file: [u8], at: Size) -> Entry {
   word = file.load_le64(at)
-  start = Int(word % max_file_size)
-  end = Int(file.load_le64(at + entry_size) % max_file_size)
-  kind = kinds.get(u8.wrap(word >> 48))
-  Entry { start, points_end: start + Int(word >> 56) * point_size, end, kind }
+  start = record_start(word)
+  Entry {
+    start,
+    points_end: start + point_count(word) * point_size,
+    end: record_start(file.load_le64(at + entry_size)),
+    kind: kinds.get(kind_number(word)),
+  }
 }

@@ -6,6 +6,7 @@
 import ./format { Count, Entry, Layout, Level, header_size, node_slots }
 import ./geometry { Rect }
 import ./points
+import ./skim { skim }
 
 pub type Refusal =
   | not_a_chart
@@ -33,8 +34,12 @@ pub fn validate(file: [u8]) -> Layout fails Refusal {
   claim if succeeds { has_stated_size(file) }
 
   layout = check_header(file)
-  check_tree(file, layout)
-  check_entries(file, layout)
+
+  // The fast pass vouches for nearly all of a sound file, and the plain checks do the rest.
+  skimmed = skim(file, layout)
+  check_checksum(file, skimmed.checksum)
+  check_tree(file, layout, skimmed.sound_leaves)
+  check_entries(file, layout, skimmed.sound_leaves * node_slots)
   layout
 }
 
@@ -55,22 +60,32 @@ fn check_header(file: [u8]) -> Layout fails Refusal {
   file_size = file.load_le64(format.file_size_at)
   if u64(file.size) < file_size { fail :truncated }
   if u64(file.size) > file_size { fail :trailing_bytes }
-  if file.load_le32(format.checksum_at) != format.checksum(file) { fail :bad_checksum }
 
   count = file.load_le64(format.count_at)
-  if count > file_size { fail :inconsistent(format.count_at) }
-  layout = Layout.new(Int(count))
-  if layout.records_start() > file.size { fail :inconsistent(format.count_at) }
-  layout
+  if count <= file_size {
+    layout = Layout.new(Int(count))
+    if layout.records_start() <= file.size { return layout }
+  }
+
+  // A count that's wrong by accident is damage, like any other.
+  check_checksum(file, format.checksum(file))
+  fail :inconsistent(format.count_at)
+}
+
+fn check_checksum(file: [u8], actual: u32) fails Refusal {
+  require file.size >= header_size
+
+  if file.load_le32(format.checksum_at) != actual { fail :bad_checksum }
 }
 
 // Checks that each box above the leaves is exactly the union of its node. A smaller one would hide
-// features from queries.
-fn check_tree(file: [u8], layout: Layout) fails Refusal {
+// features from queries. The leaves before `first_leaf` have been checked already.
+fn check_tree(file: [u8], layout: Layout, first_leaf: Count) fails Refusal {
   require layout.records_start() <= file.size
 
   for level in 0..layout.root_level {
-    for node in 0..layout.boxes(level + 1) {
+    first = if level == 0 { first_leaf } else { 0 }
+    for node in first..layout.boxes(level + 1) {
       at = layout.box_at(level + 1, node)
       if check_node(file, layout, level, node) != format.load_box(file, at) {
         fail :inconsistent(at)
@@ -103,11 +118,16 @@ fn check_node(file: [u8], layout: Layout, level: Level, node: Count) -> Rect? fa
 }
 
 // Checks that the records follow one another, from the end of the entries to the end of the file.
-fn check_entries(file: [u8], layout: Layout) fails Refusal {
-  require layout.records_start() <= file.size
+// Those before `first` have been checked already.
+fn check_entries(file: [u8], layout: Layout, first: Count) fails Refusal {
+  require layout.records_start() <= file.size, first <= layout.count
 
   var expected = layout.records_start()
-  for index in 0..layout.count {
+  if first > 0 {
+    expected = format.load_entry(file, layout.entry_at(first - 1)).end
+  }
+
+  for index in first..layout.count {
     at = layout.entry_at(index)
     entry = format.load_entry(file, at)
     box = format.load_box(file, layout.box_at(0, index))

@@ -1,0 +1,160 @@
+// Checks a chart's full leaves with vector instructions, and works out its checksum in the same
+// pass, so that the file is fetched from memory only once.
+//
+// It only vouches for leaves. The rest of the file, and the first leaf that's wrong, are left to
+// the plain checks in validate.stet, which say where the fault is.
+
+import masks
+import ./checksum { Sum }
+import ./format { Count, Kind, Layout, entry_size, node_size, node_slots }
+import ./geometry { Rect }
+import ./points { point_size }
+
+// The first `sound_leaves` leaves are full, agree with their parents and have sound records.
+pub data Skimmed { checksum: u32, sound_leaves: Count }
+
+// A leaf's entries, and the next one, which says where its last record ends.
+const leaf_entries_size = (node_slots + 1) * entry_size
+
+// The checksum catches up once in this many leaves, since each call has a fixed cost. Sixteen
+// leaves and their entries are 6 KB, and the records of four are often about as much.
+const leaves_per_index_sum = 16
+const leaves_per_records_sum = 4
+
+pub simd fn skim(file: [u8], layout: Layout) -> Skimmed {
+  require layout.records_start() <= file.size
+  claim result.sound_leaves * node_slots <= layout.count
+
+  records_start = layout.records_start()
+  if layout.root_level == 0
+      or format.record_start(file.load_le64(layout.entry_at(0))) != records_start {
+    return Skimmed { checksum: format.checksum(file), sound_leaves: 0 }
+  }
+
+  nodes = file[format.summed_from..layout.entry_at(0)]
+  entries = file[layout.entry_at(0)..records_start]
+  records = file[records_start..]
+  var nodes_sum = Sum {}, entries_sum = Sum {}, records_sum = Sum {}
+  var leaf: Count = 0
+  while leaf < layout.count / node_slots {
+    boxes = file[layout.node_at(0, leaf)..][..node_size]
+    words = file[layout.entry_at(leaf * node_slots)..][..leaf_entries_size]
+    end = format.record_start(words.load_le64(node_slots * entry_size))
+    parent = format.load_box(file, layout.box_at(1, leaf)) else break
+    if not (records_start <= end <= file.size
+        and has_union(boxes, parent)
+        and has_sound_entries(words)
+        and has_points_in_boxes(file, boxes, words)) {
+      break
+    }
+
+    leaf += 1
+    if leaf % leaves_per_records_sum == 0 { records_sum.catch_up(records, end - records_start) }
+    if leaf % leaves_per_index_sum == 0 {
+      nodes_sum.catch_up(nodes, leaf * node_size)
+      entries_sum.catch_up(entries, leaf * node_slots * entry_size)
+    }
+  }
+
+  nodes_sum.finish(nodes)
+  entries_sum.finish(entries)
+  records_sum.finish(records)
+  Skimmed {
+    checksum: checksum.joined(checksum.joined(nodes_sum.value, entries_sum), records_sum),
+    sound_leaves: leaf,
+  }
+}
+
+// Whether no box of a full node is inside out, and the parent is exactly their union.
+inline fn has_union(boxes: [u8], parent: Rect) -> Bool {
+  require boxes.size == node_size
+
+  var min_x = i32.max_value(), min_y = i32.max_value()
+  var max_x = i32.min_value(), max_y = i32.min_value()
+  var inside_out = u32(0)
+  for slot in 0..node_slots {
+    west = i32.wrap(boxes.load_le32(4 * slot))
+    south = i32.wrap(boxes.load_le32(4 * slot + format.column_size))
+    east = i32.wrap(boxes.load_le32(4 * slot + 2 * format.column_size))
+    north = i32.wrap(boxes.load_le32(4 * slot + 3 * format.column_size))
+    min_x = min(min_x, west)
+    min_y = min(min_y, south)
+    max_x = max(max_x, east)
+    max_y = max(max_y, north)
+    inside_out |= u32((west > east) | (south > north))
+  }
+
+  inside_out == 0 and has_edges(parent, min_x, min_y, max_x, max_y)
+}
+
+fn has_edges(box: Rect, min_x: i32, min_y: i32, max_x: i32, max_y: i32) -> Bool {
+  box.min_x == min_x and box.min_y == min_y and box.max_x == max_x and box.max_y == max_y
+}
+
+// Whether each record has room for its points and a known kind, and only contours have points.
+inline fn has_sound_entries(words: [u8]) -> Bool {
+  require words.size == leaf_entries_size
+
+  faulty = masks.bitmask_x16(slot => {
+    word = words.load_le64(slot * entry_size)
+    end = format.record_start(words.load_le64((slot + 1) * entry_size))
+    (kind, point_count) = (format.kind_number(word), format.point_count(word))
+    (format.record_start(word) + point_count * point_size > end)
+      | (kind >= format.kinds.size)
+      | ((point_count > 0) & (kind != Int(Kind.contour)))
+  })
+
+  faulty == 0
+}
+
+// Whether each feature with points has the smallest box that has them all.
+inline fn has_points_in_boxes(file: [u8], boxes: [u8], words: [u8]) -> Bool {
+  require boxes.size == node_size, words.size == leaf_entries_size
+
+  var pieces = masks.bitmask_x16(slot => format.point_count(words.load_le64(slot * entry_size)) > 0)
+  while pieces != 0 {
+    decreases pieces
+
+    slot = format.take_slot(edit pieces)
+    entry = format.load_entry(words, slot * entry_size)
+    box = format.load_box(boxes, 4 * slot) else return false
+    line = file.slice(entry.start, entry.points_end) else return false
+    if not is_bounds_of(box, line) { return false }
+  }
+
+  true
+}
+
+// A row is four points. Nine rows cover the longest piece that `add_contour` makes.
+const row_size = 4 * point_size
+const row_count = 9
+
+inline fn is_bounds_of(box: Rect, line: [u8]) -> Bool {
+  if not (row_size <= line.size <= row_count * row_size) { return points.bounds_of(line) == box }
+
+  // A shorter line has its last row read again, which saves a branch on its length.
+  var low = [i32.max_value(); 8], high = [i32.min_value(); 8]
+  for row in 0..row_count {
+    at = min(row * row_size, line.size - row_size)
+    for lane in 0..8 {
+      coordinate = i32.wrap(line.load_le32(at + 4 * lane))
+      low[lane] = min(low[lane], coordinate)
+      high[lane] = max(high[lane], coordinate)
+    }
+  }
+
+  // The even lanes have x, and the odd ones y.
+  var half_low = [i32(0); 4], half_high = [i32(0); 4]
+  for lane in 0..4 {
+    half_low[lane] = min(low[lane], low[lane + 4])
+    half_high[lane] = max(high[lane], high[lane + 4])
+  }
+
+  has_edges(
+    box,
+    min(half_low[0], half_low[2]),
+    min(half_low[1], half_low[3]),
+    max(half_high[0], half_high[2]),
+    max(half_high[1], half_high[3]),
+  )
+}

@@ -1,0 +1,101 @@
+// Compares opening with the plain checks, down to the offset that a refusal names.
+
+import crc
+import random
+import seachart { Builder, Chart, Point, Rect, Refusal }
+import ./plain
+import /src/format { Layout }
+import /src/skim { skim }
+
+fn refusal(file: [u8]) -> Refusal? {
+  _ = Chart.open(file) catch e { return e }
+  none
+}
+
+fn sealed(take file: List<u8>) -> List<u8> {
+  file.store_le32(12, crc.crc32c(0, file[16..]))
+  file
+}
+
+fn any_point(edit rng: random.Rng) -> Point {
+  Point { x: i32(rng.between(-99, 99)), y: i32(rng.between(-99, 99)) }
+}
+
+fn any_chart(edit rng: random.Rng, count: Size) -> List<u8> {
+  var builder = Builder.new()
+  for _ in 0..count {
+    bytes = rng.bytes(rng.below(4))
+    match rng.below(4) {
+      0 => builder.add_contour(List.filled_by(rng.between(1, 33), _ => any_point(edit rng)), bytes)
+      1 => builder.add(:buoy, Rect.at(any_point(edit rng)), bytes)
+      2 => builder.add(:wreck, Rect.spanning(any_point(edit rng), any_point(edit rng)), bytes)
+      else => builder.add(:contour, Rect.at(any_point(edit rng)), bytes)
+    }
+  }
+
+  builder.pack()
+}
+
+test "the fast pass vouches for every full leaf of a sound file" {
+  var rng = random.new(1)
+  count = each(17, 31, 32, 33, 64, 255, 256, 257, 600, 5000)
+  file = any_chart(edit rng, count)
+  skimmed = skim(file, Layout.new(count))
+  expect skimmed.sound_leaves == count / 16 and skimmed.checksum == crc.crc32c(0, file[16..])
+}
+
+test "whichever byte is changed, the answer is the plain one" {
+  var rng = random.new(2)
+  file = any_chart(edit rng, 32)
+  change = each(u8(1), 128, 255)
+  for at in 0..file.size {
+    var changed = copy file
+    changed[at] +%= change
+    expect refusal(changed) == plain.refusal(changed)
+    changed = sealed(changed)
+    expect refusal(changed) == plain.refusal(changed)
+  }
+}
+
+test "so is the answer for a larger file with several bytes changed" (count: u8, seed: Int) {
+  var rng = random.new(seed)
+  file = any_chart(edit rng, 2 * Int(count))
+  for _ in 0..8 {
+    var changed = copy file
+    for _ in 0..rng.below(4) { changed[rng.below(file.size)] ^= u8(1) << rng.below(8) }
+    expect refusal(changed) == plain.refusal(changed)
+    changed = sealed(changed)
+    expect refusal(changed) == plain.refusal(changed)
+  }
+}
+
+// Another writer may make pieces of up to 255 points. Here the first of 17 features is one.
+fn with_long_piece(line: [Point]) -> List<u8> {
+  var builder = Builder.new(), bytes = List<u8>()
+  for point in line {
+    bytes.put_le32(u32.wrap(point.x))
+    bytes.put_le32(u32.wrap(point.y))
+  }
+
+  for _ in 0..17 {
+    builder.add(:contour, Rect.spanning(line[0], line[line.size - 1]), bytes)
+  }
+
+  var file = builder.pack()
+  file[Layout.new(17).entry_at(0) + 7] = u8(line.size)
+  sealed(file)
+}
+
+test "any point of a piece of any length is refused if it strays from its box" {
+  size = if each(true, false) { each(1..=40) } else { 255 }
+  var file = with_long_piece(List.filled_by(size, i => Point { x: i32(i), y: i32(-i) }))
+  layout = Layout.new(17)
+  expect refusal(file) is none and skim(file, layout).sound_leaves == 1
+  for at in layout.records_start()..layout.records_start() + 8 * size by 4 {
+    for stray in [-300, 300] {
+      var changed = copy file
+      changed.store_le32(at, u32.wrap(stray))
+      expect refusal(sealed(changed)) == :inconsistent(layout.entry_at(0))
+    }
+  }
+}
