@@ -8,6 +8,7 @@ import masks
 import ./checksum { Sum }
 import ./format { Count, Kind, Layout, entry_size, node_size, node_slots }
 import ./geometry { Rect }
+import ./lookahead { Lookahead, fetch_next_page }
 import ./points { point_size }
 
 // The first `sound_leaves` leaves are full, agree with their parents and have sound records.
@@ -35,7 +36,7 @@ pub simd fn skim(file: [u8], layout: Layout) -> Skimmed {
   entries = file[layout.entry_at(0)..records_start]
   records = file[records_start..]
   var nodes_sum = Sum {}, entries_sum = Sum {}, records_sum = Sum {}
-  var leaf: Count = 0
+  var lookahead = Lookahead.new(records_start), leaf: Count = 0
   while leaf < layout.count / node_slots {
     boxes = file[layout.node_at(0, leaf)..][..node_size]
     words = file[layout.entry_at(leaf * node_slots)..][..leaf_entries_size]
@@ -44,9 +45,13 @@ pub simd fn skim(file: [u8], layout: Layout) -> Skimmed {
     if not (records_start <= end <= file.size
         and has_union(boxes, parent)
         and has_sound_entries(words)
-        and has_points_in_boxes(file, boxes, words)) {
+        and has_points_in_boxes(file, boxes, words, edit lookahead)) {
       break
     }
+
+    lookahead.keep_ahead_of(file, end)
+    fetch_next_page(file, layout.node_at(0, leaf), node_size)
+    fetch_next_page(file, layout.entry_at(leaf * node_slots), node_slots * entry_size)
 
     leaf += 1
     if leaf % leaves_per_records_sum == 0 { records_sum.catch_up(records, end - records_start) }
@@ -108,7 +113,12 @@ inline fn has_sound_entries(words: [u8]) -> Bool {
 }
 
 // Whether each feature with points has the smallest box that has them all.
-inline fn has_points_in_boxes(file: [u8], boxes: [u8], words: [u8]) -> Bool {
+inline fn has_points_in_boxes(
+  file: [u8],
+  boxes: [u8],
+  words: [u8],
+  edit lookahead: Lookahead,
+) -> Bool {
   require boxes.size == node_size, words.size == leaf_entries_size
 
   var pieces = masks.bitmask_x16(slot => format.point_count(words.load_le64(slot * entry_size)) > 0)
@@ -119,6 +129,7 @@ inline fn has_points_in_boxes(file: [u8], boxes: [u8], words: [u8]) -> Bool {
     entry = format.load_entry(words, slot * entry_size)
     box = format.load_box(boxes, 4 * slot) else return false
     line = file.slice(entry.start, entry.points_end) else return false
+    lookahead.keep_ahead_of(file, entry.points_end)
     if not is_bounds_of(box, line) { return false }
   }
 
