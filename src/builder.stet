@@ -1,9 +1,12 @@
-// Collects features, and packs them into a chart file.
+// Collects features in piles. Packing deals them into parts (deal.stet), and then sorts each part
+// and writes it out (pack.stet).
 
-import ./format { Kind, Layout, node_slots }
+import ./deal { deal }
+import ./format { Kind }
 import ./geometry { Point, Rect }
 import ./hilbert
-import ./points { put_point }
+import ./pack { pack }
+import ./pile { Pile }
 
 // Shorter pieces have tighter boxes, so less is drawn outside the view, but they take more room.
 const segments_per_piece = 32
@@ -15,19 +18,31 @@ pub EmptyContour is Shown {
   fn text(self) -> Text { "a contour needs at least one point" }
 }
 
-// The features' records are all in one list, so adding one seldom allocates.
-pub type Builder { items: List<Item>, records: List<u8> }
+// Features go on `pile` until it's as large as a part. `sample` has the Hilbert positions of a few
+// of them, from which `pack` chooses the parts. Only tests change the size of a part.
+pub type Builder {
+  full_piles: List<Pile> = [],
+  pile: Pile = Pile.new(),
+  sample: List<u64> = [],
+  part_size: Size = 10 << 20,
+}
 
-// A feature, whose record is at start..end of the builder's records.
-type Item { bounds: Rect, start: Size, end: Size, kind: Kind, point_count: u8 }
+const features_per_sample = 256
 
-pub fn Builder.new() -> Builder { Builder { items: [], records: [] } }
+pub fn Builder.new() -> Builder { Builder {} }
 
 // Adds a feature. The bytes can be anything, and a query returns them as they are.
 pub fn Builder.add(edit self, kind: Kind, bounds: Rect, bytes: [u8]) {
-  start = @records.size
-  @records.extend(bytes)
-  @items.push(Item { bounds, start, end: @records.size, kind, point_count: 0 })
+  @push(kind, bounds, [], bytes)
+}
+
+inline fn Builder.push(edit self, kind: Kind, bounds: Rect, line: [Point], bytes: [u8]) {
+  if @pile.size() >= @part_size {
+    @full_piles.push(replace(edit @pile, Pile.with_room(@part_size)))
+  }
+
+  if @pile.count % features_per_sample == 0 { @sample.push(hilbert.position(bounds.centre())) }
+  @pile.push(kind, bounds, line, bytes)
 }
 
 // Adds a contour line, in pieces of up to 32 segments. Each piece starts at the point where the one
@@ -43,79 +58,18 @@ pub fn Builder.add_contour(edit self, line: [Point], bytes: [u8]) fails EmptyCon
   }
 }
 
-fn Builder.add_piece(edit self, piece: [Point], bytes: [u8]) {
+simd fn Builder.add_piece(edit self, piece: [Point], bytes: [u8]) {
   require 1 <= piece.size <= segments_per_piece + 1
 
-  start = @records.size
   var bounds = Rect.at(piece[0])
-  for point in piece {
-    put_point(edit @records, point)
-    bounds = bounds.union(Rect.at(point))
-  }
-
-  @records.extend(bytes)
-  point_count = u8(piece.size)
-  @items.push(Item { bounds, start, end: @records.size, kind: :contour, point_count })
+  for point in piece { bounds = bounds.union(Rect.at(point)) }
+  @push(:contour, bounds, piece, bytes)
 }
 
-// Returns the chart file.
-pub fn Builder.pack(self) -> List<u8> {
-  layout = Layout.new(@items.size)
-  order = hilbert_order(@items)
-  var file = List.filled(layout.records_start() + @records.size, u8(0))
-  var boxes = List<Rect>(), record_at = layout.records_start()
-  for index, ranked in order {
-    item = @items[ranked.item]
-    boxes.push(item.bounds)
-    format.store_entry(edit file, layout.entry_at(index), record_at, item.kind, item.point_count)
-    record = @records[item.start..item.end]
-    file[record_at..record_at + record.size].copy_from(record)
-    record_at += record.size
-  }
-
-  file.store_le64(layout.entry_at(layout.count), u64(file.size))
-  store_tree(edit file, layout, boxes)
-  store_header(edit file, layout.count)
-  file
-}
-
-type Ranked { key: Int, item: Size }
-
-fn hilbert_order(items: [Item]) -> List<Ranked> {
-  var order = List.filled_by(items.size, item => {
-    // Flipping the top bit fits a position in an Int, and keeps the order.
-    key = Int.wrap(hilbert.position(items[item].bounds.centre()) ^ (u64(1) << 63))
-    Ranked { key, item }
-  })
-
-  order.sort_by_int(ranked => ranked.key)
-  order
-}
-
-// Stores each level's boxes, starting with the features' own.
-fn store_tree(edit file: [u8], layout: Layout, take boxes: List<Rect>) {
-  for level in 0..=layout.root_level {
-    for index, box in boxes {
-      format.store_box(edit file, layout.box_at(level, index), box)
-    }
-
-    boxes = boxes.chunks(node_slots).map(union_of)
-  }
-}
-
-fn union_of(boxes: [Rect]) -> Rect {
-  require not boxes.is_empty()
-
-  var union = boxes[0]
-  for box in boxes { union = union.union(box) }
-  union
-}
-
-// This has to come last, since the checksum covers the rest.
-fn store_header(edit file: [u8], count: Size) {
-  file[..format.magic.size].copy_from(format.magic.bytes)
-  file.store_le32(format.version_at, format.version)
-  file.store_le64(format.file_size_at, u64(file.size))
-  file.store_le64(format.count_at, u64(count))
-  file.store_le32(format.checksum_at, format.checksum(file))
+// Returns the chart file. It uses the builder up, so that the features aren't in memory twice. A
+// builder that's still needed afterward is copied first.
+pub fn Builder.pack(take self) -> List<u8> {
+  var piles = take @full_piles
+  piles.push(take @pile)
+  pack(if piles.size == 1 { piles } else { deal(piles, @sample, @part_size) })
 }

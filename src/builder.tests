@@ -1,5 +1,9 @@
 import crc
+import random
+import /tests/plain
+import ./format { Layout }
 import ./geometry { Point }
+import ./hilbert
 
 test "a file of two features, worked by hand" {
   var builder = Builder.new()
@@ -45,4 +49,70 @@ test "the root has the union of each leaf, and nothing of its empty slots" {
   root = builder.pack()[32 + 2 * 256..32 + 3 * 256].load_le32s(n => Int(i32.wrap(n)))
   expect root.chunks(16).map(column => copy column[..3])
     == [[-9, 3, 0], [-8, 6, 0], [-9, 7, 0], [-8, 9, 0]]
+}
+
+// Small parts make a small chart take the paths of a large one.
+fn expect_plain_file(part_size: Size, count: Size, seed: Int, place: fn(Int) -> Point) {
+  var rng = random.new(seed), builder = Builder { part_size }, features = List<plain.Feature>()
+  for n in 0..count {
+    bytes = concat(["{n}", rng.bytes(rng.below(40))])
+    if rng.chance(0.1) {
+      line = List.filled_by(rng.between(1, 70), _ => place(n))
+      builder.add_contour(line, bytes)
+      features.append(plain.pieces(line, bytes))
+    } else {
+      (kind, bounds) = (Kind.all[rng.below(3)], Rect.spanning(place(n), place(n)))
+      builder.add(kind, bounds, bytes)
+      features.push(plain.Feature { kind, bounds, bytes })
+    }
+  }
+
+  expect builder.pack() == plain.pack(features)
+}
+
+test "the file is the plain one, byte for byte, whatever the size of a part" (
+  count: u8,
+  part_bits: u8,
+  sea_bits: u8,
+  seed: Int,
+) {
+  var rng = random.new(seed)
+  half = 1 << (sea_bits % 32)
+  expect_plain_file(1 << (part_bits % 17), 2 * Int(count), seed, _ => {
+    Point { x: i32(rng.between(-half, half - 1)), y: i32(rng.between(-half, half - 1)) }
+  })
+}
+
+test "so it is if the features are in one place, in a few, in a row or at the curve's ends" {
+  (pattern, part_size) = (each(0..5), each(1, 700, 30_000, 1 << 20))
+  (low, high) = (i32.min_value(), i32.max_value())
+  expect_plain_file(part_size, 1100, pattern, n => match pattern {
+    0 => Point { x: 5, y: 5 }
+    1 => Point { x: i32(n % 3), y: 0 }
+    2 => Point { x: i32(n), y: i32(n) }
+    3 => Point { x: i32(-n), y: 0 }
+    else => Point { x: if n % 2 == 0 { low } else { high }, y: low }
+  })
+}
+
+test "so it is for any features, even with no bytes" (
+  added: List<(Kind, Rect, List<u8>)>,
+  part_size: u8,
+) {
+  var builder = Builder { part_size: Int(part_size) + 1 }
+  for (kind, bounds, bytes) in added { builder.add(kind, bounds, bytes) }
+  expect builder.pack()
+    == plain.pack(added.map(((kind, bounds, bytes)) => plain.Feature { kind, bounds, bytes }))
+}
+
+test "a builder can be packed twice, and added to afterward" {
+  var builder = Builder { part_size: 50 }
+  buoys = List.filled_by(9, n => {
+    plain.Feature { kind: :buoy, bounds: Rect.at(Point { x: i32(-n), y: 0 }), bytes: [u8(n)] }
+  })
+
+  for n, buoy in buoys {
+    expect builder.pack() == plain.pack(buoys[..n]) and builder.pack() == plain.pack(buoys[..n])
+    builder.add(buoy.kind, buoy.bounds, buoy.bytes)
+  }
 }

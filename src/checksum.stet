@@ -2,6 +2,7 @@
 // cache for some other reason, and the parts can be summed in any order.
 
 import crc
+import parallel
 
 // The checksum of the first `size` bytes of a part.
 pub data Sum { value: u32 = 0, size: Size = 0 }
@@ -20,6 +21,21 @@ pub inline fn Sum.finish(edit self, part: [u8]) { @add(part[@size..]) }
 inline fn Sum.add(edit self, bytes: [u8]) {
   @value = crc.crc32c(@value, bytes)
   @size += bytes.size
+}
+
+// Returns the checksum of the bytes, having summed them in parts of this size.
+pub fn on_all_cores(bytes: [u8], part_size: Size = 4 << 20) -> u32 {
+  require part_size > 0
+
+  if bytes.size <= part_size { return crc.crc32c(0, bytes) }
+  sums = parallel.map(bytes.chunks(part_size).list(), part => Sum {
+    value: crc.crc32c(0, part),
+    size: part.size,
+  })
+
+  var total = u32(0)
+  for sum in sums { total = joined(total, sum) }
+  total
 }
 
 // Returns the checksum of two parts end to end, given the first one's checksum.

@@ -20,3 +20,7 @@ test "where the sum catches up makes no difference" (ends: List<u16>, seed: Int)
   sum.finish(part)
   expect sum == Sum { value: crc.crc32c(0, part), size: part.size }
 }
+
+test "the size of the parts makes no difference" (bytes: List<u8>, part_size: u8) {
+  expect on_all_cores(bytes, Int(part_size) + 1) == crc.crc32c(0, bytes)
+}

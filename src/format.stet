@@ -149,10 +149,18 @@ pub fn load_box(file: [u8], at: Size) -> Rect? {
   if min_x <= max_x and min_y <= max_y { Rect { min_x, min_y, max_x, max_y } } else { none }
 }
 
-pub fn store_entry(edit file: [u8], at: Size, record_at: Size, kind: Kind, points: u8) {
+// Returns the u64 that's stored for a feature.
+pub fn entry(record_at: Size, kind: Kind, points: u8) -> u64 {
   require record_at < max_file_size
 
-  file.store_le64(at, u64(record_at) | (u64(Int(kind)) << 48) | (u64(points) << 56))
+  u64(record_at) | (u64(Int(kind)) << 48) | (u64(points) << 56)
+}
+
+// Returns the entry of a record that has moved to this offset.
+pub fn moved(word: u64, record_at: Size) -> u64 {
+  require record_at < max_file_size
+
+  (word - word % max_file_size) | u64(record_at)
 }
 
 // These are the three fields of an entry.

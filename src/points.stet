@@ -27,7 +27,6 @@ internal fn bounds_of(bytes: [u8]) -> Rect? {
   bounds
 }
 
-internal fn put_point(edit output: List<u8>, point: Point) {
-  output.put_le32(u32.wrap(point.x))
-  output.put_le32(u32.wrap(point.y))
+internal inline fn put_points(edit output: List<u8>, line: [Point]) {
+  output.put_le64s(line, point => u64(u32.wrap(point.x)) | (u64(u32.wrap(point.y)) << 32))
 }

@@ -1,9 +1,63 @@
-// The plain way to check a file, as it was done before the tuning. It's a model for the fast code,
-// so it reads the bytes for itself, and shares only the layout and the rectangles.
+// The plain ways to pack and to check a file, as they were done before the tuning. They're models
+// for the fast code, so they write and read the bytes for themselves, and share only the layout,
+// the rectangles and the Hilbert curve.
 
 import crc
-import seachart { Point, Rect, Refusal }
-import /src/format { Layout }
+import /src/format { Kind, Layout }
+import /src/geometry { Point, Rect }
+import /src/hilbert
+import /src/validate { Refusal }
+
+pub data Feature { kind: Kind, bounds: Rect, line: List<Point> = [], bytes: List<u8> }
+
+pub fn pieces(line: [Point], bytes: [u8]) -> List<Feature> {
+  List.filled_by(max((line.size - 1).ceil_div(32), 1), n => {
+    piece = line[32 * n..].first_items(33)
+    Feature { kind: :contour, bounds: union_of(piece.map(Rect.at)), line: piece, bytes }
+  })
+}
+
+pub fn pack(features: [Feature]) -> List<u8> {
+  layout = Layout.new(features.size)
+  sorted = features.sorted_by(feature => hilbert.position(feature.bounds.centre()))
+  var file = List.filled(layout.records_start(), u8(0))
+  for index, feature in sorted {
+    at = layout.entry_at(index)
+    file.store_le64(at, u64(file.size))
+    (file[at + 6], file[at + 7]) = (u8(Int(feature.kind)), u8(feature.line.size))
+    for point in feature.line {
+      file.put_le32(u32.wrap(point.x))
+      file.put_le32(u32.wrap(point.y))
+    }
+
+    file.extend(feature.bytes)
+  }
+
+  var boxes = sorted.map(feature => feature.bounds)
+  for level in 0..=layout.root_level {
+    for index, box in boxes {
+      for column, edge in [box.min_x, box.min_y, box.max_x, box.max_y] {
+        file.store_le32(layout.box_at(level, index) + 64 * column, u32.wrap(edge))
+      }
+    }
+
+    boxes = boxes.chunks(16).map(union_of)
+  }
+
+  file.store_le64(layout.entry_at(layout.count), u64(file.size))
+  file[..8].copy_from("SEACHART".bytes)
+  file.store_le32(8, 1)
+  file.store_le64(16, u64(file.size))
+  file.store_le64(24, u64(layout.count))
+  file.store_le32(12, crc.crc32c(0, file[16..]))
+  file
+}
+
+fn union_of(boxes: [Rect]) -> Rect {
+  var union = boxes[0]
+  for box in boxes { union = union.union(box) }
+  union
+}
 
 // Returns why a file is refused, or none if it's sound.
 pub fn refusal(file: [u8]) -> Refusal? {
