@@ -1,0 +1,14 @@
+#!/bin/sh
+# Runs the long passage on all cores. The expected lines are what the package printed before it was
+# tuned, so the file and every result, in order, have to be the same as they were then.
+set -e
+mkdir -p tmp
+stet build bench/passage.stet -o tmp/passage
+tmp/passage > tmp/passage.out
+diff - tmp/passage.out <<END
+326,945,679 bytes, CRC 835c229e
+2,000,000 features
+harbour: 177724 views of 286 features, digest -6827583719331779872
+open_sea: 20077 views of 40 features, digest -696835910792405500
+coast: 2199 views of 29300 features, digest -2915610157835045515
+END
