@@ -3,6 +3,7 @@
 ## Open questions
 - **Should coordinates wrap at the 180th meridian?** The spec speaks only of rectangles, so they lie on a plane and don't wrap. A chart of Fiji carries its longitudes on past 180°.
 - **Is a file inconsistent if its features aren't in Hilbert order?** It's accepted, since order changes only how fast a query is, and never its answer.
+- **May opening allocate, to use more cores?** It doesn't, since the README promises that it never allocates, and a parallel loop may. On four cores it would probably take under half the time.
 
 ## Rules that must always hold
 1. I see every feature whose box touches my view, even at one corner.
@@ -14,6 +15,6 @@
 7. Two million features pack in seconds, and a harbour comes up in well under a millisecond.
 
 ## Other rules
-- The same features, added in the same order, give the same file. Features with the same centre stay in the order that they were added.
+- The same features, added in the same order, give the same file, on any number of cores. Features with the same centre stay in the order that they were added.
 - A feature that's added twice is two features.
 - A chart may have no features, and a feature may have no bytes.

@@ -32,7 +32,7 @@ That prints the contour with its two points, and the buoy. demo/main.stet draws 
 |-|-|
 | `builder.add(kind, bounds, bytes)` | Adds a `:buoy`, a `:wreck` or a `:contour`. The bytes can be anything. |
 | `builder.add_contour(points, bytes)` | Adds a line in pieces of up to 32 segments, which share their end points. Each piece is a feature with a copy of the bytes. It fails with `EmptyContour` if there are no points. |
-| `builder.pack()` | Returns the file. src/format.stet describes the format. |
+| `builder.pack()` | Returns the file, working on all cores if it's large. It uses the builder up, so one that you still need afterward is copied first. src/format.stet describes the format. |
 | `Chart.open(file)` | Checks the whole file, and borrows it. It fails with a `Refusal`: `not_a_chart`, `unknown_version`, `truncated`, `trailing_bytes`, `bad_checksum` or `inconsistent`. |
 | `chart.query(view)` | Iterates over the features whose boxes touch the view, even at a corner, in the file's order. Each has its `kind`, `bounds`, `bytes` and `points()`. |
 | `chart.count()` | Returns the number of features. |
@@ -42,28 +42,32 @@ Coordinates are i32s on a plane, in any unit. Millionths of a degree give about 
 ## Speed and size
 A file takes about 25 bytes for each feature, besides its bytes and 8 for each point. A chart borrows the whole file, so that's the memory that a display needs.
 
-bench/main.stet makes up two million features, half of them crowded into harbours, which pack into 178 MB. On one core of a recent Xeon:
+bench/passage.stet makes up two million features, three in five of them crowded into harbours, which pack into 327 MB. It opens the file 20 times and redraws it 200,000 times, reading every byte and point of every result. On a recent Xeon with four cores:
 
 | | Time |
 |-|-:|
-| Packing | 0.4 s |
-| Opening | 50 ms |
-| A harbour 3 km across, with 280 features | 8 µs |
-| The same harbour again | 2 µs |
-| A coast 100 km across, with 20,000 features | 0.4 ms |
+| Adding the features | 0.1 s |
+| Packing | 0.12 s, or 0.4 s on one core |
+| Opening | 24 ms |
+| A harbour, with 290 features | 4.7 µs |
+| Open sea, with 40 | 0.8 µs |
+| A coast, with 29,000 | 0.8 ms |
 
-To run it: `stet build bench/main.stet -o tmp/bench && tmp/bench`.
+Most of a view's time is the caller's own loop over the bytes. Opening and querying use one core. The peak of memory is 424 MB, while packing, since the builder's features are freed as the file is written.
+
+To run it: `stet build bench/passage.stet -o tmp/passage && tmp/passage`.
 
 ## What's proved
 - Opening any bytes at all comes to an end, and doesn't panic.
 - If a file opens, then it doesn't open when it's cut short, wherever the cut is.
 - Opening a chart, querying it and stepping through the results and their points never allocate.
 - Two rectangles touch exactly when they share a point, and a view that touches either of two boxes touches their union.
-- Within one node, the vector test picks exactly the slots in use whose boxes touch the view. Finding the node and counting its slots are only tested.
+- Within one node, a query's vector test picks exactly the slots in use whose boxes touch the view. Finding the node and counting its slots are only tested.
 - `add_contour` fails only if it's given no points.
 
 ## What's only tested
 - That a whole query matches a full scan, with each feature once and its bytes unchanged. The walk from node to node and the packing aren't proved. They're tested at every size up to 290 features, around 4,096, on generated charts and on two million features.
 - That what's packed opens, that damaged and inconsistent files are refused, and that queries on any file that opens are exact and don't panic. The tests flip every bit of one file, and change every byte of another and then mend its checksum. A query's reads are also bounds-checked at run time.
+- That the fast packing and opening agree with the plain versions in tests/plain.tests: the same file byte for byte, and the same refusal at the same offset. test/passage.sh also checks that the benchmark's file and results are what they were before the package was tuned.
 - That features are in Hilbert order, and that a contour's pieces have each segment once.
 - The speed. test/two_million.sh fails if packing takes over 10 s, or the mean harbour view over 0.5 ms.
