@@ -16,6 +16,7 @@
 import crc
 import masks
 import ./geometry { Rect }
+import ./model { edges, edges_at }
 import ./points { point_size }
 
 pub const magic = "SEACHART"
@@ -60,18 +61,29 @@ pub fn checksum(file: [u8]) -> u32 {
 pub type Layout {
   pub readonly count: Count,
   pub readonly root_level: Level,
-  level_boxes: [Count; max_levels],
-  level_starts: [Size; max_levels],
-  entries_start: Size,
+  pub readonly level_boxes: [Count; max_levels],
+  pub readonly level_starts: [Size; max_levels],
+  pub readonly entries_start: Size,
 }
   claim @level_boxes[0] == @count and @entries_start <= 1 << 54
   claim every level in 0..@root_level { @level_boxes[level + 1] == nodes_for(@level_boxes[level]) }
   claim every level in 0..=@root_level {
     @level_starts[level] + nodes_for(@level_boxes[level]) * node_size <= @entries_start
+      and @level_starts[level] >= header_size
   }
+  // The root is the first level that fits in one node, and the parts follow with no gaps.
+  claim @level_starts[0] == 32
+  claim every level in 0..@root_level {
+    @level_boxes[level] > 16
+      and @level_boxes[level + 1] == (@level_boxes[level] + 15) / 16
+      and @level_starts[level + 1] == @level_starts[level] + 256 * @level_boxes[level + 1]
+  }
+  claim @level_boxes[@root_level] <= 16 and @entries_start == @level_starts[@root_level] + 256
 
 pub fn Layout.new(count: Count) -> Layout {
   claim result.count == count
+  claim never panics
+  claim terminates
 
   var level_boxes: [Count; max_levels] = [count; max_levels]
   var level_starts: [Size; max_levels] = [header_size; max_levels]
@@ -82,6 +94,12 @@ pub fn Layout.new(count: Count) -> Layout {
     invariant every below in 0..level {
       level_boxes[below + 1] == nodes_for(level_boxes[below])
         and level_starts[below] + nodes_for(level_boxes[below]) * node_size <= level_starts[level]
+    }
+
+    invariant level_starts[0] == 32 and every below in 0..=level { level_starts[below] >= 32 }
+    invariant every below in 0..level {
+      level_boxes[below] > 16
+        and level_starts[below + 1] == level_starts[below] + 256 * level_boxes[below + 1]
     }
 
     nodes = nodes_for(level_boxes[level])
@@ -142,6 +160,12 @@ pub fn store_box(edit file: [u8], at: Size, box: Rect) {
 
 // Returns none if the box is inside out.
 pub fn load_box(file: [u8], at: Size) -> Rect? {
+  claim if result is some(box) {
+    edges(box) == edges_at(file, at)
+  } else {
+    not edges_at(file, at).is_upright()
+  }
+
   min_x = i32.wrap(file.load_le32(at))
   min_y = i32.wrap(file.load_le32(at + column_size))
   max_x = i32.wrap(file.load_le32(at + 2 * column_size))

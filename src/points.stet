@@ -1,6 +1,7 @@
 // The points of a piece of contour, read in place. Each is stored as its x and then its y (i32).
 
 import ./geometry { Point, Rect }
+import ./model { dot, edges, extent, hull, points_in }
 
 pub const point_size = 8
 
@@ -9,9 +10,19 @@ pub type Points { bytes: [u8] }
 
 internal fn Points.new(bytes: [u8]) -> Points { Points { bytes } }
 
+// The points that are still to come.
+pub spec fn Points.remaining(self) -> [Point] { points_in(@bytes) }
+
 pub Points is Iterator {
   inline fn next(edit self) -> Point? {
+    claim if result is some(point) {
+      (old self).remaining() == [point] + @remaining()
+    } else {
+      (old self).remaining() == [] and @remaining() == []
+    }
+
     claim never allocates
+    claim never panics
 
     if @bytes.size < point_size { return none }
     point = Point { x: i32.wrap(@bytes.load_le32(0)), y: i32.wrap(@bytes.load_le32(4)) }
@@ -22,8 +33,23 @@ pub Points is Iterator {
 
 // Returns the smallest rectangle that has all the points, or none if there are no points.
 internal fn bounds_of(bytes: [u8]) -> Rect? {
+  claim if result is some(box) {
+    bytes.size >= 8 and edges(box) == extent(points_in(bytes))
+  } else {
+    bytes.size < 8
+  }
+
+  spec line = points_in(bytes)
   var bounds = Rect.at(try Points.new(bytes).first())
-  for point in Points.new(bytes) { bounds = bounds.union(Rect.at(point)) }
+  for point in Points.new(bytes) {
+    spec done = line.size - _rest.remaining().size
+
+    invariant 0 <= done and _rest.remaining() == line[done..]
+    invariant edges(bounds) == hull(line.map(dot), max(done, 1))
+
+    bounds = bounds.union(Rect.at(point))
+  }
+
   bounds
 }
 

@@ -4,11 +4,17 @@
 // It only vouches for leaves. The rest of the file, and the first leaf that's wrong, are left to
 // the plain checks in validate.stet, which say where the fault is.
 
+part proofs/skim
+
 import masks
 import ./checksum { Sum }
 import ./format { Count, Kind, Layout, entry_size, node_size, node_slots }
 import ./geometry { Rect }
 import ./lookahead { Lookahead, fetch_next_page }
+import ./model {
+  are_sound_boxes, boxes_at, dot, edges, edges_at, extent, hull, is_sound_feature, is_sound_node,
+  is_sound_record, i32_at, kind_in, offset_in, point_count_in, points_in, u64_at,
+}
 import ./points { point_size }
 
 // The first `sound_leaves` leaves are full, agree with their parents and have sound records.
@@ -26,6 +32,12 @@ pub simd fn skim(file: [u8], layout: Layout) -> Skimmed {
   require layout.records_start() <= file.size
   claim result.sound_leaves * node_slots <= layout.count
 
+  // Its verdict is never too kind. One that's too harsh only leaves more to the plain checks.
+  claim every leaf in 0..result.sound_leaves { is_sound_node(file, layout, 0, leaf) }
+  claim every index in 0..16 * result.sound_leaves { is_sound_feature(file, layout, index) }
+  claim result.sound_leaves == 0
+    or offset_in(model.entry(file, layout, 0)) == layout.records_start()
+
   records_start = layout.records_start()
   if layout.root_level == 0
       or format.record_start(file.load_le64(layout.entry_at(0))) != records_start {
@@ -38,6 +50,9 @@ pub simd fn skim(file: [u8], layout: Layout) -> Skimmed {
   var nodes_sum = Sum {}, entries_sum = Sum {}, records_sum = Sum {}
   var lookahead = Lookahead.new(records_start), leaf: Count = 0
   while leaf < layout.count / node_slots {
+    invariant every done in 0..leaf { is_sound_node(file, layout, 0, done) }
+    invariant every index in 0..16 * leaf { is_sound_feature(file, layout, index) }
+
     boxes = file[layout.node_at(0, leaf)..][..node_size]
     words = file[layout.entry_at(leaf * node_slots)..][..leaf_entries_size]
     end = format.record_start(words.load_le64(node_slots * entry_size))
@@ -49,6 +64,7 @@ pub simd fn skim(file: [u8], layout: Layout) -> Skimmed {
       break
     }
 
+    proof leaf_is_sound(file, layout, leaf, boxes, words)
     lookahead.keep_ahead_of(file, end)
     fetch_next_page(file, layout.node_at(0, leaf), node_size)
     fetch_next_page(file, layout.entry_at(leaf * node_slots), node_slots * entry_size)
@@ -73,11 +89,24 @@ pub simd fn skim(file: [u8], layout: Layout) -> Skimmed {
 // Whether no box of a full node is inside out, and the parent is exactly their union.
 inline fn has_union(boxes: [u8], parent: Rect) -> Bool {
   require boxes.size == node_size
+  claim result
+    == (are_sound_boxes(boxes_at(boxes, 0), 16) and edges(parent) == hull(boxes_at(boxes, 0), 16))
 
+  spec node = boxes_at(boxes, 0)
   var min_x = i32.max_value(), min_y = i32.max_value()
   var max_x = i32.min_value(), max_y = i32.min_value()
   var inside_out = u32(0)
   for slot in 0..node_slots {
+    invariant (inside_out == 0) == every done in 0..slot { node[done].is_upright() }
+    invariant if slot == 0 {
+      min_x == i32.max_value()
+        and min_y == i32.max_value()
+        and max_x == i32.min_value()
+        and max_y == i32.min_value()
+    } else {
+      hull(node, slot) == model.Edges { min_x, min_y, max_x, max_y }
+    }
+
     west = i32.wrap(boxes.load_le32(4 * slot))
     south = i32.wrap(boxes.load_le32(4 * slot + format.column_size))
     east = i32.wrap(boxes.load_le32(4 * slot + 2 * format.column_size))
@@ -99,6 +128,11 @@ fn has_edges(box: Rect, min_x: i32, min_y: i32, max_x: i32, max_y: i32) -> Bool 
 // Whether each record has room for its points and a known kind, and only contours have points.
 inline fn has_sound_entries(words: [u8]) -> Bool {
   require words.size == leaf_entries_size
+  claim if result {
+    every slot in 0..16 {
+      is_sound_entry(u64_at(words, 8 * slot), u64_at(words, 8 * slot + 8))
+    }
+  }
 
   faulty = masks.bitmask_x16(slot => {
     word = words.load_le64(slot * entry_size)
@@ -120,9 +154,19 @@ inline fn has_points_in_boxes(
   edit lookahead: Lookahead,
 ) -> Bool {
   require boxes.size == node_size, words.size == leaf_entries_size
+  claim if result {
+    every slot in 0..16 {
+      has_points_in(file, edges_at(boxes, 4 * slot), u64_at(words, 8 * slot))
+    }
+  }
 
   var pieces = masks.bitmask_x16(slot => format.point_count(words.load_le64(slot * entry_size)) > 0)
   while pieces != 0 {
+    invariant every done in 0..16 {
+      has_bit(pieces, done)
+        or has_points_in(file, edges_at(boxes, 4 * done), u64_at(words, 8 * done))
+    }
+
     decreases pieces
 
     slot = format.take_slot(edit pieces)
@@ -141,18 +185,57 @@ const row_size = 4 * point_size
 const row_count = 9
 
 inline fn is_bounds_of(box: Rect, line: [u8]) -> Bool {
+  proved require line.size % 8 == 0
+  claim if result { line.size >= 8 and edges(box) == extent(points_in(line)) }
+
   if not (row_size <= line.size <= row_count * row_size) { return points.bounds_of(line) == box }
 
   // A shorter line has its last row read again, which saves a branch on its length.
   var low = [i32.max_value(); 8], high = [i32.min_value(); 8]
+  spec whole = extent(points_in(line))
+  proof model.hull_covers(points_in(line).map(dot), line.size / 8)
+  prove every n in 0..line.size / 8 { whole.covers(dot(points_in(line)[n])) }
   for row in 0..row_count {
+    invariant whole.covers(across(low, high))
+    invariant every n in 0..min(4 * row, line.size / 8) {
+      across(low, high).covers(dot(points_in(line)[n]))
+    }
+
     at = min(row * row_size, line.size - row_size)
+    spec (was_low, was_high) = (low, high)
     for lane in 0..8 {
+      invariant every n in 0..8 {
+        if n < lane {
+          low[n] == min(was_low[n], i32_at(line, at + 4 * n))
+            and high[n] == max(was_high[n], i32_at(line, at + 4 * n))
+        } else {
+          low[n] == was_low[n] and high[n] == was_high[n]
+        }
+      }
+
       coordinate = i32.wrap(line.load_le32(at + 4 * lane))
       low[lane] = min(low[lane], coordinate)
       high[lane] = max(high[lane], coordinate)
     }
+
+    prove every n in 0..4 {
+      points_in(line)[at / 8 + n] == model.point_at(line, at + 8 * n)
+    }
+
+    prove every n in 0..4 { whole.covers(dot(model.point_at(line, at + 8 * n))) }
+    prove every n in 0..4 {
+      across(low, high).covers(dot(model.point_at(line, at + 8 * n)))
+    } by {
+      cases n
+    }
+
+    prove across(low, high).covers(across(was_low, was_high))
+    prove every n in at / 8..at / 8 + 4 { across(low, high).covers(dot(points_in(line)[n])) } by {
+      prove across(low, high).covers(dot(model.point_at(line, at + 8 * (n - at / 8))))
+    }
   }
+
+  proof model.hull_is_smallest(points_in(line).map(dot), line.size / 8, across(low, high))
 
   // The even lanes have x, and the odd ones y.
   var half_low = [i32(0); 4], half_high = [i32(0); 4]

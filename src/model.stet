@@ -1,0 +1,162 @@
+// What a chart file means, for claims to use. None of it runs.
+//
+// It follows the description in format.stet, and reads the bytes for itself, so that a slip in the
+// code can't change it too. It takes only the starts of the levels from a Layout, whose claims say
+// where they are.
+
+import ./format { Layout, Level }
+import ./geometry { Point, Rect }
+
+// Four numbers that should be a box, but may be inside out.
+pub spec data Edges { min_x: Int, min_y: Int, max_x: Int, max_y: Int }
+
+pub spec fn edges(box: Rect) -> Edges {
+  Edges { min_x: box.min_x, min_y: box.min_y, max_x: box.max_x, max_y: box.max_y }
+}
+
+pub spec fn dot(point: Point) -> Edges {
+  Edges { min_x: point.x, min_y: point.y, max_x: point.x, max_y: point.y }
+}
+
+pub spec fn Edges.is_upright(self) -> Bool { @min_x <= @max_x and @min_y <= @max_y }
+
+pub spec fn Edges.covers(self, other: Edges) -> Bool {
+  @min_x <= other.min_x
+    and @min_y <= other.min_y
+    and other.max_x <= @max_x
+    and other.max_y <= @max_y
+}
+
+pub spec fn Edges.join(self, other: Edges) -> Edges {
+  Edges {
+    min_x: min(@min_x, other.min_x),
+    min_y: min(@min_y, other.min_y),
+    max_x: max(@max_x, other.max_x),
+    max_y: max(@max_y, other.max_y),
+  }
+}
+
+// The smallest box that covers the first `count` of these.
+pub spec fn hull(boxes: [Edges], count: Int) -> Edges {
+  require 1 <= count <= boxes.size
+  decreases count
+
+  if count == 1 { boxes[0] } else { hull(boxes, count - 1).join(boxes[count - 1]) }
+}
+
+pub proof fn hull_covers(boxes: [Edges], count: Int) {
+  require 1 <= count <= boxes.size
+  claim every n in 0..count { hull(boxes, count).covers(boxes[n]) }
+}
+
+pub proof fn hull_is_smallest(boxes: [Edges], count: Int, other: Edges) {
+  require 1 <= count <= boxes.size, every n in 0..count { other.covers(boxes[n]) }
+  claim other.covers(hull(boxes, count))
+}
+
+// Bytes. A number that's past the end reads as zero.
+
+pub spec fn i32_at(bytes: [u8], at: Int) -> i32 {
+  if 0 <= at <= bytes.size - 4 { i32.wrap(bytes.load_le32(at)) } else { 0 }
+}
+
+pub spec fn u64_at(bytes: [u8], at: Int) -> u64 {
+  if 0 <= at <= bytes.size - 8 { bytes.load_le64(at) } else { 0 }
+}
+
+pub spec fn edges_at(bytes: [u8], at: Int) -> Edges {
+  Edges {
+    min_x: i32_at(bytes, at),
+    min_y: i32_at(bytes, at + 64),
+    max_x: i32_at(bytes, at + 128),
+    max_y: i32_at(bytes, at + 192),
+  }
+}
+
+// The 16 boxes of the node that starts at this offset.
+pub spec fn boxes_at(bytes: [u8], at: Int) -> [Edges] {
+  opaque
+
+  claim result.size == 16 and every slot in 0..16 { result[slot] == edges_at(bytes, at + 4 * slot) }
+
+  range_list(0, 16).map(slot => edges_at(bytes, at + 4 * slot))
+}
+
+pub spec fn point_at(bytes: [u8], at: Int) -> Point {
+  Point { x: i32_at(bytes, at), y: i32_at(bytes, at + 4) }
+}
+
+pub spec fn points_in(bytes: [u8]) -> [Point] {
+  opaque
+
+  claim result.size == bytes.size / 8
+  claim every n in 0..result.size { result[n] == point_at(bytes, 8 * n) }
+
+  range_list(0, bytes.size / 8).map(n => point_at(bytes, 8 * n))
+}
+
+// The smallest box that has all the points of a line.
+pub spec fn extent(line: [Point]) -> Edges {
+  require line.size > 0
+
+  hull(line.map(dot), line.size)
+}
+
+// The three fields of an entry.
+pub spec fn offset_in(entry: u64) -> Int { entry % (1 << 48) }
+pub spec fn kind_in(entry: u64) -> Int { (entry >> 48) % 256 }
+pub spec fn point_count_in(entry: u64) -> Int { entry >> 56 }
+
+// The tree.
+
+pub spec fn node_start(layout: Layout, level: Level, node: Int) -> Int {
+  layout.level_starts[level] + 256 * node
+}
+
+pub spec fn box(file: [u8], layout: Layout, level: Level, index: Int) -> Edges {
+  edges_at(file, node_start(layout, level, index / 16) + 4 * (index % 16))
+}
+
+// No box is inside out, and those that aren't in use are zero.
+pub spec fn are_sound_boxes(boxes: [Edges], used: Int) -> Bool {
+  every slot in 0..boxes.size {
+    boxes[slot].is_upright()
+      and (slot < used or boxes[slot] == Edges { min_x: 0, min_y: 0, max_x: 0, max_y: 0 })
+  }
+}
+
+// A node's boxes are sound, and unless it's the root, its parent has exactly their hull.
+pub spec fn is_sound_node(file: [u8], layout: Layout, level: Level, node: Int) -> Bool {
+  opaque
+
+  boxes = boxes_at(file, node_start(layout, level, node))
+  used = min(layout.level_boxes[level] - 16 * node, 16)
+  are_sound_boxes(boxes, used)
+    and (level >= layout.root_level
+      or (used > 0 and box(file, layout, level + 1, node) == hull(boxes, used)))
+}
+
+// The features.
+
+pub spec fn entry(file: [u8], layout: Layout, index: Int) -> u64 {
+  u64_at(file, layout.entries_start + 8 * index)
+}
+
+// A record is within the file, has room for its points and has a known kind. Only a contour has
+// points, and then its box is the smallest that has them all.
+pub spec fn is_sound_record(file: [u8], bounds: Edges, entry: u64, end: Int) -> Bool {
+  opaque
+
+  start = offset_in(entry)
+  points_end = start + 8 * point_count_in(entry)
+  points_end <= end <= file.size
+    and kind_in(entry) <= 2
+    and (points_end == start
+      or (kind_in(entry) == 2 and bounds == extent(points_in(file[start..points_end]))))
+}
+
+// A feature's record ends where the next one starts.
+pub spec fn is_sound_feature(file: [u8], layout: Layout, index: Int) -> Bool {
+  end = offset_in(entry(file, layout, index + 1))
+  is_sound_record(file, box(file, layout, 0, index), entry(file, layout, index), end)
+}
