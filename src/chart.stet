@@ -5,14 +5,18 @@ import ./format {
   Count, Kind, Layout, Level, column_size, entry_size, max_levels, node_size, node_slots,
 }
 import ./geometry { Rect }
+import ./model { is_sound, stated_layout }
 import ./points { Points }
 import ./validate { Refusal, validate }
 
 // An open chart. It borrows the file's bytes, and has none of its own.
 pub type Chart { file: [u8], layout: Layout }
+  claim is_sound(@file, @layout)
 
 // Checks the whole file, so that no query has to.
 pub fn Chart.open(file: [u8]) -> Chart fails Refusal {
+  claim if succeeds { is_sound(file, stated_layout(file)) }
+  claim if is_sound(file, stated_layout(file)) { succeeds or fails :bad_checksum }
   claim never allocates
   claim never panics
   claim terminates

@@ -136,6 +136,18 @@ pub spec fn is_sound_node(file: [u8], layout: Layout, level: Level, node: Int) -
       or (used > 0 and box(file, layout, level + 1, node) == hull(boxes, used)))
 }
 
+pub spec fn node_count(layout: Layout, level: Level) -> Int {
+  max((layout.level_boxes[level] + 15) / 16, 1)
+}
+
+pub spec fn is_sound_level(file: [u8], layout: Layout, level: Level) -> Bool {
+  every node in 0..node_count(layout, level) { is_sound_node(file, layout, level, node) }
+}
+
+pub spec fn has_sound_tree(file: [u8], layout: Layout) -> Bool {
+  every level in 0..=layout.root_level { is_sound_level(file, layout, level) }
+}
+
 // The features.
 
 pub spec fn entry(file: [u8], layout: Layout, index: Int) -> u64 {
@@ -160,3 +172,33 @@ pub spec fn is_sound_feature(file: [u8], layout: Layout, index: Int) -> Bool {
   end = offset_in(entry(file, layout, index + 1))
   is_sound_record(file, box(file, layout, 0, index), entry(file, layout, index), end)
 }
+
+pub spec fn records_start(layout: Layout) -> Int { layout.entries_start + 8 * (layout.count + 1) }
+
+// The records follow one another, from the end of the entries to the end of the file.
+pub spec fn has_sound_features(file: [u8], layout: Layout) -> Bool {
+  offset_in(entry(file, layout, 0)) == records_start(layout)
+    and (every index in 0..layout.count { is_sound_feature(file, layout, index) })
+    and entry(file, layout, layout.count) == file.size
+    and file.size < 1 << 48
+}
+
+// The whole file.
+
+pub spec fn has_sound_header(file: [u8], layout: Layout) -> Bool {
+  records_start(layout) <= file.size
+    and file[..8] == "SEACHART"
+    and i32_at(file, 8) == 1
+    and u64_at(file, 16) == file.size
+    and u64_at(file, 24) == layout.count
+}
+
+// The file is a chart with this layout, apart from its checksum.
+pub spec fn is_sound(file: [u8], layout: Layout) -> Bool {
+  has_sound_header(file, layout)
+    and has_sound_tree(file, layout)
+    and has_sound_features(file, layout)
+}
+
+// The layout that follows from the count in the header, if any file could have that many features.
+pub spec fn stated_layout(file: [u8]) -> Layout { Layout.new(Int(min(u64_at(file, 24), 1 << 48))) }

@@ -5,6 +5,10 @@
 
 import ./format { Count, Entry, Layout, Level, header_size, node_slots }
 import ./geometry { Rect }
+import ./model {
+  are_sound_boxes, boxes_at, edges, has_sound_features, has_sound_header, has_sound_tree, hull,
+  is_sound_feature, is_sound_level, is_sound_node, offset_in, stated_layout,
+}
 import ./points
 import ./skim { skim }
 
@@ -32,6 +36,11 @@ pub Refusal is Shown {
 // Returns the file's layout, if the file is sound.
 pub fn validate(file: [u8]) -> Layout fails Refusal {
   claim if succeeds { has_stated_size(file) }
+  claim if succeeds {
+    result == stated_layout(file) and model.is_sound(file, result)
+  }
+
+  claim if model.is_sound(file, stated_layout(file)) { succeeds or fails :bad_checksum }
 
   layout = check_header(file)
 
@@ -51,6 +60,9 @@ fn check_header(file: [u8]) -> Layout fails Refusal {
   claim if succeeds {
     has_stated_size(file) and result.records_start() <= file.size
   }
+
+  claim succeeds == has_sound_header(file, stated_layout(file))
+  claim if succeeds { result == stated_layout(file) }
 
   if not format.magic.bytes.starts_with(file.first_items(format.magic.size)) { fail :not_a_chart }
   if file.size < header_size { fail :truncated }
@@ -82,29 +94,49 @@ fn check_checksum(file: [u8], actual: u32) fails Refusal {
 // features from queries. The leaves before `first_leaf` have been checked already.
 fn check_tree(file: [u8], layout: Layout, first_leaf: Count) fails Refusal {
   require layout.records_start() <= file.size
+  proved require every leaf in 0..first_leaf { is_sound_node(file, layout, 0, leaf) }
+  claim succeeds == has_sound_tree(file, layout)
 
   for level in 0..layout.root_level {
+    invariant every below in 0..level { is_sound_level(file, layout, below) }
+
     first = if level == 0 { first_leaf } else { 0 }
     for node in first..layout.boxes(level + 1) {
+      invariant every done in 0..node { is_sound_node(file, layout, level, done) }
+
       at = layout.box_at(level + 1, node)
+      prove model.box(file, layout, level + 1, node) == model.edges_at(file, at)
+      prove if has_sound_tree(file, layout) { is_sound_node(file, layout, level, node) }
+      proof unfold is_sound_node(file, layout, level, node)
       if check_node(file, layout, level, node) != format.load_box(file, at) {
         fail :inconsistent(at)
       }
     }
   }
 
+  prove is_sound_level(file, layout, layout.root_level)
+    == is_sound_node(file, layout, layout.root_level, 0)
+  proof unfold is_sound_node(file, layout, layout.root_level, 0)
   _ = check_node(file, layout, layout.root_level, 0)
 }
 
 // Returns the union of a node's boxes, or none if it has none.
 fn check_node(file: [u8], layout: Layout, level: Level, node: Count) -> Rect? fails Refusal {
+  spec boxes = boxes_at(file, model.node_start(layout, level, node))
+  spec count = min(layout.level_boxes[level] - 16 * node, 16)
+
   proved require layout.records_start() <= file.size and layout.has_node(level, node)
+  claim succeeds == are_sound_boxes(boxes, count)
+  claim if succeeds { is_hull(result, boxes, count) }
 
   start = layout.node_at(level, node)
   used = layout.slots_used(level, node)
   var union: Rect? = none
   for slot in 0..node_slots {
+    invariant are_sound_boxes(boxes[..slot], used) and is_hull(union, boxes, min(slot, used))
+
     at = start + 4 * slot
+    prove boxes[slot] == model.edges_at(file, at)
     box = format.load_box(file, at) else fail :inconsistent(at)
     if slot < used {
       union = box.union(union else box)
@@ -117,10 +149,21 @@ fn check_node(file: [u8], layout: Layout, level: Level, node: Count) -> Rect? fa
   union
 }
 
+spec fn is_hull(union: Rect?, boxes: [model.Edges], count: Int) -> Bool {
+  if union is some(box) {
+    1 <= count <= boxes.size and edges(box) == hull(boxes, count)
+  } else {
+    count == 0
+  }
+}
+
 // Checks that the records follow one another, from the end of the entries to the end of the file.
 // Those before `first` have been checked already.
 fn check_entries(file: [u8], layout: Layout, first: Count) fails Refusal {
   require layout.records_start() <= file.size, first <= layout.count
+  proved require every index in 0..first { is_sound_feature(file, layout, index) }
+  proved require first == 0 or offset_in(model.entry(file, layout, 0)) == layout.records_start()
+  claim succeeds == has_sound_features(file, layout)
 
   var expected = layout.records_start()
   if first > 0 {
@@ -128,9 +171,35 @@ fn check_entries(file: [u8], layout: Layout, first: Count) fails Refusal {
   }
 
   for index in first..layout.count {
+    invariant every done in 0..index { is_sound_feature(file, layout, done) }
+    invariant expected
+      == if index == 0 {
+        layout.records_start()
+      } else {
+        offset_in(model.entry(file, layout, index))
+      }
+
+    invariant index == 0 or offset_in(model.entry(file, layout, 0)) == layout.records_start()
+
     at = layout.entry_at(index)
     entry = format.load_entry(file, at)
     box = format.load_box(file, layout.box_at(0, index))
+    prove is_sound(file, entry, box) == is_sound_feature(file, layout, index) by {
+      word = model.entry(file, layout, index)
+      prove entry.start == offset_in(word)
+        and entry.end == offset_in(model.entry(file, layout, index + 1))
+      prove entry.points_end == entry.start + 8 * model.point_count_in(word)
+      prove (entry.kind is none) == (model.kind_in(word) > 2)
+        and (entry.kind == :contour) == (model.kind_in(word) == 2)
+      prove model.box(file, layout, 0, index) == model.edges_at(file, layout.box_at(0, index))
+      unfold model.is_sound_record(file, model.box(file, layout, 0, index), word, entry.end)
+      if entry.start < entry.points_end <= file.size {
+        line = model.points_in(file[entry.start..entry.points_end])
+        model.hull_covers(line.map(model.dot), line.size)
+        prove model.extent(line).covers(model.dot(line[0]))
+      }
+    }
+
     if entry.start != expected or not is_sound(file, entry, box) { fail :inconsistent(at) }
     expected = entry.end
   }
