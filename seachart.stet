@@ -14,6 +14,7 @@ import ./src/builder
 import ./src/chart
 import ./src/format
 import ./src/geometry
+import ./src/model
 import ./src/points
 import ./src/validate
 
@@ -46,3 +47,8 @@ pub type Feature = chart.Feature
 
 // An iterator over the points of a piece of contour.
 pub type Points = points.Points
+
+// A feature as the claims describe it, with its `kind`, `bounds`, `line` and `bytes`. Only proofs
+// can use it, or the Edges that are its bounds.
+pub type Item = model.Item
+pub type Edges = model.Edges

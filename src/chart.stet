@@ -1,11 +1,13 @@
 // Reads a chart file in place.
 
+part proofs/chart
+
 import masks
 import ./format {
   Count, Kind, Layout, Level, column_size, entry_size, max_levels, node_size, node_slots,
 }
 import ./geometry { Rect }
-import ./model { is_sound, stated_layout }
+import ./model { Item, edges, full_scan, is_sound, items_in, points_in, stated_layout }
 import ./points { Points }
 import ./validate { Refusal, validate }
 
@@ -16,6 +18,7 @@ pub type Chart { file: [u8], layout: Layout }
 // Checks the whole file, so that no query has to.
 pub fn Chart.open(file: [u8]) -> Chart fails Refusal {
   claim if succeeds { is_sound(file, stated_layout(file)) }
+  claim if succeeds { result.items() == items_in(file, stated_layout(file)) }
   claim if is_sound(file, stated_layout(file)) { succeeds or fails :bad_checksum }
   claim never allocates
   claim never panics
@@ -24,48 +27,101 @@ pub fn Chart.open(file: [u8]) -> Chart fails Refusal {
   Chart { file, layout: validate(file) }
 }
 
+// All the chart's features, in the file's order.
+pub spec fn Chart.items(self) -> [Item] { items_in(@file, @layout) }
+
 // Returns the number of features.
-pub fn Chart.count(self) -> Size { @layout.count }
+pub fn Chart.count(self) -> Size {
+  claim result == @items().size
+
+  @layout.count
+}
 
 // A feature in view. Both `bytes` and `point_bytes` are slices of the file.
 pub data Feature { kind: Kind, bounds: Rect, bytes: [u8], point_bytes: [u8] }
 
+pub spec fn Feature.item(self) -> Item {
+  Item { kind: @kind, bounds: edges(@bounds), line: points_in(@point_bytes), bytes: @bytes }
+}
+
 // Returns the points of a piece that `add_contour` made. Any other feature has none.
-pub fn Feature.points(self) -> Points { Points.new(@point_bytes) }
+pub fn Feature.points(self) -> Points {
+  claim result.remaining() == @item().line
+
+  Points.new(@point_bytes)
+}
 
 // Returns the features whose boxes touch the view, each once and in the file's order. They're found
 // as you loop over them.
 pub fn Chart.query(self, view: Rect) -> Query {
+  claim result.remaining() == full_scan(@items(), view)
   claim never allocates
+  claim never panics
+  claim terminates
 
   root_level = @layout.root_level
   var pending = [u16(0); max_levels]
   pending[root_level] = @slots_touching(view, root_level, 0)
-  walk = Walk { chart: self, view, level: root_level, node: 0, pending }
-  Query { file: @file, leaf: walk.leaf(), walk }
+  proof scan_from_start(self, view, root_level)
+  walk = Walk { chart: self, view, level: root_level, node: 0, pending, from: proof_only(0) }
+  Query { file: @file, leaf: walk.leaf(), walk, from: proof_only(0) }
 }
 
 // All that a result needs is in `file` and `leaf`, which stay in registers in the caller's loop.
-pub type Query { file: [u8], leaf: Leaf, walk: Walk }
+// The results so far are those before the feature numbered `from`.
+pub type Query { file: [u8], leaf: Leaf, walk: Walk, from: ProofOnly<Int> }
+  claim @file == @walk.chart.file
+  claim if @walk.level == 0 {
+    @leaf.is_at(@walk.chart, @walk.node)
+      and are_pending(@walk.chart, @walk.view, 0, @walk.node, @from, @leaf.slots)
+  } else {
+    @leaf.slots == 0
+  }
+
+// The results that are still to come.
+pub spec fn Query.remaining(self) -> [Item] {
+  scan_from(@walk.chart, @walk.view, @walk.level, if @walk.level == 0 { @from } else { @walk.from })
+}
 
 // A leaf's boxes, the file from its first entry on, and a bit for each result that's still to come.
 type Leaf { boxes: [u8], entries: [u8], slots: u16 } where boxes.size == node_size
 
 pub Query is Iterator {
   inline fn next(edit self) -> Feature? {
-    claim never allocates
-
-    if @leaf.slots == 0 {
-      if not @walk.find_leaf() { return none }
-      @leaf = @walk.leaf()
+    claim if result is some(feature) {
+      (old self).remaining() == [feature.item()] + @remaining()
+    } else {
+      (old self).remaining() == [] and @remaining() == []
     }
 
+    claim never allocates
+    claim never panics
+    claim terminates
+
+    if @leaf.slots == 0 {
+      proof if @walk.level == 0 { skip_rest(@walk.chart, @walk.view, 0, @walk.node, @from) }
+      prove @walk.remaining() == (old self).remaining()
+      if not @walk.find_leaf() {
+        @from = proof_only(16 * @walk.node + 16)
+        return none
+      }
+
+      @leaf = @walk.leaf()
+      @from = proof_only(16 * @walk.node)
+    }
+
+    spec slots = @leaf.slots
     slot = format.take_slot(edit @leaf.slots)
+    spec index = 16 * @walk.node + slot
+    proof skip_to_slot(@walk.chart, @walk.view, 0, @walk.node, @from, slots, slot)
+    proof scan_finds(@walk.chart, @walk.view, index)
+    proof leaf_has_item(@walk.chart, @walk.node, @leaf, slot)
+    @from = proof_only(index + 1)
     entry = format.load_entry(@leaf.entries[slot * entry_size..][..2 * entry_size], 0)
 
     Feature {
-      kind: entry.kind else panic("open checked every kind"),
-      bounds: format.load_box(@leaf.boxes, 4 * slot) else panic("open checked every box"),
+      kind: entry.kind else never,
+      bounds: format.load_box(@leaf.boxes, 4 * slot) else never,
       bytes: @file[entry.points_end..entry.end],
       point_bytes: @file[entry.start..entry.points_end],
     }
@@ -74,11 +130,28 @@ pub Query is Iterator {
 
 // A depth-first walk of the tree, which is at one node of one level. It needs no stack of nodes,
 // since a node's parent is its number divided by 16. For that node and each one above it, `pending`
-// has a bit for each slot that touches the view and hasn't been visited.
-type Walk { chart: read Chart, view: Rect, level: Level, node: Count, pending: [u16; max_levels] }
+// has a bit for each slot that touches the view and hasn't been visited. On its own level, it has
+// visited the boxes before the one numbered `from`.
+type Walk {
+  chart: read Chart,
+  view: Rect,
+  level: Level,
+  node: Count,
+  pending: [u16; max_levels],
+  from: ProofOnly<Int>,
+}
+  claim is_walk(@chart, @view, @level, @node, @from, @pending)
+
+// The results that are under the boxes still to visit, leaving out the leaf that the walk is at.
+spec fn Walk.remaining(self) -> [Item] {
+  scan_from(@chart, @view, @level, if @level == 0 { 16 * @node + 16 } else { @from })
+}
 
 // Returns the leaf that the walk is at. If it's still at a higher node, the leaf has no results.
 inline fn Walk.leaf(self) -> Leaf {
+  proved require @level == 0 or @node == 0
+  claim result.is_at(@chart, @node) and result.slots == @pending[0]
+
   start = @chart.layout.node_at(0, @node)
   Leaf {
     boxes: @chart.file[start..start + node_size],
@@ -89,16 +162,48 @@ inline fn Walk.leaf(self) -> Leaf {
 
 // Moves on to the next leaf that has a feature in view. Returns false if there are no more.
 simd fn Walk.find_leaf(edit self) -> Bool {
+  claim @chart == old @chart and @view == old @view
+  claim if result {
+    @level == 0
+      and @from == 16 * @node
+      and @pending[0] != 0
+      and scan_from(@chart, @view, 0, @from) == (old self).remaining()
+  } else {
+    @level == @chart.layout.root_level and @remaining() == [] and (old self).remaining() == []
+  }
+
+  spec to_come = @remaining()
   @pending[0] = 0
+  @from = proof_only(if @level == 0 { 16 * @node + 16 } else { @from })
   while @pending[0] == 0 {
+    invariant is_walk(@chart, @view, @level, @node, @from, @pending)
+    invariant scan_from(@chart, @view, @level, @from) == to_come
+    invariant @pending[0] == 0 or (@level == 0 and @from == 16 * @node)
+    decreases (as_number(@pending), max_levels - @level)
+
     if @pending[@level] != 0 {
-      @node = @node * node_slots + format.take_slot(edit @pending[@level])
+      spec (parent, slots) = (@node, @pending[@level])
+      slot = format.take_slot(edit @pending[@level])
+      proof skip_to_slot(@chart, @view, @level, parent, @from, slots, slot)
+      @node = @node * node_slots + slot
       @level -= 1
+      @from = proof_only(16 * @node)
       @pending[@level] = @chart.slots_touching(@view, @level, @node)
+      prove every level in @level + 1..=@chart.layout.root_level {
+        ancestor(@node, level - @level) == ancestor(parent, level - @level - 1)
+      }
     } else if @level < @chart.layout.root_level {
+      proof skip_rest(@chart, @view, @level, @node, @from)
+      prove every level in @level + 1..=@chart.layout.root_level {
+        ancestor(@node, level - @level) == ancestor(@node / 16, level - @level - 1)
+      }
+
+      @from = proof_only(@node + 1)
       @node /= node_slots
       @level += 1
     } else {
+      proof skip_rest(@chart, @view, @level, @node, @from)
+      proof scan_from_end(@chart, @view, @level, 16)
       return false
     }
   }
@@ -108,7 +213,10 @@ simd fn Walk.find_leaf(edit self) -> Bool {
 
 // Returns a bit for each of a node's boxes that touches the view.
 inline fn Chart.slots_touching(self, view: Rect, level: Level, node: Count) -> u16 {
+  proved require @layout.has_node(level, node)
+
   // The vector code agrees with the plain test, and never reports an empty slot.
+  claim are_pending(self, view, level, node, 16 * node, result)
   claim every slot in 0..node_slots {
     if format.load_box(@file, @layout.node_at(level, node) + 4 * slot) is some(box) {
       has_bit(result, slot) == (slot < @layout.slots_used(level, node) and box.touches(view))

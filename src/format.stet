@@ -145,6 +145,12 @@ pub fn Layout.records_start(self) -> Size { @entry_at(@count) + entry_size }
 // Takes the lowest slot out of a set that has a bit for each.
 pub inline fn take_slot(edit slots: u16) -> Slot {
   require slots != 0
+  claim has_bit(old slots, result) and every slot in 0..result { not has_bit(old slots, slot) }
+  claim every slot in 0..16 {
+    has_bit(slots, slot) == (slot > result and has_bit(old slots, slot))
+  }
+
+  claim slots < old slots
 
   slot = masks.first_set_bit(slots)
   slots &= slots - 1

@@ -4,7 +4,7 @@
 // code can't change it too. It takes only the starts of the levels from a Layout, whose claims say
 // where they are.
 
-import ./format { Layout, Level }
+import ./format { Kind, Layout, Level }
 import ./geometry { Point, Rect }
 
 // Four numbers that should be a box, but may be inside out.
@@ -25,6 +25,10 @@ pub spec fn Edges.covers(self, other: Edges) -> Bool {
     and @min_y <= other.min_y
     and other.max_x <= @max_x
     and other.max_y <= @max_y
+}
+
+pub spec fn Edges.touches(self, view: Rect) -> Bool {
+  @min_x <= view.max_x and view.min_x <= @max_x and @min_y <= view.max_y and view.min_y <= @max_y
 }
 
 pub spec fn Edges.join(self, other: Edges) -> Edges {
@@ -148,6 +152,35 @@ pub spec fn has_sound_tree(file: [u8], layout: Layout) -> Bool {
   every level in 0..=layout.root_level { is_sound_level(file, layout, level) }
 }
 
+// This is why a query may skip all that's under a box that it doesn't touch.
+pub proof fn parent_covers(file: [u8], layout: Layout, level: Level, index: Int) {
+  require has_sound_tree(file, layout),
+    level < layout.root_level,
+    0 <= index < layout.level_boxes[level]
+  claim box(file, layout, level + 1, index / 16).covers(box(file, layout, level, index))
+
+  boxes = boxes_at(file, node_start(layout, level, index / 16))
+  prove is_sound_level(file, layout, level)
+  prove is_sound_node(file, layout, level, index / 16)
+  unfold is_sound_node(file, layout, level, index / 16)
+  hull_covers(boxes, min(layout.level_boxes[level] - index / 16 * 16, 16))
+  prove boxes[index % 16] == box(file, layout, level, index)
+}
+
+pub proof fn box_is_upright(file: [u8], layout: Layout, level: Level, index: Int) {
+  require has_sound_tree(file, layout),
+    level <= layout.root_level,
+    0 <= index < layout.level_boxes[level]
+  claim box(file, layout, level, index).is_upright()
+
+  prove is_sound_level(file, layout, level)
+  prove is_sound_node(file, layout, level, index / 16)
+
+  unfold is_sound_node(file, layout, level, index / 16)
+  prove boxes_at(file, node_start(layout, level, index / 16))[index % 16]
+    == box(file, layout, level, index)
+}
+
 // The features.
 
 pub spec fn entry(file: [u8], layout: Layout, index: Int) -> u64 {
@@ -202,3 +235,49 @@ pub spec fn is_sound(file: [u8], layout: Layout) -> Bool {
 
 // The layout that follows from the count in the header, if any file could have that many features.
 pub spec fn stated_layout(file: [u8]) -> Layout { Layout.new(Int(min(u64_at(file, 24), 1 << 48))) }
+
+// What a chart holds.
+
+// A feature, as it's added and as it's found.
+pub spec data Item { kind: Kind, bounds: Edges, line: List<Point>, bytes: List<u8> }
+
+// The feature that has this box, entry and record.
+pub spec fn item_of(bounds: Edges, entry: u64, record: [u8]) -> Item {
+  points_size = min(8 * point_count_in(entry), record.size)
+  Item {
+    kind: match kind_in(entry) {
+      0 => :buoy
+      1 => :wreck
+      else => :contour
+    },
+    bounds,
+    line: points_in(record[..points_size]),
+    bytes: record[points_size..],
+  }
+}
+
+pub spec fn item_at(file: [u8], layout: Layout, index: Int) -> Item {
+  opaque
+
+  claim result.bounds == box(file, layout, 0, index)
+
+  start = offset_in(entry(file, layout, index))
+  end = offset_in(entry(file, layout, index + 1))
+  record = if start <= end <= file.size { file[start..end] } else { [] }
+  item_of(box(file, layout, 0, index), entry(file, layout, index), record)
+}
+
+// All the features, in the file's order.
+pub spec fn items_in(file: [u8], layout: Layout) -> [Item] {
+  opaque
+
+  claim result.size == layout.count
+  claim every index in 0..layout.count { result[index] == item_at(file, layout, index) }
+
+  range_list(0, layout.count).map(index => item_at(file, layout, index))
+}
+
+// What a query has to return.
+pub spec fn full_scan(items: [Item], view: Rect) -> [Item] {
+  items.filter(item => item.bounds.touches(view))
+}

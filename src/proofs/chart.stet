@@ -1,0 +1,189 @@
+// Why a walk of the tree finds what a full scan would.
+
+part of chart
+
+// Whether a level has this box, and it touches the view.
+spec fn is_in_view(chart: Chart, view: Rect, level: Level, index: Int) -> Bool {
+  index < chart.layout.level_boxes[level]
+    and model.box(chart.file, chart.layout, level, index).touches(view)
+}
+
+// A full scan of the features that are under a level's boxes, from one of them on.
+spec fn scan_from(chart: Chart, view: Rect, level: Level, from: Int) -> [Item] {
+  decreases level
+
+  if level > 0 { return scan_from(chart, view, level - 1, 16 * from) }
+  full_scan(chart.items()[min(max(from, 0), chart.layout.count)..], view)
+}
+
+// The bits are those of a node's boxes that are in view, from one of them on.
+spec fn are_pending(
+  chart: Chart,
+  view: Rect,
+  level: Level,
+  node: Int,
+  from: Int,
+  slots: u16,
+) -> Bool {
+  16 * node <= from <= 16 * node + 16 and every slot in 0..16 {
+    has_bit(slots, slot)
+      == (16 * node + slot >= from and is_in_view(chart, view, level, 16 * node + slot))
+  }
+}
+
+spec fn ancestor(node: Int, levels_up: Int) -> Int {
+  decreases levels_up
+
+  if levels_up <= 0 { node } else { ancestor(node / 16, levels_up - 1) }
+}
+
+// Each node above the walk's own has been visited up to the slot that leads down to it.
+spec fn is_walk(
+  chart: Chart,
+  view: Rect,
+  level: Level,
+  node: Int,
+  from: Int,
+  pending: [u16; max_levels],
+) -> Bool {
+  chart.layout.has_node(level, node)
+    and (level == 0 or pending[0] == 0)
+    and are_pending(chart, view, level, node, from, pending[level])
+    and every above in level + 1..=chart.layout.root_level {
+      is_past(chart, view, above, ancestor(node, above - level - 1), pending[above])
+    }
+}
+
+spec fn is_past(chart: Chart, view: Rect, level: Level, index: Int, slots: u16) -> Bool {
+  opaque
+
+  are_pending(chart, view, level, index / 16, index + 1, slots)
+}
+
+// Reads the pending slots as one number, with the highest level first. Going down takes a slot from
+// one level and only fills the level below, so it makes this smaller.
+spec fn as_number(pending: [u16; max_levels]) -> Int {
+  var number = 0
+  for level in reverse 0..max_levels { number = (number << 16) + pending[level] }
+  number
+}
+
+spec fn Leaf.is_at(self, chart: Chart, node: Int) -> Bool {
+  boxes_start = 32 + 256 * node
+  entries_start = chart.layout.entries_start + 128 * node
+  node >= 0
+    and boxes_start + 256 <= chart.file.size
+    and @boxes == chart.file[boxes_start..boxes_start + 256]
+    and entries_start <= chart.file.size
+    and @entries == chart.file[entries_start..]
+}
+
+proof fn scan_from_start(chart: Chart, view: Rect, level: Level) {
+  claim scan_from(chart, view, level, 0) == full_scan(chart.items(), view)
+}
+
+proof fn scan_from_end(chart: Chart, view: Rect, level: Level, from: Int) {
+  require level <= chart.layout.root_level, from >= chart.layout.level_boxes[level]
+  decreases level
+  claim scan_from(chart, view, level, from) == []
+
+  if level > 0 { scan_from_end(chart, view, level - 1, 16 * from) }
+}
+
+proof fn scan_finds(chart: Chart, view: Rect, index: Int) {
+  require index >= 0, is_in_view(chart, view, 0, index)
+  claim scan_from(chart, view, 0, index)
+    == [chart.items()[index]] + scan_from(chart, view, 0, index + 1)
+
+  prove chart.items()[index..] == [chart.items()[index]] + chart.items()[index + 1..]
+}
+
+proof fn parent_is_in_view(chart: Chart, view: Rect, level: Level, index: Int) {
+  require level < chart.layout.root_level, index >= 0, is_in_view(chart, view, level, index)
+  claim is_in_view(chart, view, level + 1, index / 16)
+
+  model.parent_covers(chart.file, chart.layout, level, index)
+}
+
+// Nothing in view is under boxes that are out of view.
+proof fn skip(chart: Chart, view: Rect, level: Level, from: Int, to: Int) {
+  require level <= chart.layout.root_level, 0 <= from <= to
+  require every index in from..to { not is_in_view(chart, view, level, index) }
+  decreases level
+  claim scan_from(chart, view, level, from) == scan_from(chart, view, level, to)
+
+  if level > 0 {
+    prove every index in 16 * from..16 * to { not is_in_view(chart, view, level - 1, index) } by {
+      parent_is_in_view(chart, view, level - 1, index)
+    }
+
+    skip(chart, view, level - 1, 16 * from, 16 * to)
+  } else {
+    items = chart.items()
+    (first, end) = (min(from, items.size), min(to, items.size))
+    prove every index in first..end { not items[index].bounds.touches(view) } by {
+      prove not is_in_view(chart, view, 0, index)
+    }
+
+    prove full_scan(items[first..end], view) == []
+    prove items[first..] == items[first..end] + items[end..]
+  }
+}
+
+proof fn skip_to_slot(
+  chart: Chart,
+  view: Rect,
+  level: Level,
+  node: Int,
+  from: Int,
+  slots: u16,
+  slot: Int,
+) {
+  require chart.layout.has_node(level, node), are_pending(chart, view, level, node, from, slots)
+  require 0 <= slot < 16, has_bit(slots, slot), every lower in 0..slot { not has_bit(slots, lower) }
+  claim from <= 16 * node + slot and is_in_view(chart, view, level, 16 * node + slot)
+  claim scan_from(chart, view, level, from) == scan_from(chart, view, level, 16 * node + slot)
+
+  prove every index in from..16 * node + slot { not is_in_view(chart, view, level, index) } by {
+    prove not has_bit(slots, index - 16 * node)
+  }
+
+  skip(chart, view, level, from, 16 * node + slot)
+}
+
+proof fn skip_rest(chart: Chart, view: Rect, level: Level, node: Int, from: Int) {
+  require chart.layout.has_node(level, node), are_pending(chart, view, level, node, from, 0)
+  claim scan_from(chart, view, level, from) == scan_from(chart, view, level, 16 * node + 16)
+
+  prove every index in from..16 * node + 16 { not is_in_view(chart, view, level, index) } by {
+    prove not has_bit(0, index - 16 * node)
+  }
+
+  skip(chart, view, level, from, 16 * node + 16)
+}
+
+// A leaf's own slices have a feature's box and entries, and those are sound.
+proof fn leaf_has_item(chart: Chart, node: Int, leaf: Leaf, slot: Int) {
+  spec index = 16 * node + slot
+  spec entry = model.entry(chart.file, chart.layout, index)
+  spec next = model.entry(chart.file, chart.layout, index + 1)
+  spec start = model.offset_in(entry)
+  spec points_end = start + 8 * model.point_count_in(entry)
+  spec end = model.offset_in(next)
+  spec item = chart.items()[index]
+
+  require leaf.is_at(chart, node), 0 <= slot < 16, index < chart.layout.count
+
+  claim 8 * slot + 16 <= leaf.entries.size
+  claim model.u64_at(leaf.entries, 8 * slot) == entry
+    and model.u64_at(leaf.entries, 8 * slot + 8) == next
+  claim points_end <= end <= chart.file.size and format.kinds.get(model.kind_in(entry)) == item.kind
+  claim item.bounds == model.edges_at(leaf.boxes, 4 * slot) and item.bounds.is_upright()
+  claim item.line == points_in(chart.file[start..points_end])
+    and item.bytes == chart.file[points_end..end]
+
+  prove model.is_sound_feature(chart.file, chart.layout, index)
+  unfold model.is_sound_record(chart.file, item.bounds, entry, end)
+  unfold model.item_at(chart.file, chart.layout, index)
+  model.box_is_upright(chart.file, chart.layout, 0, index)
+}
