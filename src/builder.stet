@@ -5,8 +5,9 @@ import ./deal { deal }
 import ./format { Kind }
 import ./geometry { Point, Rect }
 import ./hilbert
+import ./model { Item, dot, edges, extent, hull }
 import ./pack { pack }
-import ./pile { Pile }
+import ./pile { Pile, items_of }
 
 // Shorter pieces have tighter boxes, so less is drawn outside the view, but they take more room.
 const segments_per_piece = 32
@@ -26,17 +27,33 @@ pub type Builder {
   sample: List<u64> = [],
   part_size: Size = 10 << 20,
 }
+  claim @part_size > 0
+  claim @full_piles.size == 0 or (@pile.count > 0 and @sample.size > 0)
 
 const features_per_sample = 256
 
-pub fn Builder.new() -> Builder { Builder {} }
+// All the features that have been added, in order.
+pub spec fn Builder.items(self) -> [Item] { items_of(@full_piles) + @pile.items }
+
+pub fn Builder.new() -> Builder {
+  claim result.items() == []
+
+  Builder {}
+}
 
 // Adds a feature. The bytes can be anything, and a query returns them as they are.
 pub fn Builder.add(edit self, kind: Kind, bounds: Rect, bytes: [u8]) {
+  claim @items() == (old self).items() + [Item { kind, bounds: edges(bounds), line: [], bytes }]
+
   @push(kind, bounds, [], bytes)
 }
 
 inline fn Builder.push(edit self, kind: Kind, bounds: Rect, line: [Point], bytes: [u8]) {
+  spec item = Item { kind, bounds: edges(bounds), line, bytes }
+
+  proved require item.is_sound() and line.size <= 255
+  claim @items() == (old self).items() + [item]
+
   if @pile.size() >= @part_size {
     @full_piles.push(replace(edit @pile, Pile.with_room(@part_size)))
   }
@@ -49,20 +66,69 @@ inline fn Builder.push(edit self, kind: Kind, bounds: Rect, line: [Point], bytes
 // before it ends, and is a feature with its own copy of the bytes.
 pub fn Builder.add_contour(edit self, line: [Point], bytes: [u8]) fails EmptyContour {
   claim fails == line.is_empty()
+  claim @items() == (old self).items() + if succeeds { pieces(line, bytes) } else { [] }
 
   if line.is_empty() { fail EmptyContour {} }
 
   // A single point has no segments, but is still a piece.
   for first in 0..max(line.size - 1, 1) by segments_per_piece {
+    invariant @items() == (old self).items() + pieces(line, bytes)[..first / 32]
+
     @add_piece(line[first..min(first + segments_per_piece + 1, line.size)], bytes)
+  }
+}
+
+spec fn contour(line: [Point], bytes: [u8]) -> Item {
+  require line.size > 0
+
+  Item { kind: :contour, bounds: extent(line), line, bytes }
+}
+
+// The features that a contour is split into.
+pub spec fn pieces(line: [Point], bytes: [u8]) -> [Item] {
+  require line.size > 0
+
+  count = max((line.size + 30) / 32, 1)
+  range_list(0, count).map(n => contour(line[32 * n..min(32 * n + 33, line.size)], bytes))
+}
+
+// Each segment is in a piece, and any view that touches the segment's box touches that piece's.
+pub proof fn pieces_leave_no_gap(line: [Point], bytes: [u8], segment: Int, view: Rect) {
+  require 0 <= segment < line.size - 1
+  claim pieces(line, bytes).get(segment / 32) is some(piece)
+    and piece.line.get(segment % 32) == line[segment]
+    and piece.line.get(segment % 32 + 1) == line[segment + 1]
+    and (piece.bounds.touches(view)
+      or not dot(line[segment]).join(dot(line[segment + 1])).touches(view))
+
+  points = pieces(line, bytes)[segment / 32].line
+  model.hull_covers(points.map(dot), points.size)
+  prove extent(points).covers(dot(points[segment % 32]))
+    and extent(points).covers(dot(points[segment % 32 + 1]))
+}
+
+// The pieces have no other segments, and none twice.
+pub proof fn pieces_add_nothing(line: [Point], bytes: [u8]) {
+  require line.size > 0
+  claim pieces(line, bytes).sum(piece => piece.line.size - 1) == line.size - 1
+
+  all = pieces(line, bytes)
+  prove every n in 0..=all.size {
+    all[..n].sum(piece => piece.line.size - 1) == min(32 * n, line.size - 1)
   }
 }
 
 simd fn Builder.add_piece(edit self, piece: [Point], bytes: [u8]) {
   require 1 <= piece.size <= segments_per_piece + 1
+  claim @items() == (old self).items() + [contour(piece, bytes)]
 
   var bounds = Rect.at(piece[0])
-  for point in piece { bounds = bounds.union(Rect.at(point)) }
+  for n, point in piece {
+    invariant edges(bounds) == hull(piece.map(dot), max(n, 1))
+
+    bounds = bounds.union(Rect.at(point))
+  }
+
   @push(:contour, bounds, piece, bytes)
 }
 

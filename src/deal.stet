@@ -1,9 +1,12 @@
 // Deals features out into parts, each of which has one stretch of the Hilbert curve. The parts can
 // then be sorted separately, on all cores and in the cache.
 
+part proofs/deal
+
 import parallel
+import ./model { Item, at_position, is_reordering }
 import ./pack { parts_at_once }
-import ./pile { Pile }
+import ./pile { Pile, all_precede, are_in_order, has_each_item, items_of }
 
 // A larger chart has larger parts.
 const part_bits = 8
@@ -12,47 +15,125 @@ const max_parts = 1 << part_bits
 // Returns the parts in the curve's order. Within each, features stay in the order that they came.
 // The sample is some of their positions, and decides only how even the parts are.
 pub fn deal(take piles: List<Pile>, sample: [u64], part_size: Size) -> List<Pile> {
+  proved require part_size > 0 and piles.size > 0 and piles[piles.size - 1].count > 0
+  claim is_reordering(items_of(result), items_of(piles))
+  claim are_in_order(result)
+
+  spec given = piles
   part_count =
     min(piles.sum(pile => pile.size()).ceil_div(part_size).round_up(parts_at_once), max_parts)
   borders = borders_of(sample, part_count)
 
-  // A hand is the offsets of a pile's features for one part. They're small, since a pile takes no
-  // more features once it's as large as a part.
-  hands = parallel.map(piles, pile => {
-    var offsets = List.filled_by(part_count, _ => List<u32>())
-    pile.each_position((at, position) => offsets[part_at(borders, position)].push(u32(at)))
-    offsets
-  })
+  hands = parallel.map(piles, pile => hands_of(pile, borders, part_count))
 
   // Each pile is freed once it's dealt, so the features are never held twice.
   var parts = List.filled_by(part_count, _ => Pile.with_room(part_size))
   for n, edit pile in piles {
-    parts.parallel_each((number, edit part) => copy_all(edit part, pile, hands[n][number]))
+    invariant parts.size == part_count and piles.size == given.size
+    invariant every later in n..piles.size { piles[later] == given[later] }
+    invariant every number in 0..part_count {
+      parts[number].items == share(items_of(given[..n]), borders, number)
+    }
+
+    prove are_hands(hands[n], pile, borders)
+    add_hands(edit parts, pile, hands[n], proof_only(borders))
+    prove items_of(given[..n + 1]) == items_of(given[..n]) + pile.items
     pile = Pile.new()
   }
 
+  proof shares_lose_nothing(parts, items_of(given), borders)
+  proof shares_are_in_order(parts, items_of(given), borders)
   parts
+}
+
+// A hand is the offsets of a pile's features for one part. They're small, since a pile takes no
+// more features once it's as large as a part.
+fn hands_of(pile: Pile, borders: [u64; max_parts], part_count: Size) -> List<List<u32>> {
+  proved require are_borders(borders, part_count)
+  claim result.size == part_count and are_hands(result, pile, borders)
+
+  var hands = List.filled_by(part_count, _ => List<u32>())
+  spec var done = 0
+  proof has_each_item(pile)
+  pile.each_position((at, position) => {
+    invariant 0 <= done <= pile.count and at == pile.offset(done) and hands.size == part_count
+    invariant every number in 0..part_count {
+      is_hand(hands[number], pile, share(pile.items[..done], borders, number))
+    }
+
+    prove done < pile.count
+      and pile.has_item(at)
+      and pile.item(at) == pile.items[done]
+      and position == pile.items[done].position()
+    spec before = hands
+    hands[part_at(borders, position)].push(u32(at))
+    prove every number in 0..part_count {
+      is_hand(hands[number], pile, share(pile.items[..done + 1], borders, number))
+    } by {
+      share_grows(pile.items, done, borders, number)
+      prove is_hand(before[number], pile, share(pile.items[..done], borders, number))
+    }
+
+    spec done += 1
+  })
+
+  hands
+}
+
+fn add_hands(
+  edit parts: [Pile],
+  pile: Pile,
+  hands: [List<u32>],
+  borders: ProofOnly<[u64; max_parts]>,
+) {
+  proved require hands.size == parts.size and are_hands(hands, pile, borders)
+  claim every number in 0..parts.size {
+    parts[number].items == (old parts)[number].items + share(pile.items, borders, number)
+  }
+
+  parts.parallel_each((number, edit part) => {
+    invariant every done in 0..number {
+      parts[done].items == (old parts)[done].items + share(pile.items, borders, done)
+    }
+
+    invariant every later in number..parts.size { parts[later].items == (old parts)[later].items }
+
+    copy_all(edit part, pile, hands[number])
+  })
 }
 
 // A part has the positions that are above its border, up to and including the next one.
 fn borders_of(sample: [u64], part_count: Size) -> [u64; max_parts] {
-  require not sample.is_empty(), part_count <= max_parts
+  require not sample.is_empty(), 1 <= part_count <= max_parts
+  claim are_borders(result, part_count)
 
   sorted = sample.sorted()
   var borders = [u64.max_value(); max_parts]
-  for part in 1..part_count { borders[part] = sorted[part * sorted.size / part_count] }
+  for part in 1..part_count {
+    invariant every later in part..max_parts { borders[later] == u64.max_value() }
+
+    borders[part] = sorted[part * sorted.size / part_count]
+  }
+
   borders
 }
 
 // This is a binary search with no branches.
 inline fn part_at(borders: [u64; max_parts], position: u64) -> Size {
+  claim result == search(borders, position, 0, 128)
+
   var part = 0
   for bit in reverse 0..part_bits { part += Int(borders[part + (1 << bit)] < position) << bit }
   part
 }
 
 fn copy_all(edit part: Pile, pile: Pile, offsets: [u32]) {
+  proved require every at in offsets { pile.has_item(at) }
+  claim part.items == old part.items + offsets.map(at => pile.item(at))
+
   for n, at in offsets {
+    invariant part.items == old part.items + offsets[..n].map(done => pile.item(done))
+
     if offsets.get(n + 8) is some(later) { pile.prefetch(later) }
     part.push_from(pile, at)
   }

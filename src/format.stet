@@ -16,7 +16,7 @@
 import crc
 import masks
 import ./geometry { Rect }
-import ./model { edges, edges_at }
+import ./model { edges, edges_at, kind_in, offset_in, point_count_in }
 import ./points { point_size }
 
 pub const magic = "SEACHART"
@@ -182,6 +182,9 @@ pub fn load_box(file: [u8], at: Size) -> Rect? {
 // Returns the u64 that's stored for a feature.
 pub fn entry(record_at: Size, kind: Kind, points: u8) -> u64 {
   require record_at < max_file_size
+  claim offset_in(result) == record_at
+    and kind_in(result) == Int(kind)
+    and point_count_in(result) == points
 
   u64(record_at) | (u64(Int(kind)) << 48) | (u64(points) << 56)
 }

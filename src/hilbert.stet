@@ -16,6 +16,9 @@ type Step = u16 where it < 1024
 const steps: List<Step> = List.filled_by(1024, i => step(i >> 8, (i >> 4) & 15, i & 15))
 
 pub fn position(point: Point) -> u64 {
+  claim never panics
+  claim terminates
+
   x = Int(point.x) - i32.min_value()
   y = Int(point.y) - i32.min_value()
   var found = u64(0), orientation = 0

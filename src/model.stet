@@ -6,6 +6,7 @@
 
 import ./format { Kind, Layout, Level }
 import ./geometry { Point, Rect }
+import ./hilbert
 
 // Four numbers that should be a box, but may be inside out.
 pub spec data Edges { min_x: Int, min_y: Int, max_x: Int, max_y: Int }
@@ -241,6 +242,31 @@ pub spec fn stated_layout(file: [u8]) -> Layout { Layout.new(Int(min(u64_at(file
 // A feature, as it's added and as it's found.
 pub spec data Item { kind: Kind, bounds: Edges, line: List<Point>, bytes: List<u8> }
 
+// The number of bytes in a feature's record.
+pub spec fn Item.size(self) -> Int { 8 * @line.size + @bytes.size }
+
+// Only a contour has points, and then its box is the smallest that has them all.
+pub spec fn Item.is_sound(self) -> Bool {
+  opaque
+
+  @bounds.is_upright() and (@line.size == 0 or (@kind == :contour and @bounds == extent(@line)))
+}
+
+// Where a feature's centre is on the curve. This is the one place where the model calls the code.
+pub spec fn Item.position(self) -> u64 {
+  opaque
+
+  hilbert.position(Point {
+    x: i32.wrap((@bounds.min_x + @bounds.max_x) >> 1),
+    y: i32.wrap((@bounds.min_y + @bounds.max_y) >> 1),
+  })
+}
+
+// An entry has a known kind, and its record has room for its points.
+pub spec fn fits(entry: u64, record: [u8]) -> Bool {
+  kind_in(entry) <= 2 and 8 * point_count_in(entry) <= record.size
+}
+
 // The feature that has this box, entry and record.
 pub spec fn item_of(bounds: Edges, entry: u64, record: [u8]) -> Item {
   points_size = min(8 * point_count_in(entry), record.size)
@@ -280,4 +306,31 @@ pub spec fn items_in(file: [u8], layout: Layout) -> [Item] {
 // What a query has to return.
 pub spec fn full_scan(items: [Item], view: Rect) -> [Item] {
   items.filter(item => item.bounds.touches(view))
+}
+
+// Order.
+
+pub spec fn at_position(items: [Item], position: u64) -> [Item] {
+  items.filter(item => item.position() == position)
+}
+
+// The two lists have the same features at each position on the curve, in the same order.
+pub spec fn is_reordering(items: [Item], original: [Item]) -> Bool {
+  every position: u64 {
+    at_position(items, position) == at_position(original, position)
+  }
+}
+
+pub proof fn reordering_keeps_each(items: [Item], original: [Item]) {
+  require is_reordering(items, original)
+  claim is_permutation(items, original)
+
+  prove every item in items + original { items.count_of(item) == original.count_of(item) } by {
+    all_at_its_position(items, item)
+    all_at_its_position(original, item)
+  }
+}
+
+proof fn all_at_its_position(items: [Item], item: Item) {
+  claim at_position(items, item.position()).count_of(item) == items.count_of(item)
 }

@@ -4,18 +4,33 @@
 // file, except that it has the record's size in place of its offset. So a feature moves with one
 // copy, and a pile is one block of memory, which can be given back as soon as it's been packed.
 
+part proofs/pile
+
 import ./format { Kind, entry_size }
 import ./geometry { Point, Rect }
 import ./hilbert
+import ./model { Edges, Item, edges, i32_at, offset_in, u64_at }
 import ./points { point_size }
 
 const entry_at = 16
 const header_size = entry_at + entry_size
 
 // A feature is known by its offset in `bytes`.
-pub type Pile { bytes: List<u8> = [], pub readonly count: Size = 0 }
+pub type Pile {
+  bytes: List<u8> = [],
+  pub readonly count: Size = 0,
+  pub readonly items: ProofOnly<List<Item>> = proof_only([]),
+  pub readonly offsets: ProofOnly<List<Int>> = proof_only([]),
+}
+  claim @items.size == @count and @offsets.size == @count
+  claim are_stored(@bytes, @offsets, @items)
+  claim @bytes.size == header_size * @count + @items.sum(item => item.size())
 
-pub fn Pile.new() -> Pile { Pile {} }
+pub fn Pile.new() -> Pile {
+  claim result.items == []
+
+  Pile {}
+}
 
 // The allocator gives a block of this size back to the system when it's freed, and keeps a smaller
 // one for itself. Room that's never used takes no memory.
@@ -23,6 +38,8 @@ const returned_block_size = 32 << 20
 
 // Returns an empty pile that's expected to grow to about this size.
 pub fn Pile.with_room(size: Size) -> Pile {
+  claim result.items == []
+
   var pile = Pile {}
   pile.bytes.reserve_exact(min(4 * size, returned_block_size))
   pile
@@ -30,31 +47,65 @@ pub fn Pile.with_room(size: Size) -> Pile {
 
 pub fn Pile.size(self) -> Size { @bytes.size }
 
-pub fn Pile.records_size(self) -> Size { @bytes.size - @count * header_size }
+pub fn Pile.records_size(self) -> Size {
+  claim result == @items.sum(item => item.size())
+
+  @bytes.size - @count * header_size
+}
 
 pub inline fn Pile.push(edit self, kind: Kind, bounds: Rect, line: [Point], bytes: [u8]) {
+  spec item = Item { kind, bounds: edges(bounds), line, bytes }
+
+  proved require item.is_sound() and line.size <= 255
+  claim @items == old @items + [item] and @offsets == old @offsets + [old @size()]
+
+  header = header_of(kind, bounds, line.size, bytes.size)
+  spec before = @bytes
+  @bytes.extend(header)
+  points.put_points(edit @bytes, line)
+  spec point_bytes = @bytes[before.size + header_size..]
+  @bytes.extend(bytes)
+  spec stored = @bytes[before.size..]
+  prove stored == header + point_bytes + bytes and @bytes == before + stored
+  proof reads_back(header, point_bytes, item)
+  proof one_more(before, @offsets, @items, stored, item)
+  @offsets = proof_only(@offsets + [before.size])
+  @items = proof_only(@items + [item])
+  @count += 1
+}
+
+inline fn header_of(kind: Kind, bounds: Rect, point_count: Size, size: Size) -> [u8; header_size] {
+  proved require point_count <= 255
+  claim bounds_in(result) == edges(bounds)
+  claim u64_at(result, entry_at)
+    == format.entry(point_count * point_size + size, kind, u8(point_count))
+
   var header = [u8(0); header_size]
   for n, edge in [bounds.min_x, bounds.min_y, bounds.max_x, bounds.max_y] {
     header.store_le32(4 * n, u32.wrap(edge))
   }
 
-  header.store_le64(
-    entry_at,
-    format.entry(line.size * point_size + bytes.size, kind, u8(line.size)),
-  )
-  @bytes.extend(header)
-  points.put_points(edit @bytes, line)
-  @bytes.extend(bytes)
-  @count += 1
+  header.store_le64(entry_at, format.entry(point_count * point_size + size, kind, u8(point_count)))
+  header
 }
 
 // Copies in a feature of another pile.
 pub inline fn Pile.push_from(edit self, other: Pile, at: Size) {
+  proved require other.has_item(at)
+  claim @items == old @items + [other.item(at)]
+
+  spec before = @bytes
   @bytes.extend(other.bytes[at..other.end_of(at)])
+  proof one_more(before, @offsets, @items, stored_at(other.bytes, at), other.item(at))
+  @offsets = proof_only(@offsets + [before.size])
+  @items = proof_only(@items + [other.item(at)])
   @count += 1
 }
 
 pub inline fn Pile.bounds(self, at: Size) -> Rect {
+  proved require @has_item(at)
+  claim edges(result) == @item(at).bounds
+
   box = @bytes[at..][..entry_at]
   Rect {
     min_x: i32.wrap(box.load_le32(0)),
@@ -68,7 +119,12 @@ pub inline fn Pile.entry(self, at: Size) -> u64 { @bytes.load_le64(at + entry_at
 
 pub inline fn Pile.record(self, at: Size) -> [u8] { @bytes[at + header_size..@end_of(at)] }
 
-inline fn Pile.end_of(self, at: Size) -> Size { at + header_size + format.record_start(@entry(at)) }
+inline fn Pile.end_of(self, at: Size) -> Size {
+  proved require @has_item(at)
+  claim result == at + header_size + @item(at).size() and result <= @size()
+
+  at + header_size + format.record_start(@entry(at))
+}
 
 // Asks for a feature to be fetched from memory, or its first 256 bytes.
 pub inline fn Pile.prefetch(self, at: Size) {
@@ -76,11 +132,24 @@ pub inline fn Pile.prefetch(self, at: Size) {
 }
 
 // Visits each feature in order, with its offset and the Hilbert position of its centre.
-pub inline fn Pile.each_position(self, visit: fn(Size, u64)) {
+pub inline fn Pile.each_position(self, visit: fn(Int, u64)) {
   var at: Size = 0
+  spec var done = 0
   while at < @bytes.size {
+    invariant 0 <= done <= @count and at == @offset(done)
+    decreases @count - done
+
+    proof has_each_item(self)
     @prefetch(at + 4096)
-    visit(at, hilbert.position(@bounds(at).centre()))
+    visit(at, @position(at))
     at = @end_of(at)
+    spec done += 1
   }
+}
+
+inline fn Pile.position(self, at: Size) -> u64 {
+  proved require @has_item(at)
+  claim result == @item(at).position()
+
+  hilbert.position(@bounds(at).centre())
 }

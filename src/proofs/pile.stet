@@ -1,0 +1,136 @@
+// How a pile's bytes hold its features.
+
+part of pile
+
+// Whether a feature starts at this offset.
+pub spec fn Pile.has_item(self, at: Int) -> Bool { is_stored(stored_at(@bytes, at)) }
+
+pub spec fn Pile.item(self, at: Int) -> Item { item_in(stored_at(@bytes, at)) }
+
+// The bytes of the feature at this offset, or none at all if they'd run past the end.
+spec fn stored_at(bytes: [u8], at: Int) -> [u8] {
+  end = at + header_size + offset_in(u64_at(bytes, at + entry_at))
+  if 0 <= at and end <= bytes.size { bytes[at..end] } else { [] }
+}
+
+spec fn bounds_in(stored: [u8]) -> Edges {
+  Edges {
+    min_x: i32_at(stored, 0),
+    min_y: i32_at(stored, 4),
+    max_x: i32_at(stored, 8),
+    max_y: i32_at(stored, 12),
+  }
+}
+
+spec fn item_in(stored: [u8]) -> Item {
+  opaque
+
+  claim result.bounds == bounds_in(stored)
+
+  model.item_of(
+    bounds_in(stored),
+    u64_at(stored, entry_at),
+    stored[min(header_size, stored.size)..],
+  )
+}
+
+// These bytes are exactly one sound feature.
+spec fn is_stored(stored: [u8]) -> Bool {
+  opaque
+
+  claim if result { stored.size == header_size + item_in(stored).size() }
+
+  entry = u64_at(stored, entry_at)
+  stored.size == header_size + offset_in(entry)
+    and model.fits(entry, stored[header_size..])
+    and item_in(stored).is_sound()
+}
+
+// The features are at these offsets, and follow one another from the start to the end.
+spec fn are_stored(bytes: [u8], offsets: [Int], items: [Item]) -> Bool {
+  offsets.size == items.size
+    and (offsets.get(0) else bytes.size) == 0
+    and every n in 0..items.size {
+      is_stored_between(bytes, offsets[n], offsets.get(n + 1) else bytes.size, items[n])
+    }
+}
+
+spec fn is_stored_between(bytes: [u8], at: Int, end: Int, item: Item) -> Bool {
+  opaque
+
+  stored = stored_at(bytes, at)
+  is_stored(stored) and item_in(stored) == item and end == at + stored.size
+}
+
+proof fn one_more(bytes: [u8], offsets: [Int], items: [Item], stored: [u8], item: Item) {
+  require are_stored(bytes, offsets, items), is_stored(stored), item_in(stored) == item
+  require bytes.size + stored.size <= 1 << 48
+  claim are_stored(bytes + stored, offsets + [bytes.size], items + [item])
+
+  prove every n in 0..items.size {
+    is_stored_between(bytes + stored, offsets[n], offsets.get(n + 1) else bytes.size, items[n])
+  } by {
+    stays_stored(bytes, stored, offsets[n], offsets.get(n + 1) else bytes.size, items[n])
+  }
+
+  prove u64_at(bytes + stored, bytes.size + entry_at) == u64_at(stored, entry_at)
+  prove stored_at(bytes + stored, bytes.size) == stored
+  prove is_stored_between(bytes + stored, bytes.size, bytes.size + stored.size, item)
+}
+
+proof fn stays_stored(bytes: [u8], more: [u8], at: Int, end: Int, item: Item) {
+  require is_stored_between(bytes, at, end, item), bytes.size + more.size <= 1 << 48
+  claim is_stored_between(bytes + more, at, end, item)
+
+  prove 0 <= at and at + header_size <= bytes.size
+  prove u64_at(bytes + more, at + entry_at) == u64_at(bytes, at + entry_at)
+  prove stored_at(bytes + more, at) == stored_at(bytes, at)
+}
+
+// What `push` writes is the feature that it was given.
+proof fn reads_back(header: [u8], point_bytes: [u8], item: Item) {
+  spec entry = u64_at(header, entry_at)
+  spec stored = header + point_bytes + item.bytes
+
+  require header.size == header_size, stored.size <= 1 << 48, item.is_sound()
+  require bounds_in(header) == item.bounds, offset_in(entry) == item.size()
+  require model.kind_in(entry) == Int(item.kind), model.point_count_in(entry) == item.line.size
+  require point_bytes.size == 8 * item.line.size, model.points_in(point_bytes) == item.line
+
+  claim is_stored(stored) and item_in(stored) == item
+
+  prove bounds_in(stored) == item.bounds and u64_at(stored, entry_at) == entry
+  prove stored[header_size..][..point_bytes.size] == point_bytes
+  prove stored[header_size..][point_bytes.size..] == item.bytes
+  prove item_in(stored) == item
+}
+
+// The features of several piles, in order.
+pub spec fn items_of(piles: [Pile]) -> [Item] { piles.flat_map(pile => pile.items) }
+
+// Where a feature starts, or after the last one, where the pile ends.
+pub spec fn Pile.offset(self, n: Int) -> Int { @offsets.get(n) else @bytes.size }
+
+pub proof fn has_each_item(pile: Pile) {
+  claim pile.offset(0) == 0
+  claim every n in 0..pile.count {
+    at = pile.offsets[n]
+    0 <= at < pile.size()
+      and pile.has_item(at)
+      and pile.item(at) == pile.items[n]
+      and pile.offset(n + 1) == at + header_size + pile.items[n].size()
+  }
+}
+
+// Every feature of a part comes before those of the later parts, on the Hilbert curve.
+pub spec fn are_in_order(parts: [Pile]) -> Bool {
+  every later in 0..parts.size {
+    every earlier in 0..later { all_precede(parts[earlier].items, parts[later].items) }
+  }
+}
+
+pub spec fn all_precede(earlier: [Item], later: [Item]) -> Bool {
+  every first in earlier {
+    every second in later { first.position() < second.position() }
+  }
+}
