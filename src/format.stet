@@ -192,6 +192,8 @@ pub fn entry(record_at: Size, kind: Kind, points: u8) -> u64 {
 // Returns the entry of a record that has moved to this offset.
 pub fn moved(word: u64, record_at: Size) -> u64 {
   require record_at < max_file_size
+  claim offset_in(result) == record_at
+  claim kind_in(result) == kind_in(word) and point_count_in(result) == point_count_in(word)
 
   (word - word % max_file_size) | u64(record_at)
 }

@@ -334,3 +334,9 @@ pub proof fn reordering_keeps_each(items: [Item], original: [Item]) {
 proof fn all_at_its_position(items: [Item], item: Item) {
   claim at_position(items, item.position()).count_of(item) == items.count_of(item)
 }
+
+// These are the original features in Hilbert order, and any that tie are in the order that they
+// had.
+pub spec fn is_hilbert_sort(items: [Item], original: [Item]) -> Bool {
+  is_reordering(items, original) and items.sorted((a, b) => a.position() < b.position())
+}

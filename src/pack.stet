@@ -1,16 +1,27 @@
 // Sorts features into Hilbert order, and writes them out as a chart file.
 
+part proofs/pack
+
 import parallel
 import ./checksum
 import ./format { Layout, node_slots }
 import ./geometry { Rect }
-import ./pile { Pile }
+import ./model { Item, at_position, edges, is_hilbert_sort, is_reordering, offset_in }
+import ./pile { Pile, has_each_item, has_parts }
 
 // These parts are in memory twice for a moment, so more would cost memory.
 pub const parts_at_once = 4
 
 // What the index needs to know of a feature.
-data Indexed { bounds: Rect, entry: u64 }
+type Indexed { bounds: Rect, entry: u64, record: ProofOnly<List<u8>> }
+  claim model.fits(@entry, @record) and model.item_of(edges(@bounds), @entry, @record).is_sound()
+
+inline fn Indexed.new(bounds: Rect, entry: u64, _record: [u8]) -> Indexed {
+  proved require model.fits(entry, _record)
+    and model.item_of(edges(bounds), entry, _record).is_sound()
+
+  Indexed { bounds, entry, record: proof_only(_record) }
+}
 
 // Every feature of a part has to come before those of the next, on the Hilbert curve.
 pub fn pack(take parts: List<Pile>) -> List<u8> {
@@ -22,10 +33,7 @@ pub fn pack(take parts: List<Pile>) -> List<u8> {
   var file = List.filled(starts[parts.size], u8(0)), stored: Size = 0, leaves = List<Rect>()
   for first in 0..parts.size by parts_at_once {
     end = min(first + parts_at_once, parts.size)
-    indexed = parallel.map_parts(edit file, starts[first..end + 1], (n, edit records) => {
-      store_records(edit records, starts[first + n], parts[first + n])
-    })
-
+    indexed = store_parts(edit file, starts[first..end + 1], parts[first..end])
     for edit part in parts[first..end] { part = Pile.new() }
     for features in indexed {
       store_features(edit file, layout, stored, features, edit leaves)
@@ -39,35 +47,85 @@ pub fn pack(take parts: List<Pile>) -> List<u8> {
   file
 }
 
+// Stores the records of a few parts at once, each between its start and the next.
+fn store_parts(edit file: [u8], starts: [Int], parts: [Pile]) -> List<List<Indexed>> {
+  proved require are_starts(starts, parts, file.size)
+  claim result.size == parts.size and file[..starts[0]] == (old file)[..starts[0]]
+  claim every n in 0..parts.size {
+    is_stored_part(file[starts[n]..starts[n + 1]], starts[n], result[n], parts[n])
+  }
+
+  parallel.map_parts(edit file, starts, (n, edit records) => {
+    store_records(edit records, starts[n], parts[n])
+  })
+}
+
 // Fills a stretch of the file with a part's records, and returns its features in the same order.
 fn store_records(edit records: [u8], records_at: Size, part: Pile) -> List<Indexed> {
+  proved require records.size == part.items.sum(item => item.size())
+  claim is_stored_part(records, records_at, result, part)
+
   order = hilbert_order(part)
+  spec items = ranked_items(order, part)
+  proof model.reordering_keeps_each(items, part.items)
+  proof permutation_sum(items, part.items, item => item.size())
   var filled: Size = 0
-  List.filled_by(order.size, n => {
+  spec var done = List<Indexed>()
+  features = List.filled_by(order.size, n => {
+    invariant done.size == n and items_in(done) == items[..n]
+    invariant filled == items[..n].sum(item => item.size()) and filled <= records.size
+    invariant are_placed(records[..filled], records_at, done)
+
     if order.get(n + 8) is some(later) { part.prefetch(later.at) }
     at = order[n].at
+    proof has_parts(part, at)
     record = part.record(at)
+    spec before = records[..filled]
     records[filled..filled + record.size].copy_from(record)
     entry = format.moved(part.entry(at), records_at + filled)
     filled += record.size
-    Indexed { bounds: part.bounds(at), entry }
+    feature = Indexed.new(part.bounds(at), entry, record)
+    prove feature.item() == items[n]
+    prove records[..filled] == before + record
+    prove are_placed(record, records_at + before.size, [feature])
+    proof placed_end_to_end(before, record, records_at, done, [feature])
+    spec done.push(feature)
+    feature
   })
+
+  prove features == done
+  features
 }
 
 type Ranked { key: Int, at: Size }
 
 fn hilbert_order(part: Pile) -> List<Ranked> {
+  claim every ranked in result { part.has_item(ranked.at) }
+  claim is_hilbert_sort(ranked_items(result, part), part.items)
+
   var order = List<Ranked>()
   order.reserve_exact(part.count)
+  proof has_each_item(part)
+  part.each_position((at, position) => {
+    invariant order.size <= part.count and at == part.offset(order.size)
+    invariant every n in 0..order.size {
+      order[n].at == part.offsets[n] and order[n].key == part.items[n].position() - (1 << 63)
+    }
 
-  // Flipping the top bit fits a position in an Int, and keeps the order.
-  part.each_position((at, position) => order.push(Ranked {
-    key: Int.wrap(position ^ (u64(1) << 63)),
-    at,
-  }))
+    order.push(Ranked { key: key_of(position), at })
+  })
 
+  spec unsorted = order
   order.sort_by_int(ranked => ranked.key)
+  proof sort_keeps_each(order, unsorted, part)
   order
+}
+
+// Flipping the top bit fits a position in an Int, and keeps the order.
+inline fn key_of(position: u64) -> Int {
+  claim result == position - (1 << 63)
+
+  Int.wrap(position ^ (u64(1) << 63))
 }
 
 // Stores the boxes and entries of the features from `first` on, and keeps the union of each leaf.

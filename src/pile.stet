@@ -117,7 +117,11 @@ pub inline fn Pile.bounds(self, at: Size) -> Rect {
 
 pub inline fn Pile.entry(self, at: Size) -> u64 { @bytes.load_le64(at + entry_at) }
 
-pub inline fn Pile.record(self, at: Size) -> [u8] { @bytes[at + header_size..@end_of(at)] }
+pub inline fn Pile.record(self, at: Size) -> [u8] {
+  proved require @has_item(at)
+
+  @bytes[at + header_size..@end_of(at)]
+}
 
 inline fn Pile.end_of(self, at: Size) -> Size {
   proved require @has_item(at)

@@ -134,3 +134,14 @@ pub spec fn all_precede(earlier: [Item], later: [Item]) -> Bool {
     every second in later { first.position() < second.position() }
   }
 }
+
+// A feature's box, entry and record are all that there is to it.
+pub proof fn has_parts(pile: Pile, at: Size) {
+  require pile.has_item(at)
+  claim pile.item(at) == model.item_of(pile.item(at).bounds, pile.entry(at), pile.record(at))
+  claim model.fits(pile.entry(at), pile.record(at)) and pile.item(at).is_sound()
+  claim pile.record(at).size == pile.item(at).size()
+
+  stored = stored_at(pile.bytes, at)
+  prove pile.entry(at) == u64_at(stored, entry_at) and pile.record(at) == stored[header_size..]
+}

@@ -1,0 +1,165 @@
+// Why the file that's packed is sound, and has the features that were added.
+
+part of pack
+
+// Sorting.
+
+spec fn ranked_items(order: [Ranked], part: Pile) -> [Item] {
+  order.map(ranked => part.item(ranked.at))
+}
+
+spec fn is_ranked(ranked: Ranked, part: Pile) -> Bool {
+  part.has_item(ranked.at) and ranked.key == part.item(ranked.at).position() - (1 << 63)
+}
+
+spec fn with_key(order: [Ranked], key: Int) -> [Ranked] {
+  order.filter(ranked => ranked.key == key)
+}
+
+proof fn sort_keeps_each(order: [Ranked], unsorted: [Ranked], part: Pile) {
+  require unsorted.size == part.count
+  require every n in 0..part.count {
+    unsorted[n].at == part.offsets[n] and unsorted[n].key == part.items[n].position() - (1 << 63)
+  }
+
+  require order.sorted((a, b) => a.key < b.key),
+    keeps_ties(order, unsorted, (a, b) => a.key < b.key)
+  claim every ranked in order { part.has_item(ranked.at) }
+  claim is_hilbert_sort(ranked_items(order, part), part.items)
+
+  has_each_item(part)
+  prove every ranked in unsorted { is_ranked(ranked, part) }
+  permutation_all(order, unsorted, ranked => is_ranked(ranked, part))
+  prove ranked_items(unsorted, part) == part.items
+  prove every later in 0..part.count {
+    every earlier in 0..later { part.offsets[earlier] < part.offsets[later] }
+  }
+
+  prove every position: u64 {
+    at_position(ranked_items(order, part), position) == at_position(part.items, position)
+  } by {
+    ties_stay(order, unsorted, position - (1 << 63))
+    key_is_position(order, part, position)
+    key_is_position(unsorted, part, position)
+  }
+}
+
+proof fn ties_stay(order: [Ranked], unsorted: [Ranked], key: Int) {
+  require keeps_ties(order, unsorted, (a, b) => a.key < b.key)
+  require every later in 0..unsorted.size {
+    every earlier in 0..later { unsorted[earlier].at < unsorted[later].at }
+  }
+
+  claim with_key(order, key) == with_key(unsorted, key)
+
+  prove every later in 0..order.size {
+    every earlier in 0..later {
+      order[earlier].key != order[later].key or order[earlier].at < order[later].at
+    }
+  } by {
+    tied_items_kept_order(order, unsorted, earlier, later, (a, b) => a.key < b.key)
+  }
+
+  ties_rise(order, key)
+  ties_rise(unsorted, key)
+  permutation_filter(order, unsorted, ranked => ranked.key == key)
+  permutation_sorted(with_key(order, key), with_key(unsorted, key), (a, b) => a.at < b.at)
+}
+
+proof fn ties_rise(order: [Ranked], key: Int) {
+  require every later in 0..order.size {
+    every earlier in 0..later {
+      order[earlier].key != order[later].key or order[earlier].at < order[later].at
+    }
+  }
+
+  claim every later in 0..with_key(order, key).size {
+    every earlier in 0..later {
+      with_key(order, key)[earlier].at < with_key(order, key)[later].at
+    }
+  }
+}
+
+proof fn key_is_position(order: [Ranked], part: Pile, position: u64) {
+  require every ranked in order { is_ranked(ranked, part) }
+  claim at_position(ranked_items(order, part), position)
+    == ranked_items(with_key(order, position - (1 << 63)), part)
+}
+
+// Records.
+
+spec fn Indexed.item(self) -> Item { model.item_of(edges(@bounds), @entry, @record) }
+
+spec fn items_in(features: [Indexed]) -> [Item] { features.map(feature => feature.item()) }
+
+// Where a feature's record starts, or after the last one, where the records end.
+spec fn start_of(features: [Indexed], n: Int, end: Int) -> Int {
+  if features.get(n) is some(feature) { offset_in(feature.entry) } else { end }
+}
+
+// A stretch of the file has these features' records, one after another, and nothing else.
+spec fn are_placed(records: [u8], records_at: Int, features: [Indexed]) -> Bool {
+  opaque
+
+  end = records_at + records.size
+  start_of(features, 0, end) == records_at and every n in 0..features.size {
+    is_placed(records, records_at, features[n], start_of(features, n + 1, end))
+  }
+}
+
+spec fn is_placed(records: [u8], records_at: Int, feature: Indexed, end: Int) -> Bool {
+  start = offset_in(feature.entry)
+  records_at <= start <= end <= records_at + records.size
+    and records[start - records_at..end - records_at] == feature.record
+}
+
+proof fn placed_end_to_end(
+  first: [u8],
+  second: [u8],
+  records_at: Int,
+  earlier: [Indexed],
+  later: [Indexed],
+) {
+  require are_placed(first, records_at, earlier), are_placed(second, records_at + first.size, later)
+  claim are_placed(first + second, records_at, earlier + later)
+
+  (middle, end) = (records_at + first.size, records_at + first.size + second.size)
+  unfold are_placed(first, records_at, earlier)
+  unfold are_placed(second, middle, later)
+  prove every n in 0..earlier.size + later.size {
+    is_placed(
+      first + second,
+      records_at,
+      (earlier + later)[n],
+      start_of(earlier + later, n + 1, end),
+    )
+  } by {
+    if n < earlier.size {
+      prove is_placed(first, records_at, earlier[n], start_of(earlier, n + 1, middle))
+      prove start_of(earlier + later, n + 1, end) == start_of(earlier, n + 1, middle)
+    } else {
+      prove is_placed(
+        second,
+        middle,
+        later[n - earlier.size],
+        start_of(later, n - earlier.size + 1, end),
+      )
+    }
+  }
+}
+
+spec fn is_stored_part(records: [u8], records_at: Int, features: [Indexed], part: Pile) -> Bool {
+  opaque
+
+  are_placed(records, records_at, features) and is_hilbert_sort(items_in(features), part.items)
+}
+
+// Each part has just the room that its records need.
+spec fn are_starts(starts: [Int], parts: [Pile], end: Int) -> Bool {
+  starts.size == parts.size + 1
+    and (every n in 0..starts.size { 0 <= starts[n] <= end })
+    and every n in 0..parts.size {
+      starts[n] <= starts[n + 1]
+        and starts[n + 1] == starts[n] + parts[n].items.sum(item => item.size())
+    }
+}
