@@ -35,8 +35,16 @@ pub const node_size = 4 * column_size
 pub const entry_size = 8
 pub const empty_slot = Rect { min_x: 0, min_y: 0, max_x: 0, max_y: 0 }
 
-// No list of bytes is longer than this, so it doesn't limit a chart.
+// No list of bytes is longer than this. A chart has to be shorter, so that its size fits an entry.
 pub const max_file_size = 1 << 48
+
+// Returns a size or a count that a file has to hold. Memory runs out long before this panics.
+pub inline fn within_limit(size: Int) -> Count {
+  claim result == size and size < max_file_size
+
+  if not (0 <= size < max_file_size) { panic("a chart has to be under 256 TB") }
+  size
+}
 
 // This many levels have a slot for each byte of the largest file.
 pub const max_levels = 12
@@ -129,6 +137,13 @@ pub fn Layout.slots_used(self, level: Level, node: Count) -> Int {
   min(@boxes(level) - node * node_slots, node_slots)
 }
 
+// Returns where a level's nodes end.
+pub fn Layout.level_end(self, level: Level) -> Size {
+  proved require level <= @root_level
+
+  @level_starts[level] + nodes_for(@level_boxes[level]) * node_size
+}
+
 pub fn Layout.node_at(self, level: Level, node: Count) -> Size {
   @level_starts[level] + node * node_size
 }
@@ -158,6 +173,12 @@ pub inline fn take_slot(edit slots: u16) -> Slot {
 }
 
 pub fn store_box(edit file: [u8], at: Size, box: Rect) {
+  require at + 3 * column_size + 4 <= file.size
+  claim edges_at(file, at) == edges(box)
+  claim every n in 0..file.size {
+    file[n] == (old file)[n] or (at <= n < at + 196 and (n - at) % 64 < 4)
+  }
+
   file.store_le32(at, u32.wrap(box.min_x))
   file.store_le32(at + column_size, u32.wrap(box.min_y))
   file.store_le32(at + 2 * column_size, u32.wrap(box.max_x))

@@ -1,13 +1,16 @@
 // Sorts features into Hilbert order, and writes them out as a chart file.
 
-part proofs/pack
+part proofs/pack, proofs/index
 
 import parallel
 import ./checksum
-import ./format { Layout, node_slots }
+import ./format { Layout, Level, entry_size, node_size, node_slots, within_limit }
 import ./geometry { Rect }
-import ./model { Item, at_position, edges, is_hilbert_sort, is_reordering, offset_in }
-import ./pile { Pile, has_each_item, has_parts }
+import ./model {
+  Edges, Item, at_position, edges, edges_at, hull, node_count, is_hilbert_sort, is_reordering,
+  offset_in,
+}
+import ./pile { Pile, all_precede, are_in_order, has_each_item, has_parts, items_of }
 
 // These parts are in memory twice for a moment, so more would cost memory.
 pub const parts_at_once = 4
@@ -25,26 +28,54 @@ inline fn Indexed.new(bounds: Rect, entry: u64, _record: [u8]) -> Indexed {
 
 // Every feature of a part has to come before those of the next, on the Hilbert curve.
 pub fn pack(take parts: List<Pile>) -> List<u8> {
-  layout = Layout.new(parts.sum(part => part.count))
-  var starts: List<Int> = [layout.records_start()]
-  for n, part in parts { starts.push(starts[n] + part.records_size()) }
+  proved require are_in_order(parts)
+  claim model.is_sound(result, model.stated_layout(result))
+  claim is_hilbert_sort(model.items_in(result, model.stated_layout(result)), items_of(parts))
+
+  spec given = parts
+  layout = Layout.new(within_limit(parts.sum(part => part.count)))
+  starts = starts_of(parts, layout.records_start())
 
   // The file takes memory only as it's written, and the parts give theirs back as fast.
-  var file = List.filled(starts[parts.size], u8(0)), stored: Size = 0, leaves = List<Rect>()
+  var file = List.filled(starts[parts.size], u8(0)), index = Index.new()
+  prove is_stored_up_to(file, layout, starts[0], index) by { starts_blank(file, layout, index) }
   for first in 0..parts.size by parts_at_once {
+    spec next = min(first, given.size)
+
+    invariant parts.size == given.size and file.size == starts[given.size]
+    invariant every later in next..given.size { parts[later] == given[later] }
+    invariant is_stored_up_to(file, layout, starts[next], index)
+    invariant is_hilbert_sort(items_in(index.features), items_of(given[..next]))
+
     end = min(first + parts_at_once, parts.size)
+    spec (before, earlier) = (file, index.features)
     indexed = store_parts(edit file, starts[first..end + 1], parts[first..end])
+    proof parts_follow(before, file, layout, starts, given, first, end, earlier, indexed)
     for edit part in parts[first..end] { part = Pile.new() }
-    for features in indexed {
-      store_features(edit file, layout, stored, features, edit leaves)
-      stored += features.size
-    }
+    index.store(edit file, layout, indexed)
   }
 
-  file.store_le64(layout.entry_at(layout.count), u64(file.size))
-  store_upper_levels(edit file, layout, leaves)
-  store_header(edit file, layout.count)
+  proof all_are_counted(items_in(index.features), given, given.size)
+  finish(edit file, layout, index)
   file
+}
+
+// Returns where each part's records start, and then where the file ends.
+fn starts_of(parts: [Pile], records_start: Size) -> List<Int> {
+  claim are_starts(result, parts, result[result.size - 1]) and result[0] == records_start
+  claim every start in result { records_start <= start < format.max_file_size }
+
+  var starts: List<Int> = [within_limit(records_start)]
+  for n, part in parts {
+    invariant starts.size == n + 1
+      and starts[0] == records_start
+      and are_starts(starts, parts[..n], starts[n])
+    invariant every start in starts { records_start <= start < format.max_file_size }
+
+    starts.push(within_limit(starts[n] + part.records_size()))
+  }
+
+  starts
 }
 
 // Stores the records of a few parts at once, each between its start and the next.
@@ -128,55 +159,252 @@ inline fn key_of(position: u64) -> Int {
   Int.wrap(position ^ (u64(1) << 63))
 }
 
-// Stores the boxes and entries of the features from `first` on, and keeps the union of each leaf.
-fn store_features(
-  edit file: [u8],
-  layout: Layout,
+// The number of features whose boxes and entries have been stored, and the union of each leaf.
+type Index { count: Size, leaves: List<Rect>, features: ProofOnly<List<Indexed>> }
+  claim @count == @features.size and @leaves.map(edges) == parents(boxes_of(@features))
+
+fn Index.new() -> Index {
+  claim result.features == []
+
+  Index { count: 0, leaves: [], features: proof_only([]) }
+}
+
+// Stores the boxes and entries of the next few parts' features.
+fn Index.store(edit self, edit file: [u8], layout: Layout, parts: [List<Indexed>]) {
+  proved require has_index(file, layout, @features)
+  proved require @count + joined(parts).size <= layout.count
+  claim @features == old @features + joined(parts) and has_index(file, layout, @features)
+  claim file[layout.records_start()..] == (old file)[layout.records_start()..]
+
+  for n, features in parts {
+    invariant @count == @features.size and @leaves.map(edges) == parents(boxes_of(@features))
+    invariant @features == old @features + joined(parts[..n]) and has_index(file, layout, @features)
+    invariant file[layout.records_start()..] == (old file)[layout.records_start()..]
+
+    prove joined(parts) == joined(parts[..n]) + features + joined(parts[n + 1..]) by {
+      prove parts == parts[..n] + [features] + parts[n + 1..]
+    }
+
+    spec before = file
+    store_entries(edit file[layout.entry_at(0)..layout.records_start()], @count, features)
+    spec middle = file
+    prove nodes_of(middle, layout, 0) == nodes_of(before, layout, 0)
+    store_leaves(
+      edit file[format.header_size..layout.level_end(0)],
+      @count,
+      features,
+      edit @leaves,
+      proof_only(boxes_of(@features)),
+    )
+
+    prove entries_of(file, layout) == entries_of(middle, layout)
+    prove boxes_of(@features + features) == boxes_of(@features) + boxes_of(features)
+    prove has_entries(entries_of(middle, layout), @features + features) by {
+      more_entries(entries_of(before, layout), entries_of(middle, layout), @features, features)
+    }
+
+    @features = proof_only(@features + features)
+    @count += features.size
+  }
+}
+
+// Stores the entries of the features from `first` on.
+fn store_entries(edit entries: [u8], first: Size, features: [Indexed]) {
+  require (first + features.size) * entry_size <= entries.size
+  claim entries[..8 * first] == (old entries)[..8 * first]
+  claim has_entries(entries[8 * first..], features)
+
+  edit stretch = entries[first * entry_size..][..features.size * entry_size]
+  for n, feature in features {
+    invariant every done in 0..n { model.u64_at(stretch, 8 * done) == features[done].entry }
+
+    stretch.store_le64(n * entry_size, feature.entry)
+  }
+}
+
+// Stores the boxes of the features from `first` on, and keeps the union of each leaf.
+fn store_leaves(
+  edit nodes: [u8],
   first: Size,
   features: [Indexed],
   edit leaves: List<Rect>,
+  stored: ProofOnly<List<Edges>>,
 ) {
-  edit entries = file[layout.entry_at(first)..][..features.size * format.entry_size]
-  for n, feature in features { entries.store_le64(n * format.entry_size, feature.entry) }
+  spec all = stored + boxes_of(features)
+
+  proved require first == stored.size and (all.size + 15) / 16 * 256 <= nodes.size
+  proved require has_boxes(nodes, stored) and leaves.map(edges) == parents(stored)
+  claim has_boxes(nodes, all) and leaves.map(edges) == parents(all)
 
   // A part may begin or end in the middle of a leaf.
   end = first + features.size
   for leaf in first / node_slots..end.ceil_div(node_slots) {
+    spec done = all[..max(min(16 * leaf, end), first)]
+
+    invariant has_boxes(nodes, done) and leaves.map(edges) == parents(done)
+
     from = max(leaf * node_slots, first)
     in_leaf = features[from - first..min((leaf + 1) * node_slots, end) - first]
-    edit node = file[layout.node_at(0, leaf)..][..format.node_size]
-    var union = leaves.get(leaf) else in_leaf[0].bounds
-    for n, feature in in_leaf {
-      format.store_box(edit node, 4 * (from % node_slots + n), feature.bounds)
-      union = union.union(feature.bounds)
-    }
+    spec (before, earlier, grown) = (nodes, all[..from], all[..from + in_leaf.size])
+    prove grown[16 * leaf..] == earlier[16 * leaf..] + boxes_of(in_leaf)
+    proof last_node(nodes, earlier, leaf)
+    union = add_to_leaf(
+      edit nodes[leaf * node_size..][..node_size],
+      from % node_slots,
+      in_leaf,
+      leaves.get(leaf) else in_leaf[0].bounds,
+      proof_only(earlier[16 * leaf..]),
+    )
 
+    proof last_node_grows(before, nodes, earlier, grown, leaf)
+    spec was = leaves
     leaves.truncate(leaf)
     leaves.push(union)
+    prove leaves.map(edges) == was.map(edges)[..leaf] + [edges(union)]
+    proof last_parent_grows(earlier, grown, leaf)
   }
 }
 
+// Stores more boxes in a leaf, and returns its new union.
+inline fn add_to_leaf(
+  edit node: [u8],
+  first_slot: Size,
+  features: [Indexed],
+  so_far: Rect,
+  stored: ProofOnly<List<Edges>>,
+) -> Rect {
+  spec all = stored + boxes_of(features)
+
+  proved require node.size == node_size and first_slot == stored.size and 1 <= all.size <= 16
+  proved require has_boxes(node, stored)
+  proved require edges(so_far) == if first_slot > 0 { hull(stored, first_slot) } else { all[0] }
+  claim has_boxes(node, all) and edges(result) == hull(all, all.size)
+
+  proof if first_slot > 0 { same_hull(stored, all, first_slot) }
+  var union = so_far
+  for n, feature in features {
+    invariant has_boxes(node, all[..first_slot + n])
+      and edges(union) == hull(all, max(first_slot + n, 1))
+
+    spec before = node
+    format.store_box(edit node, 4 * (first_slot + n), feature.bounds)
+    proof one_more_box(before, node, all, first_slot + n)
+    union = union.union(feature.bounds)
+  }
+
+  union
+}
+
+// Stores all that depends on every feature.
+fn finish(edit file: [u8], layout: Layout, take index: Index) {
+  proved require is_stored_up_to(file, layout, file.size, index) and index.count == layout.count
+  proved require layout == Layout.new(layout.count) and file.size < format.max_file_size
+  claim layout == model.stated_layout(file) and model.is_sound(file, layout)
+  claim model.items_in(file, layout) == items_in(index.features)
+
+  spec (before, features) = (file, index.features)
+  file.store_le64(layout.entry_at(layout.count), u64(file.size))
+  spec ended = file
+  prove file[..layout.entry_at(layout.count)] == before[..layout.entry_at(layout.count)]
+  prove nodes_of(file, layout, 0) == nodes_of(before, layout, 0)
+  store_upper_levels(edit file, layout, take index.leaves, proof_only(boxes_of(features)))
+  spec filled = file
+  store_header(edit file, layout.count)
+  prove every level in 0..=layout.root_level {
+    nodes_of(file, layout, level) == nodes_of(filled, layout, level)
+  }
+
+  prove file[layout.entries_start..] == ended[layout.entries_start..]
+  prove file[layout.records_start()..] == before[layout.records_start()..]
+  prove every n in 0..layout.count { model.entry(file, layout, n) == features[n].entry } by {
+    prove model.entry(file, layout, n) == model.entry(ended, layout, n)
+    prove model.entry(ended, layout, n) == model.u64_at(entries_of(before, layout), 8 * n)
+  }
+
+  prove model.entry(file, layout, layout.count) == model.entry(ended, layout, layout.count)
+  proof tree_is_sound(file, layout, boxes_of(features))
+  proof features_are_sound(file, layout, features)
+}
+
 // Stores each level's boxes, starting with those of the leaves.
-fn store_upper_levels(edit file: [u8], layout: Layout, take boxes: List<Rect>) {
-  for level in 1..=layout.root_level {
-    for index, box in boxes {
-      format.store_box(edit file, layout.box_at(level, index), box)
+fn store_upper_levels(
+  edit file: [u8],
+  layout: Layout,
+  take boxes: List<Rect>,
+  lowest: ProofOnly<List<Edges>>,
+) {
+  proved require layout.records_start() <= file.size and lowest.size == layout.count
+  proved require has_levels(file, layout, lowest, 1) and boxes.map(edges) == parents(lowest)
+  claim has_levels(file, layout, lowest, layout.root_level + 1)
+  claim file[layout.entries_start..] == (old file)[layout.entries_start..]
+
+  for level in 1..layout.root_level + 1 {
+    invariant has_levels(file, layout, lowest, level)
+      and boxes.map(edges) == level_of(lowest, level)
+    invariant file[layout.entries_start..] == (old file)[layout.entries_start..]
+
+    spec before = file
+    proof level_size(layout, lowest, level)
+    prove has_boxes(nodes_of(file, layout, level), []) by {
+      blank_has_no_boxes(nodes_of(file, layout, level))
     }
 
-    boxes = boxes.chunks(node_slots).map(union_of)
+    store_level(edit file[layout.node_at(level, 0)..layout.level_end(level)], boxes)
+    proof one_more_level(before, file, layout, lowest, level)
+    boxes = unions_of(boxes)
   }
+}
+
+fn store_level(edit nodes: [u8], boxes: [Rect]) {
+  proved require (boxes.size + 15) / 16 * 256 <= nodes.size and has_boxes(nodes, [])
+  claim has_boxes(nodes, boxes.map(edges))
+
+  for index, box in boxes {
+    invariant has_boxes(nodes, boxes.map(edges)[..index])
+
+    spec before = nodes
+    format.store_box(edit nodes, index / node_slots * node_size + 4 * (index % node_slots), box)
+    proof one_more_box(before, nodes, boxes.map(edges), index)
+  }
+}
+
+// Returns the boxes of the level above.
+fn unions_of(boxes: [Rect]) -> List<Rect> {
+  claim result.map(edges) == parents(boxes.map(edges))
+
+  unions = List.filled_by(boxes.size.ceil_div(node_slots), node => {
+    union_of(boxes[node * node_slots..min((node + 1) * node_slots, boxes.size)])
+  })
+
+  prove every node in 0..unions.size { edges(unions[node]) == parents(boxes.map(edges))[node] } by {
+    prove boxes[16 * node..min(16 * node + 16, boxes.size)].map(edges)
+      == in_node(boxes.map(edges), node)
+  }
+
+  unions
 }
 
 fn union_of(boxes: [Rect]) -> Rect {
   require not boxes.is_empty()
+  claim edges(result) == hull(boxes.map(edges), boxes.size)
 
   var union = boxes[0]
-  for box in boxes { union = union.union(box) }
+  for n, box in boxes {
+    invariant edges(union) == hull(boxes.map(edges), max(n, 1))
+
+    union = union.union(box)
+  }
+
   union
 }
 
 // This has to come last, since the checksum covers the rest.
 fn store_header(edit file: [u8], count: Size) {
+  require file.size >= format.header_size
+  claim file[..8] == "SEACHART" and model.i32_at(file, 8) == 1
+  claim model.u64_at(file, 16) == file.size and model.u64_at(file, 24) == count
+  claim file[32..] == (old file)[32..]
+
   file[..format.magic.size].copy_from(format.magic.bytes)
   file.store_le32(format.version_at, format.version)
   file.store_le64(format.file_size_at, u64(file.size))

@@ -163,3 +163,139 @@ spec fn are_starts(starts: [Int], parts: [Pile], end: Int) -> Bool {
         and starts[n + 1] == starts[n] + parts[n].items.sum(item => item.size())
     }
 }
+
+// Part after part.
+
+spec fn joined(parts: [List<Indexed>]) -> [Indexed] { parts.flat_map(features => features) }
+
+// The file has the index's features, whose records end here.
+spec fn is_stored_up_to(file: [u8], layout: Layout, end: Int, index: Index) -> Bool {
+  start = model.records_start(layout)
+  start <= end <= file.size
+    and has_index(file, layout, index.features)
+    and are_placed(file[start..end], start, index.features)
+}
+
+proof fn starts_blank(file: [u8], layout: Layout, index: Index) {
+  require model.records_start(layout) <= file.size,
+    index.features == [],
+    every byte in file { byte == 0 }
+  claim is_stored_up_to(file, layout, model.records_start(layout), index)
+
+  blank_has_no_boxes(nodes_of(file, layout, 0))
+}
+
+proof fn all_are_counted(items: [Item], parts: [Pile], done: Int) {
+  require 0 <= done <= parts.size, is_reordering(items, items_of(parts[..done]))
+  claim items.size == parts[..done].sum(part => part.count)
+    and items.size <= parts.sum(part => part.count)
+
+  model.reordering_keeps_each(items, items_of(parts[..done]))
+  permutation_size(items, items_of(parts[..done]))
+  counts_add_up(parts[..done])
+}
+
+proof fn counts_add_up(parts: [Pile]) {
+  claim items_of(parts).size == parts.sum(part => part.count)
+}
+
+// Storing the records of the parts from `first` to `end` carries on from those before them.
+proof fn parts_follow(
+  before: [u8],
+  file: [u8],
+  layout: Layout,
+  starts: [Int],
+  parts: [Pile],
+  first: Int,
+  end: Int,
+  earlier: [Indexed],
+  indexed: [List<Indexed>],
+) {
+  spec start = model.records_start(layout)
+
+  require 0 <= first <= end <= parts.size, indexed.size == end - first, are_in_order(parts)
+  require before.size == file.size, are_starts(starts, parts, file.size), start <= starts[first]
+  require file[..starts[first]] == before[..starts[first]], has_index(before, layout, earlier)
+  require are_placed(before[start..starts[first]], start, earlier)
+  require is_hilbert_sort(items_in(earlier), items_of(parts[..first]))
+  require every n in first..end {
+    is_stored_part(file[starts[n]..starts[n + 1]], starts[n], indexed[n - first], parts[n])
+  }
+
+  decreases end - first
+
+  claim has_index(file, layout, earlier) and start <= starts[end]
+  claim are_placed(file[start..starts[end]], start, earlier + joined(indexed))
+  claim is_hilbert_sort(items_in(earlier + joined(indexed)), items_of(parts[..end]))
+  claim (earlier + joined(indexed)).size <= parts.sum(part => part.count)
+
+  if first == end {
+    prove nodes_of(file, layout, 0) == nodes_of(before, layout, 0)
+      and entries_of(file, layout) == entries_of(before, layout)
+    prove file[start..starts[first]] == before[start..starts[first]]
+  } else {
+    (last, so_far) = (indexed[end - first - 1], earlier + joined(indexed[..end - first - 1]))
+    parts_follow(
+      before,
+      file,
+      layout,
+      starts,
+      parts,
+      first,
+      end - 1,
+      earlier,
+      indexed[..end - first - 1],
+    )
+    prove earlier + joined(indexed) == so_far + last
+    prove is_stored_part(file[starts[end - 1]..starts[end]], starts[end - 1], last, parts[end - 1])
+    unfold is_stored_part(file[starts[end - 1]..starts[end]], starts[end - 1], last, parts[end - 1])
+    prove file[start..starts[end]]
+      == file[start..starts[end - 1]] + file[starts[end - 1]..starts[end]]
+    placed_end_to_end(
+      file[start..starts[end - 1]],
+      file[starts[end - 1]..starts[end]],
+      start,
+      so_far,
+      last,
+    )
+    earlier_parts_precede(parts, end - 1, end - 1)
+    sorted_end_to_end(
+      items_in(so_far),
+      items_of(parts[..end - 1]),
+      items_in(last),
+      parts[end - 1].items,
+    )
+    prove items_of(parts[..end]) == items_of(parts[..end - 1]) + parts[end - 1].items
+    prove items_in(so_far + last) == items_in(so_far) + items_in(last)
+  }
+
+  all_are_counted(items_in(earlier + joined(indexed)), parts, end)
+}
+
+proof fn earlier_parts_precede(parts: [Pile], done: Int, later: Int) {
+  require are_in_order(parts), 0 <= done <= later < parts.size
+  decreases done
+  claim all_precede(items_of(parts[..done]), parts[later].items)
+
+  if done > 0 {
+    earlier_parts_precede(parts, done - 1, later)
+    prove items_of(parts[..done]) == items_of(parts[..done - 1]) + parts[done - 1].items
+  }
+}
+
+proof fn sorted_end_to_end(first: [Item], first_was: [Item], second: [Item], second_was: [Item]) {
+  require is_hilbert_sort(first, first_was),
+    is_hilbert_sort(second, second_was),
+    all_precede(first_was, second_was)
+  claim is_hilbert_sort(first + second, first_was + second_was)
+
+  model.reordering_keeps_each(first, first_was)
+  model.reordering_keeps_each(second, second_was)
+  prove all_precede(first, second)
+  prove every position: u64 {
+    at_position(first + second, position) == at_position(first_was + second_was, position)
+  } by {
+    prove at_position(first, position) == at_position(first_was, position)
+    prove at_position(second, position) == at_position(second_was, position)
+  }
+}
