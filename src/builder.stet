@@ -6,7 +6,7 @@ import ./format { Kind }
 import ./geometry { Point, Rect }
 import ./hilbert
 import ./model {
-  Item, dot, edges, extent, hull, is_hilbert_sort, is_sound, items_in, stated_layout,
+  Item, dot, edges, extent, hull, is_chart, is_hilbert_sort, items_in, stated_layout,
 }
 import ./pack { pack }
 import ./pile { Pile, items_of }
@@ -137,7 +137,7 @@ simd fn Builder.add_piece(edit self, piece: [Point], bytes: [u8]) {
 // Returns the chart file. It uses the builder up, so that the features aren't in memory twice. A
 // builder that's still needed afterward is copied first.
 pub fn Builder.pack(take self) -> List<u8> {
-  claim is_sound(result, stated_layout(result))
+  claim is_chart(result)
   claim is_hilbert_sort(items_in(result, stated_layout(result)), @items())
 
   var piles = take @full_piles

@@ -7,7 +7,7 @@ import ./format {
   Count, Kind, Layout, Level, column_size, entry_size, max_levels, node_size, node_slots,
 }
 import ./geometry { Rect }
-import ./model { Item, edges, full_scan, is_sound, items_in, points_in, stated_layout }
+import ./model { Item, edges, full_scan, is_chart, is_sound, items_in, points_in, stated_layout }
 import ./points { Points }
 import ./validate { Refusal, validate }
 
@@ -17,7 +17,7 @@ pub type Chart { file: [u8], layout: Layout }
 
 // Checks the whole file, so that no query has to.
 pub fn Chart.open(file: [u8]) -> Chart fails Refusal {
-  claim if succeeds { is_sound(file, stated_layout(file)) }
+  claim succeeds == is_chart(file)
   claim if succeeds { result.items() == items_in(file, stated_layout(file)) }
   claim if is_sound(file, stated_layout(file)) { succeeds or fails :bad_checksum }
   claim never allocates

@@ -4,6 +4,7 @@
 // code can't change it too. It takes only the starts of the levels from a Layout, whose claims say
 // where they are.
 
+import crc
 import ./format { Kind, Layout, Level }
 import ./geometry { Point, Rect }
 import ./hilbert
@@ -232,6 +233,15 @@ pub spec fn is_sound(file: [u8], layout: Layout) -> Bool {
   has_sound_header(file, layout)
     and has_sound_tree(file, layout)
     and has_sound_features(file, layout)
+}
+
+pub spec fn has_right_checksum(file: [u8]) -> Bool {
+  file.size >= 16 and file.load_le32(12) == crc.crc32c_of(0, file[16..])
+}
+
+// These are the files that open.
+pub spec fn is_chart(file: [u8]) -> Bool {
+  is_sound(file, stated_layout(file)) and has_right_checksum(file)
 }
 
 // The layout that follows from the count in the header, if any file could have that many features.

@@ -29,7 +29,7 @@ inline fn Indexed.new(bounds: Rect, entry: u64, _record: [u8]) -> Indexed {
 // Every feature of a part has to come before those of the next, on the Hilbert curve.
 pub fn pack(take parts: List<Pile>) -> List<u8> {
   proved require are_in_order(parts)
-  claim model.is_sound(result, model.stated_layout(result))
+  claim model.is_chart(result)
   claim is_hilbert_sort(model.items_in(result, model.stated_layout(result)), items_of(parts))
 
   spec given = parts
@@ -299,7 +299,7 @@ inline fn add_to_leaf(
 fn finish(edit file: [u8], layout: Layout, take index: Index) {
   proved require is_stored_up_to(file, layout, file.size, index) and index.count == layout.count
   proved require layout == Layout.new(layout.count) and file.size < format.max_file_size
-  claim layout == model.stated_layout(file) and model.is_sound(file, layout)
+  claim layout == model.stated_layout(file) and model.is_chart(file)
   claim model.items_in(file, layout) == items_in(index.features)
 
   spec (before, features) = (file, index.features)
@@ -403,6 +403,7 @@ fn store_header(edit file: [u8], count: Size) {
   require file.size >= format.header_size
   claim file[..8] == "SEACHART" and model.i32_at(file, 8) == 1
   claim model.u64_at(file, 16) == file.size and model.u64_at(file, 24) == count
+  claim model.has_right_checksum(file)
   claim file[32..] == (old file)[32..]
 
   file[..format.magic.size].copy_from(format.magic.bytes)

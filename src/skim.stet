@@ -6,6 +6,7 @@
 
 part proofs/skim
 
+import crc
 import masks
 import ./checksum { Sum }
 import ./format { Count, Kind, Layout, entry_size, node_size, node_slots }
@@ -31,6 +32,7 @@ const leaves_per_records_sum = 4
 pub simd fn skim(file: [u8], layout: Layout) -> Skimmed {
   require layout.records_start() <= file.size
   claim result.sound_leaves * node_slots <= layout.count
+  claim result.checksum == crc.crc32c_of(0, file[16..])
 
   // Its verdict is never too kind. One that's too harsh only leaves more to the plain checks.
   claim every leaf in 0..result.sound_leaves { is_sound_node(file, layout, 0, leaf) }
@@ -50,6 +52,7 @@ pub simd fn skim(file: [u8], layout: Layout) -> Skimmed {
   var nodes_sum = Sum {}, entries_sum = Sum {}, records_sum = Sum {}
   var lookahead = Lookahead.new(records_start), leaf: Count = 0
   while leaf < layout.count / node_slots {
+    invariant nodes_sum.is_of(nodes) and entries_sum.is_of(entries) and records_sum.is_of(records)
     invariant every done in 0..leaf { is_sound_node(file, layout, 0, done) }
     invariant every index in 0..16 * leaf { is_sound_feature(file, layout, index) }
 
@@ -80,6 +83,12 @@ pub simd fn skim(file: [u8], layout: Layout) -> Skimmed {
   nodes_sum.finish(nodes)
   entries_sum.finish(entries)
   records_sum.finish(records)
+  spec (summed, middle) = (file[16..], nodes.size + entries.size)
+  prove nodes == summed[..nodes.size]
+    and entries == summed[nodes.size..middle]
+    and records == summed[middle..]
+  proof checksum.joins(summed, nodes.size, middle)
+  proof checksum.joins(summed, middle, summed.size)
   Skimmed {
     checksum: checksum.joined(checksum.joined(nodes_sum.value, entries_sum), records_sum),
     sound_leaves: leaf,

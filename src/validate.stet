@@ -40,6 +40,7 @@ pub fn validate(file: [u8]) -> Layout fails Refusal {
     result == stated_layout(file) and model.is_sound(file, result)
   }
 
+  claim succeeds == model.is_chart(file)
   claim if model.is_sound(file, stated_layout(file)) { succeeds or fails :bad_checksum }
 
   layout = check_header(file)
