@@ -1,8 +1,10 @@
 // Laws about several calls. This file is only here for its proofs, and callers can't import it.
 
+import crc
+import ./src/builder { Builder }
 import ./src/chart { Chart }
 import ./src/geometry { Rect }
-import ./src/model { Item, full_scan }
+import ./src/model { Item, full_scan, is_chart }
 
 // Of a file and a shorter start of it, at most one opens.
 pub fn both_open(file: [u8], cut_at: Size) -> Bool {
@@ -29,4 +31,42 @@ pub fn redraw(chart: Chart, view: Rect) -> ProofOnly<List<Item>> {
   }
 
   proof_only(drawn)
+}
+
+// What's packed opens, and a query of it gets just the features that were added and touch the view.
+// Each comes as often as it was added, with the same kind, box, points and bytes.
+pub fn pack_and_redraw(take builder: Builder, view: Rect) -> ProofOnly<List<Item>> {
+  claim succeeds and is_permutation(result, full_scan(builder.items(), view))
+
+  spec added = builder.items()
+  file = builder.pack()
+  chart = Chart.open(file)
+  proof model.reordering_keeps_each(chart.items(), added)
+  proof permutation_filter(chart.items(), added, item => item.bounds.touches(view))
+  redraw(chart, view)
+}
+
+// A box touches a view exactly when they share a point, which is what `Rect.touches` claims.
+pub proof fn a_scan_goes_by_touching(box: Rect, view: Rect) {
+  claim model.edges(box).touches(view) == box.touches(view)
+}
+
+// If a file opens, then it doesn't once any one byte is changed.
+pub proof fn damage_is_refused(file: [u8], at: Int, byte: u8) {
+  require is_chart(file), 0 <= at < file.size, byte != file[at]
+  claim not is_chart(file.with_item_at(at, byte))
+
+  damaged = file.with_item_at(at, byte)
+  if at >= 16 {
+    crc.crc32c_shows_change(0, file[16..], at - 16, byte)
+    prove damaged[16..] == file[16..].with_item_at(at - 16, byte)
+    prove damaged.load_le32(12) == file.load_le32(12)
+  } else {
+    prove damaged[16..] == file[16..]
+    if at < 8 {
+      prove damaged[..8][at] != file[..8][at]
+    } else {
+      prove damaged.load_le32(at / 4 * 4) != file.load_le32(at / 4 * 4) by { cases at }
+    }
+  }
 }
