@@ -19,6 +19,7 @@ pub fn both_open(file: [u8], cut_at: Size) -> Bool {
 // A loop over a query ends, doesn't panic, and gets what a full scan would, in the same order.
 pub fn redraw(chart: Chart, view: Rect) -> ProofOnly<List<Item>> {
   claim result == full_scan(chart.items(), view)
+  claim never allocates
   claim never panics
   claim terminates
 

@@ -10,6 +10,10 @@
 
 pub module
 
+// The one panic that's written is for a chart of 256 TB.
+must only panic explicitly
+must terminate
+
 import ./src/builder
 import ./src/chart
 import ./src/format

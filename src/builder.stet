@@ -29,8 +29,10 @@ pub type Builder {
   sample: List<u64> = [],
   part_size: Size = 10 << 20,
 }
-  claim @part_size > 0
-  claim @full_piles.size == 0 or (@pile.count > 0 and @sample.size > 0)
+  claim 0 < @part_size <= 1 << 32
+  claim @pile.has_short_offsets() and every full in @full_piles { full.has_short_offsets() }
+  claim @full_piles.size == 0 or @pile.count > 0
+  claim @pile.count == 0 or @sample.size > 0
 
 const features_per_sample = 256
 
@@ -46,6 +48,7 @@ pub fn Builder.new() -> Builder {
 // Adds a feature. The bytes can be anything, and a query returns them as they are.
 pub fn Builder.add(edit self, kind: Kind, bounds: Rect, bytes: [u8]) {
   claim @items() == (old self).items() + [Item { kind, bounds: edges(bounds), line: [], bytes }]
+  claim never panics except [format.within_limit]
 
   @push(kind, bounds, [], bytes)
 }
@@ -53,7 +56,8 @@ pub fn Builder.add(edit self, kind: Kind, bounds: Rect, bytes: [u8]) {
 inline fn Builder.push(edit self, kind: Kind, bounds: Rect, line: [Point], bytes: [u8]) {
   spec item = Item { kind, bounds: edges(bounds), line, bytes }
 
-  proved require item.is_sound() and line.size <= 255
+  require line.size <= 255
+  proved require item.is_sound()
   claim @items() == (old self).items() + [item]
 
   if @pile.size() >= @part_size {
@@ -69,6 +73,7 @@ inline fn Builder.push(edit self, kind: Kind, bounds: Rect, line: [Point], bytes
 pub fn Builder.add_contour(edit self, line: [Point], bytes: [u8]) fails EmptyContour {
   claim fails == line.is_empty()
   claim @items() == (old self).items() + if succeeds { pieces(line, bytes) } else { [] }
+  claim never panics except [format.within_limit]
 
   if line.is_empty() { fail EmptyContour {} }
 
@@ -139,6 +144,8 @@ simd fn Builder.add_piece(edit self, piece: [Point], bytes: [u8]) {
 pub fn Builder.pack(take self) -> List<u8> {
   claim is_chart(result)
   claim is_hilbert_sort(items_in(result, stated_layout(result)), @items())
+  claim never panics except [format.within_limit]
+  claim terminates
 
   var piles = take @full_piles
   piles.push(take @pile)

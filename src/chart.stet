@@ -47,6 +47,7 @@ pub spec fn Feature.item(self) -> Item {
 // Returns the points of a piece that `add_contour` made. Any other feature has none.
 pub fn Feature.points(self) -> Points {
   claim result.remaining() == @item().line
+  claim never allocates
 
   Points.new(@point_bytes)
 }
@@ -162,6 +163,7 @@ inline fn Walk.leaf(self) -> Leaf {
 
 // Moves on to the next leaf that has a feature in view. Returns false if there are no more.
 simd fn Walk.find_leaf(edit self) -> Bool {
+  claim terminates
   claim @chart == old @chart and @view == old @view
   claim if result {
     @level == 0

@@ -17,7 +17,7 @@ pub spec fn Sum.is_of(self, part: [u8]) -> Bool {
 const block_size = 256
 
 // Sums the part up to about `end`. Where it stops changes only the speed, and not the final sum.
-pub inline fn Sum.catch_up(edit self, part: [u8], end: Size) {
+internal inline fn Sum.catch_up(edit self, part: [u8], end: Size) {
   proved require @is_of(part)
   claim @is_of(part)
 
@@ -28,7 +28,8 @@ pub inline fn Sum.catch_up(edit self, part: [u8], end: Size) {
 }
 
 // Sums the rest of the part.
-pub inline fn Sum.finish(edit self, part: [u8]) {
+internal inline fn Sum.finish(edit self, part: [u8]) {
+  require @size <= part.size
   proved require @is_of(part)
   claim @size == part.size and @value == crc32c_of(0, part)
 

@@ -6,7 +6,7 @@ part proofs/deal
 import parallel
 import ./model { Item, at_position, is_reordering }
 import ./pack { parts_at_once }
-import ./pile { Pile, all_precede, are_in_order, has_each_item, items_of }
+import ./pile { Pile, all_precede, are_in_order, has_each_item, items_of, total_size }
 
 // A larger chart has larger parts.
 const part_bits = 8
@@ -14,17 +14,16 @@ const max_parts = 1 << part_bits
 
 // Returns the parts in the curve's order. Within each, features stay in the order that they came.
 // The sample is some of their positions, and decides only how even the parts are.
-pub fn deal(take piles: List<Pile>, sample: [u64], part_size: Size) -> List<Pile> {
+internal fn deal(take piles: List<Pile>, sample: [u64], part_size: Size) -> List<Pile> {
   proved require part_size > 0 and piles.size > 0 and piles[piles.size - 1].count > 0
+  proved require sample.size > 0 and every pile in piles { pile.has_short_offsets() }
   claim is_reordering(items_of(result), items_of(piles))
   claim are_in_order(result)
 
   spec given = piles
-  part_count =
-    min(piles.sum(pile => pile.size()).ceil_div(part_size).round_up(parts_at_once), max_parts)
+  part_count = min(total_size(piles).ceil_div(part_size).round_up(parts_at_once), max_parts)
   borders = borders_of(sample, part_count)
-
-  hands = parallel.map(piles, pile => hands_of(pile, borders, part_count))
+  hands = hands_of_each(piles, borders, part_count)
 
   // Each pile is freed once it's dealt, so the features are never held twice.
   var parts = List.filled_by(part_count, _ => Pile.with_room(part_size))
@@ -46,10 +45,26 @@ pub fn deal(take piles: List<Pile>, sample: [u64], part_size: Size) -> List<Pile
   parts
 }
 
+fn hands_of_each(
+  piles: [Pile],
+  borders: [u64; max_parts],
+  part_count: Size,
+) -> List<List<List<u32>>> {
+  proved require are_borders(borders, part_count)
+    and every pile in piles { pile.has_short_offsets() }
+  claim result.size == piles.size
+  claim every n, pile in piles {
+    result[n].size == part_count and are_hands(result[n], pile, borders)
+  }
+
+  // With `parallel.map` here, an importer's proofs can't get past this function.
+  parallel.filled_by(piles.size, n => hands_of(piles[n], borders, part_count))
+}
+
 // A hand is the offsets of a pile's features for one part. They're small, since a pile takes no
 // more features once it's as large as a part.
 fn hands_of(pile: Pile, borders: [u64; max_parts], part_count: Size) -> List<List<u32>> {
-  proved require are_borders(borders, part_count)
+  proved require are_borders(borders, part_count) and pile.has_short_offsets()
   claim result.size == part_count and are_hands(result, pile, borders)
 
   var hands = List.filled_by(part_count, _ => List<u32>())
@@ -66,7 +81,7 @@ fn hands_of(pile: Pile, borders: [u64; max_parts], part_count: Size) -> List<Lis
       and pile.item(at) == pile.items[done]
       and position == pile.items[done].position()
     spec before = hands
-    hands[part_at(borders, position)].push(u32(at))
+    add_to_hand(edit hands, part_at(borders, position), at)
     prove every number in 0..part_count {
       is_hand(hands[number], pile, share(pile.items[..done + 1], borders, number))
     } by {
@@ -78,6 +93,12 @@ fn hands_of(pile: Pile, borders: [u64; max_parts], part_count: Size) -> List<Lis
   })
 
   hands
+}
+
+fn add_to_hand(edit hands: [List<u32>], number: Size, at: Int) {
+  proved require number < hands.size and 0 <= at < 1 << 32
+
+  hands[number].push(u32(at))
 }
 
 fn add_hands(

@@ -40,9 +40,10 @@ pub const max_file_size = 1 << 48
 
 // Returns a size or a count that a file has to hold. Memory runs out long before this panics.
 pub inline fn within_limit(size: Int) -> Count {
+  require size >= 0
   claim result == size and size < max_file_size
 
-  if not (0 <= size < max_file_size) { panic("a chart has to be under 256 TB") }
+  if size >= max_file_size { panic("a chart has to be under 256 TB") }
   size
 }
 
@@ -51,6 +52,7 @@ pub const max_levels = 12
 
 pub type Count = Int where 0 <= it <= max_file_size
 pub type Level = Int where 0 <= it < max_levels
+pub type Offset = Int where 0 <= it <= 1 << 54
 pub type Slot = Int where 0 <= it < node_slots
 
 // A file stores a kind as its position here, so a new one goes last.
@@ -70,10 +72,10 @@ pub type Layout {
   pub readonly count: Count,
   pub readonly root_level: Level,
   pub readonly level_boxes: [Count; max_levels],
-  pub readonly level_starts: [Size; max_levels],
-  pub readonly entries_start: Size,
+  pub readonly level_starts: [Offset; max_levels],
+  pub readonly entries_start: Offset,
 }
-  claim @level_boxes[0] == @count and @entries_start <= 1 << 54
+  claim @level_boxes[0] == @count
   claim every level in 0..@root_level { @level_boxes[level + 1] == nodes_for(@level_boxes[level]) }
   claim every level in 0..=@root_level {
     @level_starts[level] + nodes_for(@level_boxes[level]) * node_size <= @entries_start
@@ -94,7 +96,7 @@ pub fn Layout.new(count: Count) -> Layout {
   claim terminates
 
   var level_boxes: [Count; max_levels] = [count; max_levels]
-  var level_starts: [Size; max_levels] = [header_size; max_levels]
+  var level_starts: [Offset; max_levels] = [header_size; max_levels]
   var level: Level = 0
   loop {
     invariant level_boxes[0] == count and level_boxes[level] <= max_file_size >> (4 * level)
@@ -138,13 +140,15 @@ pub fn Layout.slots_used(self, level: Level, node: Count) -> Int {
 }
 
 // Returns where a level's nodes end.
-pub fn Layout.level_end(self, level: Level) -> Size {
+internal fn Layout.level_end(self, level: Level) -> Size {
   proved require level <= @root_level
 
   @level_starts[level] + nodes_for(@level_boxes[level]) * node_size
 }
 
 pub fn Layout.node_at(self, level: Level, node: Count) -> Size {
+  require node <= max_file_size / node_slots
+
   @level_starts[level] + node * node_size
 }
 
@@ -187,6 +191,7 @@ pub fn store_box(edit file: [u8], at: Size, box: Rect) {
 
 // Returns none if the box is inside out.
 pub fn load_box(file: [u8], at: Size) -> Rect? {
+  require at + 3 * column_size + 4 <= file.size
   claim if result is some(box) {
     edges(box) == edges_at(file, at)
   } else {
@@ -225,9 +230,11 @@ pub fn kind_number(word: u64) -> Int { Int((word >> 48) & 255) }
 pub fn point_count(word: u64) -> Int { Int(word >> 56) }
 
 // A record is at start..end, and its points are at start..points_end. An unknown kind is none.
-pub data Entry { start: Size, points_end: Size, end: Size, kind: Kind? }
+pub data Entry { start: Size, points_end: Size, end: Size, kind: Kind? } where start <= points_end
 
 pub fn load_entry(file: [u8], at: Size) -> Entry {
+  require at + 2 * entry_size <= file.size
+
   word = file.load_le64(at)
   start = record_start(word)
   Entry {

@@ -33,8 +33,12 @@ pub fn position(point: Point) -> u64 {
 }
 
 fn step(start: Int, x: Int, y: Int) -> Step {
+  require 0 <= start < 4
+
   var orientation = start, found = 0
   for bit in reverse 0..4 {
+    invariant 0 <= orientation < 4 and 0 <= found < 1 << (8 - 2 * bit)
+
     flip = Int(orientation & flipped != 0)
     var right = ((x >> bit) & 1) ^ flip, up = ((y >> bit) & 1) ^ flip
     if orientation & swapped != 0 { (right, up) = (up, right) }

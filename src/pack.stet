@@ -10,7 +10,7 @@ import ./model {
   Edges, Item, at_position, edges, edges_at, hull, node_count, is_hilbert_sort, is_reordering,
   offset_in,
 }
-import ./pile { Pile, all_precede, are_in_order, has_each_item, has_parts, items_of }
+import ./pile { Pile, all_precede, are_in_order, has_each_item, has_parts, items_of, total_count }
 
 // These parts are in memory twice for a moment, so more would cost memory.
 pub const parts_at_once = 4
@@ -27,13 +27,13 @@ inline fn Indexed.new(bounds: Rect, entry: u64, _record: [u8]) -> Indexed {
 }
 
 // Every feature of a part has to come before those of the next, on the Hilbert curve.
-pub fn pack(take parts: List<Pile>) -> List<u8> {
+internal fn pack(take parts: List<Pile>) -> List<u8> {
   proved require are_in_order(parts)
   claim model.is_chart(result)
   claim is_hilbert_sort(model.items_in(result, model.stated_layout(result)), items_of(parts))
 
   spec given = parts
-  layout = Layout.new(within_limit(parts.sum(part => part.count)))
+  layout = Layout.new(total_count(parts))
   starts = starts_of(parts, layout.records_start())
 
   // The file takes memory only as it's written, and the parts give theirs back as fast.
@@ -80,7 +80,7 @@ fn starts_of(parts: [Pile], records_start: Size) -> List<Int> {
 
 // Stores the records of a few parts at once, each between its start and the next.
 fn store_parts(edit file: [u8], starts: [Int], parts: [Pile]) -> List<List<Indexed>> {
-  proved require are_starts(starts, parts, file.size)
+  proved require are_starts(starts, parts, file.size) and file.size < format.max_file_size
   claim result.size == parts.size and file[..starts[0]] == (old file)[..starts[0]]
   claim every n in 0..parts.size {
     is_stored_part(file[starts[n]..starts[n + 1]], starts[n], result[n], parts[n])
@@ -94,6 +94,7 @@ fn store_parts(edit file: [u8], starts: [Int], parts: [Pile]) -> List<List<Index
 // Fills a stretch of the file with a part's records, and returns its features in the same order.
 fn store_records(edit records: [u8], records_at: Size, part: Pile) -> List<Indexed> {
   proved require records.size == part.items.sum(item => item.size())
+  proved require records_at + records.size < format.max_file_size
   claim is_stored_part(records, records_at, result, part)
 
   order = hilbert_order(part)

@@ -6,7 +6,7 @@
 
 part proofs/pile
 
-import ./format { Kind, entry_size }
+import ./format { Count, Kind, entry_size, within_limit }
 import ./geometry { Point, Rect }
 import ./hilbert
 import ./model { Edges, Item, edges, i32_at, offset_in, u64_at }
@@ -53,13 +53,30 @@ pub fn Pile.records_size(self) -> Size {
   @bytes.size - @count * header_size
 }
 
-pub inline fn Pile.push(edit self, kind: Kind, bounds: Rect, line: [Point], bytes: [u8]) {
+pub fn total_count(piles: [Pile]) -> Count {
+  claim result == piles.sum(pile => pile.count)
+
+  var total: Count = 0
+  for pile in piles { total = within_limit(total + pile.count) }
+  total
+}
+
+pub fn total_size(piles: [Pile]) -> Count {
+  claim result == piles.sum(pile => pile.size())
+
+  var total: Count = 0
+  for pile in piles { total = within_limit(total + pile.size()) }
+  total
+}
+
+internal inline fn Pile.push(edit self, kind: Kind, bounds: Rect, line: [Point], bytes: [u8]) {
   spec item = Item { kind, bounds: edges(bounds), line, bytes }
 
-  proved require item.is_sound() and line.size <= 255
+  require line.size <= 255
+  proved require item.is_sound()
   claim @items == old @items + [item] and @offsets == old @offsets + [old @size()]
 
-  header = header_of(kind, bounds, line.size, bytes.size)
+  header = header_of(kind, bounds, u8(line.size), within_limit(line.size * point_size + bytes.size))
   spec before = @bytes
   @bytes.extend(header)
   points.put_points(edit @bytes, line)
@@ -74,23 +91,22 @@ pub inline fn Pile.push(edit self, kind: Kind, bounds: Rect, line: [Point], byte
   @count += 1
 }
 
-inline fn header_of(kind: Kind, bounds: Rect, point_count: Size, size: Size) -> [u8; header_size] {
-  proved require point_count <= 255
+inline fn header_of(kind: Kind, bounds: Rect, point_count: u8, size: Size) -> [u8; header_size] {
+  require size < format.max_file_size
   claim bounds_in(result) == edges(bounds)
-  claim u64_at(result, entry_at)
-    == format.entry(point_count * point_size + size, kind, u8(point_count))
+  claim u64_at(result, entry_at) == format.entry(size, kind, point_count)
 
   var header = [u8(0); header_size]
   for n, edge in [bounds.min_x, bounds.min_y, bounds.max_x, bounds.max_y] {
     header.store_le32(4 * n, u32.wrap(edge))
   }
 
-  header.store_le64(entry_at, format.entry(point_count * point_size + size, kind, u8(point_count)))
+  header.store_le64(entry_at, format.entry(size, kind, point_count))
   header
 }
 
 // Copies in a feature of another pile.
-pub inline fn Pile.push_from(edit self, other: Pile, at: Size) {
+internal inline fn Pile.push_from(edit self, other: Pile, at: Size) {
   proved require other.has_item(at)
   claim @items == old @items + [other.item(at)]
 
@@ -102,7 +118,7 @@ pub inline fn Pile.push_from(edit self, other: Pile, at: Size) {
   @count += 1
 }
 
-pub inline fn Pile.bounds(self, at: Size) -> Rect {
+internal inline fn Pile.bounds(self, at: Size) -> Rect {
   proved require @has_item(at)
   claim edges(result) == @item(at).bounds
 
@@ -115,9 +131,13 @@ pub inline fn Pile.bounds(self, at: Size) -> Rect {
   }
 }
 
-pub inline fn Pile.entry(self, at: Size) -> u64 { @bytes.load_le64(at + entry_at) }
+internal inline fn Pile.entry(self, at: Size) -> u64 {
+  proved require @has_item(at)
 
-pub inline fn Pile.record(self, at: Size) -> [u8] {
+  @bytes.load_le64(at + entry_at)
+}
+
+internal inline fn Pile.record(self, at: Size) -> [u8] {
   proved require @has_item(at)
 
   @bytes[at + header_size..@end_of(at)]

@@ -145,3 +145,7 @@ pub proof fn has_parts(pile: Pile, at: Size) {
   stored = stored_at(pile.bytes, at)
   prove pile.entry(at) == u64_at(stored, entry_at) and pile.record(at) == stored[header_size..]
 }
+
+pub spec fn Pile.has_short_offsets(self) -> Bool {
+  every at in @offsets { at < 1 << 32 }
+}
