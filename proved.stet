@@ -1,10 +1,10 @@
 // Laws about several calls. This file is only here for its proofs, and callers can't import it.
 
 import crc
-import ./src/builder { Builder }
+import ./src/builder { Builder, pieces }
 import ./src/chart { Chart }
-import ./src/geometry { Rect }
-import ./src/model { Item, full_scan, is_chart }
+import ./src/geometry { Point, Rect }
+import ./src/model { Item, dot, extent, full_scan, is_chart }
 
 // Of a file and a shorter start of it, at most one opens.
 pub fn both_open(file: [u8], cut_at: Size) -> Bool {
@@ -69,5 +69,35 @@ pub proof fn damage_is_refused(file: [u8], at: Int, byte: u8) {
     } else {
       prove damaged.load_le32(at / 4 * 4) != file.load_le32(at / 4 * 4) by { cases at }
     }
+  }
+}
+
+// Each segment is in a piece, and any view that touches the segment's box touches that piece's.
+pub proof fn pieces_leave_no_gap(line: [Point], bytes: [u8], segment: Int, view: Rect) {
+  require 0 <= segment < line.size - 1
+  claim pieces(line, bytes).get(segment / 32) is some(piece)
+    and piece.line.get(segment % 32) == line[segment]
+    and piece.line.get(segment % 32 + 1) == line[segment + 1]
+    and (piece.bounds.touches(view)
+      or not dot(line[segment]).join(dot(line[segment + 1])).touches(view))
+
+  points = pieces(line, bytes)[segment / 32].line
+  model.hull_covers(points.map(dot), points.size)
+  prove extent(points).covers(dot(points[segment % 32]))
+    and extent(points).covers(dot(points[segment % 32 + 1]))
+}
+
+// The pieces have no other segments, and none twice. Each is a contour with the line's bytes.
+pub proof fn pieces_add_nothing(line: [Point], bytes: [u8]) {
+  require line.size > 0
+  claim every piece in pieces(line, bytes) {
+    piece.kind == :contour and piece.bytes == bytes and 1 <= piece.line.size <= 33
+  }
+
+  claim pieces(line, bytes).sum(piece => piece.line.size - 1) == line.size - 1
+
+  all = pieces(line, bytes)
+  prove every n in 0..=all.size {
+    all[..n].sum(piece => piece.line.size - 1) == min(32 * n, line.size - 1)
   }
 }

@@ -99,32 +99,6 @@ pub spec fn pieces(line: [Point], bytes: [u8]) -> [Item] {
   range_list(0, count).map(n => contour(line[32 * n..min(32 * n + 33, line.size)], bytes))
 }
 
-// Each segment is in a piece, and any view that touches the segment's box touches that piece's.
-pub proof fn pieces_leave_no_gap(line: [Point], bytes: [u8], segment: Int, view: Rect) {
-  require 0 <= segment < line.size - 1
-  claim pieces(line, bytes).get(segment / 32) is some(piece)
-    and piece.line.get(segment % 32) == line[segment]
-    and piece.line.get(segment % 32 + 1) == line[segment + 1]
-    and (piece.bounds.touches(view)
-      or not dot(line[segment]).join(dot(line[segment + 1])).touches(view))
-
-  points = pieces(line, bytes)[segment / 32].line
-  model.hull_covers(points.map(dot), points.size)
-  prove extent(points).covers(dot(points[segment % 32]))
-    and extent(points).covers(dot(points[segment % 32 + 1]))
-}
-
-// The pieces have no other segments, and none twice.
-pub proof fn pieces_add_nothing(line: [Point], bytes: [u8]) {
-  require line.size > 0
-  claim pieces(line, bytes).sum(piece => piece.line.size - 1) == line.size - 1
-
-  all = pieces(line, bytes)
-  prove every n in 0..=all.size {
-    all[..n].sum(piece => piece.line.size - 1) == min(32 * n, line.size - 1)
-  }
-}
-
 simd fn Builder.add_piece(edit self, piece: [Point], bytes: [u8]) {
   require 1 <= piece.size <= segments_per_piece + 1
   claim @items() == (old self).items() + [contour(piece, bytes)]
