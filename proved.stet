@@ -4,7 +4,7 @@ import crc
 import ./src/builder { Builder, pieces }
 import ./src/chart { Chart }
 import ./src/geometry { Point, Rect }
-import ./src/model { Item, dot, extent, full_scan, is_chart }
+import ./src/model { Item, dot, full_scan, is_chart }
 
 // Of a file and a shorter start of it, at most one opens.
 pub fn both_open(file: [u8], cut_at: Size) -> Bool {
@@ -25,6 +25,7 @@ pub fn redraw(chart: Chart, view: Rect) -> ProofOnly<List<Item>> {
 
   spec var drawn = List<Item>()
   for feature in chart.query(view) {
+    // What's been drawn and what's still to come are always the whole scan.
     invariant drawn + _rest.remaining() == full_scan(chart.items(), view)
     decreases _rest.remaining().size
 
@@ -43,7 +44,6 @@ pub fn pack_and_redraw(take builder: Builder, view: Rect) -> ProofOnly<List<Item
   file = builder.pack()
   chart = Chart.open(file)
   proof model.reordering_keeps_each(chart.items(), added)
-  proof permutation_filter(chart.items(), added, item => item.bounds.touches(view))
   redraw(chart, view)
 }
 
@@ -60,14 +60,10 @@ pub proof fn damage_is_refused(file: [u8], at: Int, byte: u8) {
   damaged = file.with_item_at(at, byte)
   if at >= 16 {
     crc.crc32c_shows_change(0, file[16..], at - 16, byte)
-    prove damaged[16..] == file[16..].with_item_at(at - 16, byte)
-    prove damaged.load_le32(12) == file.load_le32(12)
   } else {
     prove damaged[16..] == file[16..]
-    if at < 8 {
-      prove damaged[..8][at] != file[..8][at]
-    } else {
-      prove damaged.load_le32(at / 4 * 4) != file.load_le32(at / 4 * 4) by { cases at }
+    if at >= 8 {
+      prove damaged.load_le32(at / 4 * 4) != file.load_le32(at / 4 * 4)
     }
   }
 }
@@ -83,8 +79,6 @@ pub proof fn pieces_leave_no_gap(line: [Point], bytes: [u8], segment: Int, view:
 
   points = pieces(line, bytes)[segment / 32].line
   model.hull_covers(points.map(dot), points.size)
-  prove extent(points).covers(dot(points[segment % 32]))
-    and extent(points).covers(dot(points[segment % 32 + 1]))
 }
 
 // The pieces have no other segments, and none twice. Each is a contour with the line's bytes.

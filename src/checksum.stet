@@ -21,10 +21,7 @@ internal inline fn Sum.catch_up(edit self, part: [u8], end: Size) {
   proved require @is_of(part)
   claim @is_of(part)
 
-  if part.slice(@size, end / block_size * block_size) is some(bytes) {
-    proof carries_on(part, @size, @size + bytes.size)
-    @add(bytes)
-  }
+  if part.slice(@size, end / block_size * block_size) is some(bytes) { @add(bytes) }
 }
 
 // Sums the rest of the part.
@@ -33,7 +30,6 @@ internal inline fn Sum.finish(edit self, part: [u8]) {
   proved require @is_of(part)
   claim @size == part.size and @value == crc32c_of(0, part)
 
-  proof carries_on(part, @size, part.size)
   @add(part[@size..])
 }
 
@@ -58,8 +54,6 @@ pub fn on_all_cores(bytes: [u8], part_size: Size = 4 << 20) -> u32 {
     invariant total == crc32c_of(0, bytes[..min(n * part_size, bytes.size)])
 
     spec (from, to) = (n * part_size, min((n + 1) * part_size, bytes.size))
-    prove from <= to
-    prove sum.size == to - from and sum.value == crc32c_of(0, bytes[from..to])
     proof joins(bytes, from, to)
     total = joined(total, sum)
   }
@@ -78,9 +72,7 @@ pub fn joined(first: u32, second: Sum) -> u32 {
     proof byte_shift_moves(shifted, bit)
     proof crc.shift_bits_add(first, polynomial, 8 * (second.size % (1 << bit)), 8 << bit)
     prove second.size % (1 << (bit + 1))
-        == second.size % (1 << bit) + if (second.size >> bit) & 1 == 1 { 1 << bit } else { 0 } by {
-      cases bit
-    }
+      == second.size % (1 << bit) + if (second.size >> bit) & 1 == 1 { 1 << bit } else { 0 }
 
     if (second.size >> bit) & 1 == 1 { shifted = times(shifted, byte_shifts[bit]) }
   }
@@ -107,7 +99,6 @@ fn times(a: u32, b: u32) -> u32 {
   for bit in reverse 0..32 {
     invariant product == partial_product(a, b, 32 - bit) and term == shifted_by(b, 32 - bit)
 
-    proof crc.shift_bits_add(b, polynomial, 31 - bit, 1)
     product ^= term * ((a >> bit) & 1)
     term = (term >> 1) ^ (polynomial * (term & 1))
   }

@@ -28,15 +28,11 @@ internal fn deal(take piles: List<Pile>, sample: [u64], part_size: Size) -> List
   // Each pile is freed once it's dealt, so the features are never held twice.
   var parts = List.filled_by(part_count, _ => Pile.with_room(part_size))
   for n, edit pile in piles {
-    invariant parts.size == part_count and piles.size == given.size
-    invariant every later in n..piles.size { piles[later] == given[later] }
     invariant every number in 0..part_count {
       parts[number].items == share(items_of(given[..n]), borders, number)
     }
 
-    prove are_hands(hands[n], pile, borders)
     add_hands(edit parts, pile, hands[n], proof_only(borders))
-    prove items_of(given[..n + 1]) == items_of(given[..n]) + pile.items
     pile = Pile.new()
   }
 
@@ -112,15 +108,7 @@ fn add_hands(
     parts[number].items == (old parts)[number].items + share(pile.items, borders, number)
   }
 
-  parts.parallel_each((number, edit part) => {
-    invariant every done in 0..number {
-      parts[done].items == (old parts)[done].items + share(pile.items, borders, done)
-    }
-
-    invariant every later in number..parts.size { parts[later].items == (old parts)[later].items }
-
-    copy_all(edit part, pile, hands[number])
-  })
+  parts.parallel_each((number, edit part) => copy_all(edit part, pile, hands[number]))
 }
 
 // A part has the positions that are above its border, up to and including the next one.
@@ -130,12 +118,7 @@ fn borders_of(sample: [u64], part_count: Size) -> [u64; max_parts] {
 
   sorted = sample.sorted()
   var borders = [u64.max_value(); max_parts]
-  for part in 1..part_count {
-    invariant every later in part..max_parts { borders[later] == u64.max_value() }
-
-    borders[part] = sorted[part * sorted.size / part_count]
-  }
-
+  for part in 1..part_count { borders[part] = sorted[part * sorted.size / part_count] }
   borders
 }
 
@@ -153,8 +136,6 @@ fn copy_all(edit part: Pile, pile: Pile, offsets: [u32]) {
   claim part.items == old part.items + offsets.map(at => pile.item(at))
 
   for n, at in offsets {
-    invariant part.items == old part.items + offsets[..n].map(done => pile.item(done))
-
     if offsets.get(n + 8) is some(later) { pile.prefetch(later) }
     part.push_from(pile, at)
   }

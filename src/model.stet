@@ -1,8 +1,8 @@
 // What a chart file means, for claims to use. None of it runs.
 //
 // It follows the description in format.stet, and reads the bytes for itself, so that a slip in the
-// code can't change it too. It takes only the starts of the levels from a Layout, whose claims say
-// where they are.
+// code can't change it too. From the code it takes only the Hilbert curve, and a Layout, whose
+// claims say where each part of a file is.
 
 import crc
 import ./format { Kind, Layout, Level }
@@ -162,11 +162,8 @@ pub proof fn parent_covers(file: [u8], layout: Layout, level: Level, index: Int)
   claim box(file, layout, level + 1, index / 16).covers(box(file, layout, level, index))
 
   boxes = boxes_at(file, node_start(layout, level, index / 16))
-  prove is_sound_level(file, layout, level)
   prove is_sound_node(file, layout, level, index / 16)
-  unfold is_sound_node(file, layout, level, index / 16)
   hull_covers(boxes, min(layout.level_boxes[level] - index / 16 * 16, 16))
-  prove boxes[index % 16] == box(file, layout, level, index)
 }
 
 pub proof fn box_is_upright(file: [u8], layout: Layout, level: Level, index: Int) {
@@ -174,13 +171,6 @@ pub proof fn box_is_upright(file: [u8], layout: Layout, level: Level, index: Int
     level <= layout.root_level,
     0 <= index < layout.level_boxes[level]
   claim box(file, layout, level, index).is_upright()
-
-  prove is_sound_level(file, layout, level)
-  prove is_sound_node(file, layout, level, index / 16)
-
-  unfold is_sound_node(file, layout, level, index / 16)
-  prove boxes_at(file, node_start(layout, level, index / 16))[index % 16]
-    == box(file, layout, level, index)
 }
 
 // The features.
@@ -262,7 +252,7 @@ pub spec fn Item.is_sound(self) -> Bool {
   @bounds.is_upright() and (@line.size == 0 or (@kind == :contour and @bounds == extent(@line)))
 }
 
-// Where a feature's centre is on the curve. This is the one place where the model calls the code.
+// Where a feature's centre is on the curve.
 pub spec fn Item.position(self) -> u64 {
   opaque
 
@@ -337,7 +327,6 @@ pub proof fn reordering_keeps_each(items: [Item], original: [Item]) {
 
   prove every item in items + original { items.count_of(item) == original.count_of(item) } by {
     all_at_its_position(items, item)
-    all_at_its_position(original, item)
   }
 }
 

@@ -42,7 +42,6 @@ internal fn pack(take parts: List<Pile>) -> List<u8> {
   for first in 0..parts.size by parts_at_once {
     spec next = min(first, given.size)
 
-    invariant parts.size == given.size and file.size == starts[given.size]
     invariant every later in next..given.size { parts[later] == given[later] }
     invariant is_stored_up_to(file, layout, starts[next], index)
     invariant is_hilbert_sort(items_in(index.features), items_of(given[..next]))
@@ -106,6 +105,8 @@ fn store_records(edit records: [u8], records_at: Size, part: Pile) -> List<Index
   features = List.filled_by(order.size, n => {
     invariant done.size == n and items_in(done) == items[..n]
     invariant filled == items[..n].sum(item => item.size()) and filled <= records.size
+
+    // The records so far follow one another, each where its entry points.
     invariant are_placed(records[..filled], records_at, done)
 
     if order.get(n + 8) is some(later) { part.prefetch(later.at) }
@@ -180,11 +181,8 @@ fn Index.store(edit self, edit file: [u8], layout: Layout, parts: [List<Indexed>
   for n, features in parts {
     invariant @count == @features.size and @leaves.map(edges) == parents(boxes_of(@features))
     invariant @features == old @features + joined(parts[..n]) and has_index(file, layout, @features)
-    invariant file[layout.records_start()..] == (old file)[layout.records_start()..]
 
-    prove joined(parts) == joined(parts[..n]) + features + joined(parts[n + 1..]) by {
-      prove parts == parts[..n] + [features] + parts[n + 1..]
-    }
+    prove joined(parts) == joined(parts[..n]) + features + joined(parts[n + 1..])
 
     spec before = file
     store_entries(edit file[layout.entry_at(0)..layout.records_start()], @count, features)
@@ -262,7 +260,6 @@ fn store_leaves(
     leaves.truncate(leaf)
     leaves.push(union)
     prove leaves.map(edges) == was.map(edges)[..leaf] + [edges(union)]
-    proof last_parent_grows(earlier, grown, leaf)
   }
 }
 
@@ -296,7 +293,7 @@ inline fn add_to_leaf(
   union
 }
 
-// Stores all that depends on every feature.
+// Stores what has to wait for every feature: the last entry, the upper levels and the header.
 fn finish(edit file: [u8], layout: Layout, take index: Index) {
   proved require is_stored_up_to(file, layout, file.size, index) and index.count == layout.count
   proved require layout == Layout.new(layout.count) and file.size < format.max_file_size
@@ -306,19 +303,12 @@ fn finish(edit file: [u8], layout: Layout, take index: Index) {
   spec (before, features) = (file, index.features)
   file.store_le64(layout.entry_at(layout.count), u64(file.size))
   spec ended = file
-  prove file[..layout.entry_at(layout.count)] == before[..layout.entry_at(layout.count)]
-  prove nodes_of(file, layout, 0) == nodes_of(before, layout, 0)
   store_upper_levels(edit file, layout, take index.leaves, proof_only(boxes_of(features)))
-  spec filled = file
   store_header(edit file, layout.count)
-  prove every level in 0..=layout.root_level {
-    nodes_of(file, layout, level) == nodes_of(filled, layout, level)
-  }
 
   prove file[layout.entries_start..] == ended[layout.entries_start..]
   prove file[layout.records_start()..] == before[layout.records_start()..]
   prove every n in 0..layout.count { model.entry(file, layout, n) == features[n].entry } by {
-    prove model.entry(file, layout, n) == model.entry(ended, layout, n)
     prove model.entry(ended, layout, n) == model.u64_at(entries_of(before, layout), 8 * n)
   }
 
@@ -342,14 +332,9 @@ fn store_upper_levels(
   for level in 1..layout.root_level + 1 {
     invariant has_levels(file, layout, lowest, level)
       and boxes.map(edges) == level_of(lowest, level)
-    invariant file[layout.entries_start..] == (old file)[layout.entries_start..]
 
     spec before = file
     proof level_size(layout, lowest, level)
-    prove has_boxes(nodes_of(file, layout, level), []) by {
-      blank_has_no_boxes(nodes_of(file, layout, level))
-    }
-
     store_level(edit file[layout.node_at(level, 0)..layout.level_end(level)], boxes)
     proof one_more_level(before, file, layout, lowest, level)
     boxes = unions_of(boxes)
@@ -361,8 +346,6 @@ fn store_level(edit nodes: [u8], boxes: [Rect]) {
   claim has_boxes(nodes, boxes.map(edges))
 
   for index, box in boxes {
-    invariant has_boxes(nodes, boxes.map(edges)[..index])
-
     spec before = nodes
     format.store_box(edit nodes, index / node_slots * node_size + 4 * (index % node_slots), box)
     proof one_more_box(before, nodes, boxes.map(edges), index)
@@ -373,16 +356,9 @@ fn store_level(edit nodes: [u8], boxes: [Rect]) {
 fn unions_of(boxes: [Rect]) -> List<Rect> {
   claim result.map(edges) == parents(boxes.map(edges))
 
-  unions = List.filled_by(boxes.size.ceil_div(node_slots), node => {
+  List.filled_by(boxes.size.ceil_div(node_slots), node => {
     union_of(boxes[node * node_slots..min((node + 1) * node_slots, boxes.size)])
   })
-
-  prove every node in 0..unions.size { edges(unions[node]) == parents(boxes.map(edges))[node] } by {
-    prove boxes[16 * node..min(16 * node + 16, boxes.size)].map(edges)
-      == in_node(boxes.map(edges), node)
-  }
-
-  unions
 }
 
 fn union_of(boxes: [Rect]) -> Rect {

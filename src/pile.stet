@@ -83,7 +83,6 @@ internal inline fn Pile.push(edit self, kind: Kind, bounds: Rect, line: [Point],
   spec point_bytes = @bytes[before.size + header_size..]
   @bytes.extend(bytes)
   spec stored = @bytes[before.size..]
-  prove stored == header + point_bytes + bytes and @bytes == before + stored
   proof reads_back(header, point_bytes, item)
   proof one_more(before, @offsets, @items, stored, item)
   @offsets = proof_only(@offsets + [before.size])

@@ -57,19 +57,5 @@ internal inline fn put_points(edit output: List<u8>, line: [Point]) {
   claim output.size == old output.size + 8 * line.size and output[..old output.size] == old output
   claim points_in(output[old output.size..]) == line
 
-  spec start = output.size
-  output.put_le64s(line, as_word)
-  prove every n in 0..line.size { model.point_at(output[start..], 8 * n) == line[n] } by {
-    reads_back(output[start..], 8 * n, line[n])
-  }
-}
-
-inline fn as_word(point: Point) -> u64 { u64(u32.wrap(point.x)) | (u64(u32.wrap(point.y)) << 32) }
-
-proof fn reads_back(bytes: [u8], at: Int, point: Point) {
-  require has_le64(bytes, at, as_word(point))
-  claim model.point_at(bytes, at) == point
-
-  prove has_le32(bytes, at, u32.wrap(point.x)) and has_le32(bytes, at + 4, u32.wrap(point.y))
-  prove bytes.load_le32(at) == u32.wrap(point.x) and bytes.load_le32(at + 4) == u32.wrap(point.y)
+  output.put_le64s(line, point => u64(u32.wrap(point.x)) | (u64(u32.wrap(point.y)) << 32))
 }

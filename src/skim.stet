@@ -52,9 +52,10 @@ pub simd fn skim(file: [u8], layout: Layout) -> Skimmed {
   var nodes_sum = Sum {}, entries_sum = Sum {}, records_sum = Sum {}
   var lookahead = Lookahead.new(records_start), leaf: Count = 0
   while leaf < layout.count / node_slots {
-    invariant nodes_sum.is_of(nodes) and entries_sum.is_of(entries) and records_sum.is_of(records)
+    // The leaves so far are sound, and each sum is right as far as it's got.
     invariant every done in 0..leaf { is_sound_node(file, layout, 0, done) }
     invariant every index in 0..16 * leaf { is_sound_feature(file, layout, index) }
+    invariant nodes_sum.is_of(nodes) and entries_sum.is_of(entries) and records_sum.is_of(records)
 
     boxes = file[layout.node_at(0, leaf)..][..node_size]
     words = file[layout.entry_at(leaf * node_slots)..][..leaf_entries_size]
@@ -84,9 +85,6 @@ pub simd fn skim(file: [u8], layout: Layout) -> Skimmed {
   entries_sum.finish(entries)
   records_sum.finish(records)
   spec (summed, middle) = (file[16..], nodes.size + entries.size)
-  prove nodes == summed[..nodes.size]
-    and entries == summed[nodes.size..middle]
-    and records == summed[middle..]
   proof checksum.joins(summed, nodes.size, middle)
   proof checksum.joins(summed, middle, summed.size)
   Skimmed {
@@ -234,13 +232,6 @@ inline fn is_bounds_of(box: Rect, line: [u8]) -> Bool {
     prove every n in 0..4 { whole.covers(dot(model.point_at(line, at + 8 * n))) }
     prove every n in 0..4 {
       across(low, high).covers(dot(model.point_at(line, at + 8 * n)))
-    } by {
-      cases n
-    }
-
-    prove across(low, high).covers(across(was_low, was_high))
-    prove every n in at / 8..at / 8 + 4 { across(low, high).covers(dot(points_in(line)[n])) } by {
-      prove across(low, high).covers(dot(model.point_at(line, at + 8 * (n - at / 8))))
     }
   }
 

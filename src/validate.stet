@@ -106,9 +106,7 @@ fn check_tree(file: [u8], layout: Layout, first_leaf: Count) fails Refusal {
       invariant every done in 0..node { is_sound_node(file, layout, level, done) }
 
       at = layout.box_at(level + 1, node)
-      prove model.box(file, layout, level + 1, node) == model.edges_at(file, at)
       prove if has_sound_tree(file, layout) { is_sound_node(file, layout, level, node) }
-      proof unfold is_sound_node(file, layout, level, node)
       if check_node(file, layout, level, node) != format.load_box(file, at) {
         fail :inconsistent(at)
       }
@@ -117,7 +115,6 @@ fn check_tree(file: [u8], layout: Layout, first_leaf: Count) fails Refusal {
 
   prove is_sound_level(file, layout, layout.root_level)
     == is_sound_node(file, layout, layout.root_level, 0)
-  proof unfold is_sound_node(file, layout, layout.root_level, 0)
   _ = check_node(file, layout, layout.root_level, 0)
 }
 
@@ -187,18 +184,7 @@ fn check_entries(file: [u8], layout: Layout, first: Count) fails Refusal {
     box = format.load_box(file, layout.box_at(0, index))
     prove is_sound(file, entry, box) == is_sound_feature(file, layout, index) by {
       word = model.entry(file, layout, index)
-      prove entry.start == offset_in(word)
-        and entry.end == offset_in(model.entry(file, layout, index + 1))
       prove entry.points_end == entry.start + 8 * model.point_count_in(word)
-      prove (entry.kind is none) == (model.kind_in(word) > 2)
-        and (entry.kind == :contour) == (model.kind_in(word) == 2)
-      prove model.box(file, layout, 0, index) == model.edges_at(file, layout.box_at(0, index))
-      unfold model.is_sound_record(file, model.box(file, layout, 0, index), word, entry.end)
-      if entry.start < entry.points_end <= file.size {
-        line = model.points_in(file[entry.start..entry.points_end])
-        model.hull_covers(line.map(model.dot), line.size)
-        prove model.extent(line).covers(model.dot(line[0]))
-      }
     }
 
     if entry.start != expected or not is_sound(file, entry, box) { fail :inconsistent(at) }

@@ -94,8 +94,6 @@ proof fn scan_finds(chart: Chart, view: Rect, index: Int) {
   require index >= 0, is_in_view(chart, view, 0, index)
   claim scan_from(chart, view, 0, index)
     == [chart.items()[index]] + scan_from(chart, view, 0, index + 1)
-
-  prove chart.items()[index..] == [chart.items()[index]] + chart.items()[index + 1..]
 }
 
 proof fn parent_is_in_view(chart: Chart, view: Rect, level: Level, index: Int) {
@@ -121,12 +119,7 @@ proof fn skip(chart: Chart, view: Rect, level: Level, from: Int, to: Int) {
   } else {
     items = chart.items()
     (first, end) = (min(from, items.size), min(to, items.size))
-    prove every index in first..end { not items[index].bounds.touches(view) } by {
-      prove not is_in_view(chart, view, 0, index)
-    }
-
-    prove full_scan(items[first..end], view) == []
-    prove items[first..] == items[first..end] + items[end..]
+    prove every index in first..end { not items[index].bounds.touches(view) }
   }
 }
 
@@ -144,20 +137,12 @@ proof fn skip_to_slot(
   claim from <= 16 * node + slot and is_in_view(chart, view, level, 16 * node + slot)
   claim scan_from(chart, view, level, from) == scan_from(chart, view, level, 16 * node + slot)
 
-  prove every index in from..16 * node + slot { not is_in_view(chart, view, level, index) } by {
-    prove not has_bit(slots, index - 16 * node)
-  }
-
   skip(chart, view, level, from, 16 * node + slot)
 }
 
 proof fn skip_rest(chart: Chart, view: Rect, level: Level, node: Int, from: Int) {
   require chart.layout.has_node(level, node), are_pending(chart, view, level, node, from, 0)
   claim scan_from(chart, view, level, from) == scan_from(chart, view, level, 16 * node + 16)
-
-  prove every index in from..16 * node + 16 { not is_in_view(chart, view, level, index) } by {
-    prove not has_bit(0, index - 16 * node)
-  }
 
   skip(chart, view, level, from, 16 * node + 16)
 }

@@ -21,10 +21,6 @@ spec fn partial_product(a: u32, b: u32, count: Int) -> u32 {
 proof fn carries_on(bytes: [u8], from: Int, to: Int) {
   require 0 <= from <= to <= bytes.size
   claim crc32c_of(crc32c_of(0, bytes[..from]), bytes[from..to]) == crc32c_of(0, bytes[..to])
-
-  crc.register_after_prefix(~u32(0), polynomial, bytes[..to], from, from)
-  crc.register_after_split(~u32(0), polynomial, bytes[..to], from, to - from)
-  prove bytes[..to][..from] == bytes[..from] and bytes[..to][from..] == bytes[from..to]
 }
 
 // What `joined` returns for two stretches is the checksum of both.
@@ -77,7 +73,6 @@ proof fn times_one(a: u32, count: Int) {
   if count > 1 {
     times_one(a, count - 1)
     crc.shift_bits_add(one, polynomial, count - 2, 1)
-    prove shifted_by(one >> (count - 2), 1) == one >> (count - 1)
   }
 }
 
@@ -95,9 +90,7 @@ proof fn byte_shift_is(n: Int) {
   decreases n
   claim byte_shifts[n] == shifted_by(one, 8 << n)
 
-  if n == 0 {
-    times_one(0, 9)
-  } else {
+  if n > 0 {
     byte_shift_is(n - 1)
     prove byte_shifts[n] == times(byte_shifts[n - 1], byte_shifts[n - 1]) by { cases n }
     product_is_shifted(byte_shifts[n - 1], one, 8 << (n - 1), 32)

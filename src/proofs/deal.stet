@@ -88,7 +88,6 @@ proof fn shares_at_position(
 
   if done > 0 {
     shares_at_position(parts, items, borders, done - 1, position)
-    prove items_of(parts[..done]) == items_of(parts[..done - 1]) + share(items, borders, done - 1)
     share_at_position(items, borders, done - 1, position)
   }
 }

@@ -88,27 +88,11 @@ proof fn more_entries(before: [u8], entries: [u8], earlier: [Indexed], later: [I
   require has_entries(before, earlier), entries[..8 * earlier.size] == before[..8 * earlier.size]
   require has_entries(entries[8 * earlier.size..], later)
   claim has_entries(entries, earlier + later)
-
-  prove every n in 0..earlier.size + later.size {
-    model.u64_at(entries, 8 * n) == (earlier + later)[n].entry
-  } by {
-    if n < earlier.size {
-      prove model.u64_at(entries, 8 * n) == model.u64_at(before, 8 * n)
-    } else {
-      prove model.u64_at(entries, 8 * n)
-        == model.u64_at(entries[8 * earlier.size..], 8 * (n - earlier.size))
-    }
-  }
 }
 
 proof fn same_hull(a: [Edges], b: [Edges], count: Int) {
   require 1 <= count <= min(a.size, b.size), every n in 0..count { a[n] == b[n] }
   claim hull(a, count) == hull(b, count)
-}
-
-proof fn blank_has_no_boxes(nodes: [u8]) {
-  require every byte in nodes { byte == 0 }
-  claim has_boxes(nodes, [])
 }
 
 proof fn one_more_box(before: [u8], nodes: [u8], boxes: [Edges], index: Int) {
@@ -122,7 +106,6 @@ proof fn one_more_box(before: [u8], nodes: [u8], boxes: [Edges], index: Int) {
 
   claim has_boxes(nodes, boxes[..index + 1])
 
-  unfold has_boxes(before, boxes[..index])
   prove every other in 0..nodes.size / 256 * 16 {
     box_in(nodes, other) == box_or_blank(boxes[..index + 1], other)
   } by {
@@ -130,11 +113,7 @@ proof fn one_more_box(before: [u8], nodes: [u8], boxes: [Edges], index: Int) {
       start = other / 16 * 256 + 4 * (other % 16)
       prove every column in 0..4 {
         model.i32_at(nodes, start + 64 * column) == model.i32_at(before, start + 64 * column)
-      } by {
-        prove every n in start + 64 * column..start + 64 * column + 4 { nodes[n] == before[n] }
       }
-
-      prove box_in(nodes, other) == box_in(before, other)
     }
   }
 }
@@ -143,11 +122,8 @@ proof fn last_node(nodes: [u8], boxes: [Edges], node: Int) {
   require 0 <= 16 * node <= boxes.size, 256 * node + 256 <= nodes.size, has_boxes(nodes, boxes)
   claim has_boxes(nodes[256 * node..256 * node + 256], boxes[16 * node..])
 
-  unfold has_boxes(nodes, boxes)
   prove every slot in 0..16 {
     box_in(nodes[256 * node..256 * node + 256], slot) == box_or_blank(boxes[16 * node..], slot)
-  } by {
-    prove box_in(nodes[256 * node..256 * node + 256], slot) == box_in(nodes, 16 * node + slot)
   }
 }
 
@@ -162,27 +138,12 @@ proof fn last_node_grows(before: [u8], nodes: [u8], earlier: [Edges], boxes: [Ed
 
   claim has_boxes(nodes, boxes)
 
-  unfold has_boxes(before, earlier)
-  unfold has_boxes(nodes[start..end], boxes[16 * node..])
   prove every index in 0..nodes.size / 256 * 16 {
     box_in(nodes, index) == box_or_blank(boxes, index)
   } by {
     if index / 16 == node {
       prove box_in(nodes, index) == box_in(nodes[start..end], index % 16)
-    } else {
-      prove box_in(nodes, index) == box_in(before, index) by { cases index / 16 < node }
     }
-  }
-}
-
-proof fn last_parent_grows(earlier: [Edges], boxes: [Edges], node: Int) {
-  require 0 <= 16 * node <= earlier.size <= boxes.size, 16 * node < boxes.size <= 16 * node + 16
-  require earlier == boxes[..earlier.size]
-  claim parents(boxes)
-    == parents(earlier)[..node] + [hull(boxes[16 * node..], boxes.size - 16 * node)]
-
-  prove every other in 0..node { parents(boxes)[other] == parents(earlier)[other] } by {
-    prove in_node(boxes, other) == in_node(earlier, other)
   }
 }
 
@@ -192,14 +153,6 @@ proof fn level_size(layout: Layout, lowest: [Edges], level: Level) {
   claim level_of(lowest, level).size == layout.level_boxes[level]
 
   if level > 0 { level_size(layout, lowest, level - 1) }
-}
-
-proof fn levels_are_apart(layout: Layout, lower: Level, upper: Level) {
-  require lower < upper <= layout.root_level
-  decreases upper
-  claim model.node_start(layout, lower, node_count(layout, lower)) <= layout.level_starts[upper]
-
-  if lower < upper - 1 { levels_are_apart(layout, lower, upper - 1) }
 }
 
 proof fn one_more_level(before: [u8], file: [u8], layout: Layout, lowest: [Edges], level: Level) {
@@ -213,12 +166,6 @@ proof fn one_more_level(before: [u8], file: [u8], layout: Layout, lowest: [Edges
   require has_boxes(nodes_of(file, layout, level), level_of(lowest, level))
 
   claim has_levels(file, layout, lowest, level + 1)
-
-  prove every lower in 0..level {
-    nodes_of(file, layout, lower) == nodes_of(before, layout, lower)
-  } by {
-    levels_are_apart(layout, lower, level)
-  }
 }
 
 proof fn level_is_upright(lowest: [Edges], level: Int, index: Int) {
@@ -231,7 +178,6 @@ proof fn level_is_upright(lowest: [Edges], level: Int, index: Int) {
     below = in_node(level_of(lowest, level - 1), index)
     level_is_upright(lowest, level - 1, 16 * index)
     model.hull_covers(below, below.size)
-    prove hull(below, below.size).covers(below[0])
   }
 }
 
@@ -241,9 +187,6 @@ proof fn has_box(file: [u8], layout: Layout, lowest: [Edges], level: Level, inde
   claim model.box(file, layout, level, index) == box_or_blank(level_of(lowest, level), index)
 
   prove has_boxes(nodes_of(file, layout, level), level_of(lowest, level))
-
-  unfold has_boxes(nodes_of(file, layout, level), level_of(lowest, level))
-  prove model.box(file, layout, level, index) == box_in(nodes_of(file, layout, level), index)
 }
 
 proof fn node_is_sound(file: [u8], layout: Layout, lowest: [Edges], level: Level, node: Int) {
@@ -265,7 +208,6 @@ proof fn node_is_sound(file: [u8], layout: Layout, lowest: [Edges], level: Level
     level_is_upright(lowest, level, 16 * node + slot)
   }
 
-  prove model.are_sound_boxes(boxes, used)
   if level < layout.root_level {
     has_box(file, layout, lowest, level + 1, node)
     same_hull(boxes, in_node(level_of(lowest, level), node), used)
@@ -276,9 +218,7 @@ proof fn tree_is_sound(file: [u8], layout: Layout, lowest: [Edges]) {
   require has_levels(file, layout, lowest, layout.root_level + 1), lowest.size == layout.count
   require every box in lowest { box.is_upright() }
   claim model.has_sound_tree(file, layout)
-  claim every index in 0..layout.count { model.box(file, layout, 0, index) == lowest[index] } by {
-    has_box(file, layout, lowest, 0, index)
-  }
+  claim every index in 0..layout.count { model.box(file, layout, 0, index) == lowest[index] }
 
   prove every level in 0..=layout.root_level { model.is_sound_level(file, layout, level) } by {
     prove every node in 0..node_count(layout, level) {
@@ -302,27 +242,7 @@ proof fn features_are_sound(file: [u8], layout: Layout, features: [Indexed]) {
   claim model.has_sound_features(file, layout)
     and model.items_in(file, layout) == items_in(features)
 
-  unfold are_placed(file[start..], start, features)
   prove every n in 0..layout.count {
     model.is_sound_feature(file, layout, n) and model.item_at(file, layout, n) == features[n].item()
-  } by {
-    end = offset_in(model.entry(file, layout, n + 1))
-    prove end == start_of(features, n + 1, file.size)
-    prove is_placed(file[start..], start, features[n], end)
-    prove file[offset_in(features[n].entry)..end] == features[n].record
-    record_is_sound(file, features[n], end)
-    unfold model.item_at(file, layout, n)
   }
-}
-
-proof fn record_is_sound(file: [u8], feature: Indexed, end: Int) {
-  spec start = offset_in(feature.entry)
-
-  require start <= end <= file.size, file[start..end] == feature.record
-
-  claim model.is_sound_record(file, edges(feature.bounds), feature.entry, end)
-
-  size = 8 * model.point_count_in(feature.entry)
-  unfold feature.item().is_sound()
-  prove file[start..start + size] == feature.record[..size]
 }

@@ -27,8 +27,8 @@ proof fn sort_keeps_each(order: [Ranked], unsorted: [Ranked], part: Pile) {
   claim every ranked in order { part.has_item(ranked.at) }
   claim is_hilbert_sort(ranked_items(order, part), part.items)
 
-  has_each_item(part)
   prove every ranked in unsorted { is_ranked(ranked, part) }
+
   permutation_all(order, unsorted, ranked => is_ranked(ranked, part))
   prove ranked_items(unsorted, part) == part.items
   prove every later in 0..part.count {
@@ -39,7 +39,6 @@ proof fn sort_keeps_each(order: [Ranked], unsorted: [Ranked], part: Pile) {
     at_position(ranked_items(order, part), position) == at_position(part.items, position)
   } by {
     ties_stay(order, unsorted, position - (1 << 63))
-    key_is_position(order, part, position)
     key_is_position(unsorted, part, position)
   }
 }
@@ -52,32 +51,7 @@ proof fn ties_stay(order: [Ranked], unsorted: [Ranked], key: Int) {
 
   claim with_key(order, key) == with_key(unsorted, key)
 
-  prove every later in 0..order.size {
-    every earlier in 0..later {
-      order[earlier].key != order[later].key or order[earlier].at < order[later].at
-    }
-  } by {
-    tied_items_kept_order(order, unsorted, earlier, later, (a, b) => a.key < b.key)
-  }
-
-  ties_rise(order, key)
-  ties_rise(unsorted, key)
-  permutation_filter(order, unsorted, ranked => ranked.key == key)
   permutation_sorted(with_key(order, key), with_key(unsorted, key), (a, b) => a.at < b.at)
-}
-
-proof fn ties_rise(order: [Ranked], key: Int) {
-  require every later in 0..order.size {
-    every earlier in 0..later {
-      order[earlier].key != order[later].key or order[earlier].at < order[later].at
-    }
-  }
-
-  claim every later in 0..with_key(order, key).size {
-    every earlier in 0..later {
-      with_key(order, key)[earlier].at < with_key(order, key)[later].at
-    }
-  }
 }
 
 proof fn key_is_position(order: [Ranked], part: Pile, position: u64) {
@@ -122,30 +96,6 @@ proof fn placed_end_to_end(
 ) {
   require are_placed(first, records_at, earlier), are_placed(second, records_at + first.size, later)
   claim are_placed(first + second, records_at, earlier + later)
-
-  (middle, end) = (records_at + first.size, records_at + first.size + second.size)
-  unfold are_placed(first, records_at, earlier)
-  unfold are_placed(second, middle, later)
-  prove every n in 0..earlier.size + later.size {
-    is_placed(
-      first + second,
-      records_at,
-      (earlier + later)[n],
-      start_of(earlier + later, n + 1, end),
-    )
-  } by {
-    if n < earlier.size {
-      prove is_placed(first, records_at, earlier[n], start_of(earlier, n + 1, middle))
-      prove start_of(earlier + later, n + 1, end) == start_of(earlier, n + 1, middle)
-    } else {
-      prove is_placed(
-        second,
-        middle,
-        later[n - earlier.size],
-        start_of(later, n - earlier.size + 1, end),
-      )
-    }
-  }
 }
 
 spec fn is_stored_part(records: [u8], records_at: Int, features: [Indexed], part: Pile) -> Bool {
@@ -181,8 +131,6 @@ proof fn starts_blank(file: [u8], layout: Layout, index: Index) {
     index.features == [],
     every byte in file { byte == 0 }
   claim is_stored_up_to(file, layout, model.records_start(layout), index)
-
-  blank_has_no_boxes(nodes_of(file, layout, 0))
 }
 
 proof fn all_are_counted(items: [Item], parts: [Pile], done: Int) {
@@ -191,7 +139,6 @@ proof fn all_are_counted(items: [Item], parts: [Pile], done: Int) {
     and items.size <= parts.sum(part => part.count)
 
   model.reordering_keeps_each(items, items_of(parts[..done]))
-  permutation_size(items, items_of(parts[..done]))
   counts_add_up(parts[..done])
 }
 
@@ -229,11 +176,7 @@ proof fn parts_follow(
   claim is_hilbert_sort(items_in(earlier + joined(indexed)), items_of(parts[..end]))
   claim (earlier + joined(indexed)).size <= parts.sum(part => part.count)
 
-  if first == end {
-    prove nodes_of(file, layout, 0) == nodes_of(before, layout, 0)
-      and entries_of(file, layout) == entries_of(before, layout)
-    prove file[start..starts[first]] == before[start..starts[first]]
-  } else {
+  if first < end {
     (last, so_far) = (indexed[end - first - 1], earlier + joined(indexed[..end - first - 1]))
     parts_follow(
       before,
@@ -247,8 +190,6 @@ proof fn parts_follow(
       indexed[..end - first - 1],
     )
     prove earlier + joined(indexed) == so_far + last
-    prove is_stored_part(file[starts[end - 1]..starts[end]], starts[end - 1], last, parts[end - 1])
-    unfold is_stored_part(file[starts[end - 1]..starts[end]], starts[end - 1], last, parts[end - 1])
     prove file[start..starts[end]]
       == file[start..starts[end - 1]] + file[starts[end - 1]..starts[end]]
     placed_end_to_end(
@@ -265,7 +206,6 @@ proof fn parts_follow(
       items_in(last),
       parts[end - 1].items,
     )
-    prove items_of(parts[..end]) == items_of(parts[..end - 1]) + parts[end - 1].items
     prove items_in(so_far + last) == items_in(so_far) + items_in(last)
   }
 
@@ -277,10 +217,7 @@ proof fn earlier_parts_precede(parts: [Pile], done: Int, later: Int) {
   decreases done
   claim all_precede(items_of(parts[..done]), parts[later].items)
 
-  if done > 0 {
-    earlier_parts_precede(parts, done - 1, later)
-    prove items_of(parts[..done]) == items_of(parts[..done - 1]) + parts[done - 1].items
-  }
+  if done > 0 { earlier_parts_precede(parts, done - 1, later) }
 }
 
 proof fn sorted_end_to_end(first: [Item], first_was: [Item], second: [Item], second_was: [Item]) {
@@ -291,11 +228,4 @@ proof fn sorted_end_to_end(first: [Item], first_was: [Item], second: [Item], sec
 
   model.reordering_keeps_each(first, first_was)
   model.reordering_keeps_each(second, second_was)
-  prove all_precede(first, second)
-  prove every position: u64 {
-    at_position(first + second, position) == at_position(first_was + second_was, position)
-  } by {
-    prove at_position(first, position) == at_position(first_was, position)
-    prove at_position(second, position) == at_position(second_was, position)
-  }
 }

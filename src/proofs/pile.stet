@@ -72,19 +72,11 @@ proof fn one_more(bytes: [u8], offsets: [Int], items: [Item], stored: [u8], item
   } by {
     stays_stored(bytes, stored, offsets[n], offsets.get(n + 1) else bytes.size, items[n])
   }
-
-  prove u64_at(bytes + stored, bytes.size + entry_at) == u64_at(stored, entry_at)
-  prove stored_at(bytes + stored, bytes.size) == stored
-  prove is_stored_between(bytes + stored, bytes.size, bytes.size + stored.size, item)
 }
 
 proof fn stays_stored(bytes: [u8], more: [u8], at: Int, end: Int, item: Item) {
   require is_stored_between(bytes, at, end, item), bytes.size + more.size <= 1 << 48
   claim is_stored_between(bytes + more, at, end, item)
-
-  prove 0 <= at and at + header_size <= bytes.size
-  prove u64_at(bytes + more, at + entry_at) == u64_at(bytes, at + entry_at)
-  prove stored_at(bytes + more, at) == stored_at(bytes, at)
 }
 
 // What `push` writes is the feature that it was given.
@@ -98,11 +90,6 @@ proof fn reads_back(header: [u8], point_bytes: [u8], item: Item) {
   require point_bytes.size == 8 * item.line.size, model.points_in(point_bytes) == item.line
 
   claim is_stored(stored) and item_in(stored) == item
-
-  prove bounds_in(stored) == item.bounds and u64_at(stored, entry_at) == entry
-  prove stored[header_size..][..point_bytes.size] == point_bytes
-  prove stored[header_size..][point_bytes.size..] == item.bytes
-  prove item_in(stored) == item
 }
 
 // The features of several piles, in order.
@@ -141,9 +128,6 @@ pub proof fn has_parts(pile: Pile, at: Size) {
   claim pile.item(at) == model.item_of(pile.item(at).bounds, pile.entry(at), pile.record(at))
   claim model.fits(pile.entry(at), pile.record(at)) and pile.item(at).is_sound()
   claim pile.record(at).size == pile.item(at).size()
-
-  stored = stored_at(pile.bytes, at)
-  prove pile.entry(at) == u64_at(stored, entry_at) and pile.record(at) == stored[header_size..]
 }
 
 pub spec fn Pile.has_short_offsets(self) -> Bool {
