@@ -18,3 +18,4 @@
 - The same features, added in the same order, give the same file, on any number of cores. Features with the same centre stay in the order that they were added.
 - A feature that's added twice is two features.
 - A chart may have no features, and a feature may have no bytes.
+- A chart has to be under 256 TB, since an entry has 48 bits for an offset. Adding or packing panics past that.

@@ -58,16 +58,33 @@ Most of a view's time is the caller's own loop over the bytes. Opening and query
 To run it: `stet build bench/passage.stet -o tmp/passage && tmp/passage`.
 
 ## What's proved
-- Opening any bytes at all comes to an end, and doesn't panic.
-- If a file opens, then it doesn't open when it's cut short, wherever the cut is.
+From adding to drawing (proved.stet):
+- Whatever is packed opens, and a query of it gets exactly the added features whose boxes share a point with the view. Each comes as often as it was added, with the same kind, box, points and bytes.
+
+Querying any file that opens, whoever wrote it:
+- A query gives just what a full scan of the file gives, in the file's order. It ends and doesn't panic, and `points()` gives each of a piece's points in order.
 - Opening a chart, querying it and stepping through the results and their points never allocate.
-- Two rectangles touch exactly when they share a point, and a view that touches either of two boxes touches their union.
-- Within one node, a query's vector test picks exactly the slots in use whose boxes touch the view. Finding the node and counting its slots are only tested.
-- `add_contour` fails only if it's given no points.
+
+Opening:
+- A file opens exactly when its header and CRC-32C are right and it's sound. In a sound file, no box is inside out, empty slots are zero, and each box above the leaves is the smallest that covers those below it. The records follow one another to the end of the file, each with a known kind and room for its points. Only a contour has points, and then its box is the smallest that has them all. This covers the fast pass as well as the plain checks.
+- If a file opens, then it doesn't open when it's cut short anywhere, or when any one byte is changed.
+- Opening any bytes at all comes to an end, and doesn't panic.
+
+Packing:
+- The file has each added feature once, sorted by the position that src/hilbert.stet gives its centre. Those with the same position stay in the order that they were added.
+- A contour's pieces have each of its segments and no more, and a view that touches a segment's box touches its piece's. `add_contour` fails only if it's given no points, and then adds nothing.
+- Adding and packing come to an end. The only place where they can panic is the check that a chart is under 256 TB.
+
+### Where the proofs stop
+- The claims are written in the words of src/model.stet, so read that as part of them. Tests tie the format to a file that was worked out by hand.
+- They assume that memory doesn't run out, that Stet's own sort, CRC and other library calls keep their claims, and that a parallel loop gives a plain loop's result.
+- Damage to several bytes that leaves a file sound is caught only by the CRC, which can miss it. Someone who changes a chart on purpose can mend the CRC.
+- Some 40 bounds checks are proved never to fail, but still run. `stet add` counts without the claims, so it still reports two guards and one loop. They're a pile's count of its features, and the walk of the tree, and the claims cover both.
 
 ## What's only tested
-- That a whole query matches a full scan, with each feature once and its bytes unchanged. The walk from node to node and the packing aren't proved. They're tested at every size up to 290 features, around 4,096, on generated charts and on two million features.
-- That what's packed opens, that damaged and inconsistent files are refused, and that queries on any file that opens are exact and don't panic. The tests flip every bit of one file, and change every byte of another and then mend its checksum. A query's reads are also bounds-checked at run time.
-- That the fast packing and opening agree with the plain versions in tests/plain.tests: the same file byte for byte, and the same refusal at the same offset. test/passage.sh also checks that the benchmark's file and results are what they were before the package was tuned.
-- That features are in Hilbert order, and that a contour's pieces have each segment once.
-- The speed. test/two_million.sh fails if packing takes over 10 s, or the mean harbour view over 0.5 ms.
+- That src/hilbert.stet's curve is Hilbert's. It's compared with the textbook method. A wrong curve would slow a query, but not change which features it finds.
+- Which `Refusal` a bad file gets, and the offset that it names. They're compared with the plain checks in tests/plain.tests, on files with each byte changed.
+- That the file is the same byte for byte as the plain packer's, whatever the size of a part. test/passage.sh also checks that the benchmark's file and results are what they were before the package was tuned.
+- That the fast pass vouches for every full leaf of a sound file. If it gave up early, opening would only be slower.
+- The speed. test/two_million.sh fails if packing takes over 10 s, or the mean harbour view over 0.5 ms. The peak of memory was only measured.
+- That the example above runs in a new program, which doesn't have to prove this package's claims again (test/importer.sh).
