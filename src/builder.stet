@@ -49,6 +49,7 @@ pub fn Builder.new() -> Builder {
 pub fn Builder.add(edit self, kind: Kind, bounds: Rect, bytes: [u8]) {
   claim @items() == (old self).items() + [Item { kind, bounds: edges(bounds), line: [], bytes }]
   claim never panics except [format.within_limit]
+  claim terminates
 
   @push(kind, bounds, [], bytes)
 }
@@ -74,6 +75,7 @@ pub fn Builder.add_contour(edit self, line: [Point], bytes: [u8]) fails EmptyCon
   claim fails == line.is_empty()
   claim @items() == (old self).items() + if succeeds { pieces(line, bytes) } else { [] }
   claim never panics except [format.within_limit]
+  claim terminates
 
   if line.is_empty() { fail EmptyContour {} }
 
