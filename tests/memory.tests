@@ -1,19 +1,55 @@
 // Packs under a limit on memory, as a server's request or a worker does. Such a limit counts all
 // the room that a list has reserved, whether or not it's ever used.
 
+import random
 import seachart { Builder, Point, Rect }
 import tasks
+import /src/format { Layout }
 
-test "a chart of 11 MB packs in 64 MB" {
-  size = tasks.isolated(limits: tasks.Limits { memory: 64 << 20 }, () => {
+// How the features lie, which decides how evenly the packer can share them out.
+type Spread = scattered | in_one_place | in_two_places_by_turns | heavy_in_the_east
+
+// Returns a feature's place and its number of bytes.
+fn Spread.feature(self, edit rng: random.Rng, n: Int, mean_size: Size) -> (Point, Int) {
+  (x, y) = (i32(rng.between(1, 9999)), i32(rng.between(1, 9999)))
+  side = if n % 2 == 0 { i32(-1) } else { 1 }
+  match self {
+    :scattered => (Point { x, y }, mean_size)
+    :in_one_place => (Point { x: 5, y: 5 }, mean_size)
+    :in_two_places_by_turns => (Point { x: side * x, y }, mean_size)
+    :heavy_in_the_east => (Point { x: side * x, y }, (1 + side) * mean_size)
+  }
+}
+
+// Returns the size of the file. The test fails if adding or packing goes over the limit.
+fn pack_within(limit: Int, features: [(Point, Int)]) -> Size {
+  bytes = List.filled(features.map(feature => feature.1).max() else 0, u8(7))
+  tasks.isolated(limits: tasks.Limits { memory: limit }, () => {
     var builder = Builder.new()
-    bytes = List.filled(1000, u8(7))
-    for n in 0..11_000 {
-      builder.add(:buoy, Rect.at(Point { x: i32(n), y: 0 }), bytes)
-    }
-
+    for (place, size) in features { builder.add(:buoy, Rect.at(place), bytes[..size]) }
     builder.pack().size
   })
+}
 
-  expect size == 11_276_200
+test "a chart of 11 MB packs in 64 MB" {
+  features = List.filled_by(11_000, n => (Point { x: i32(n), y: 0 }, 1000))
+  expect pack_within(64 << 20, features) == 11_276_200
+}
+
+test "any chart packs in three times its size, and 100 MB and 64 bytes a feature more" {
+  set_time_limit(120s)
+  spread = each(Spread.all)
+  (count, mean_size) = each(
+    (9000, 4000),
+    (17_000, 4000),
+    (33_000, 4000),
+    (65_000, 4000),
+    (600_000, 30),
+    (30, 7_000_000),
+  )
+
+  var rng = random.new(count)
+  features = List.filled_by(count, n => spread.feature(edit rng, n, mean_size))
+  size = Layout.new(count).records_start() + count * mean_size
+  expect pack_within(3 * size + (100 << 20) + 64 * count, features) == size
 }
