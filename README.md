@@ -53,7 +53,9 @@ bench/passage.stet makes up two million features, three in five of them crowded 
 | Open sea, with 40 | 0.8 µs |
 | A coast, with 29,000 | 0.8 ms |
 
-Most of a view's time is the caller's own loop over the bytes. Opening and querying use one core. The peak of memory is 424 MB, while packing, since the builder's features are freed as the file is written.
+Most of a view's time is the caller's own loop over the bytes. Opening and querying use one core. The peak of memory is 485 MB, while packing, since the builder's features are freed as the file is written.
+
+A limit on a task's memory, such as a worker's, counts the whole file from the start, beside the features. Allow three times the file's size, and 100 MB and 64 bytes a feature more.
 
 To run it: `stet build bench/passage.stet -o tmp/passage && tmp/passage`.
 
@@ -86,5 +88,6 @@ Packing:
 - Which `Refusal` a bad file gets, and the offset that it names. They're compared with the plain checks in tests/plain.tests, on files with each byte changed.
 - That the file is the same byte for byte as the plain packer's, whatever the size of a part. test/passage.sh also checks that the benchmark's file and results are what they were before the package was tuned.
 - That the fast pass vouches for every full leaf of a sound file. If it gave up early, opening would only be slower.
-- The speed. test/two_million.sh fails if packing takes over 10 s, or the mean harbour view over 0.5 ms. The peak of memory was only measured.
+- The speed. test/two_million.sh fails if packing takes over 10 s, or the mean harbour view over 0.5 ms.
+- That packing fits the limit on memory that's given above (tests/memory.tests). The peak of 485 MB was only measured.
 - That the example above runs in a new program, which doesn't have to prove this package's claims again (test/importer.sh).

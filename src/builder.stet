@@ -9,7 +9,7 @@ import ./model {
   Item, dot, edges, extent, hull, is_chart, is_hilbert_sort, items_in, stated_layout,
 }
 import ./pack { pack }
-import ./pile { Pile, items_of }
+import ./pile { Pile, full_size, items_of }
 
 // Shorter pieces have tighter boxes, so less is drawn outside the view, but they take more room.
 const segments_per_piece = 32
@@ -27,7 +27,7 @@ pub type Builder {
   full_piles: List<Pile> = [],
   pile: Pile = Pile.new(),
   sample: List<u64> = [],
-  part_size: Size = 10 << 20,
+  part_size: Size = full_size,
 }
   claim 0 < @part_size <= 1 << 32
   claim @pile.has_short_offsets() and every full in @full_piles { full.has_short_offsets() }

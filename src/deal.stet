@@ -4,6 +4,7 @@
 part proofs/deal
 
 import parallel
+import ./format { Count, within_limit }
 import ./model { Item, at_position, is_reordering }
 import ./pack { parts_at_once }
 import ./pile { Pile, all_precede, are_in_order, has_each_item, items_of, total_size }
@@ -11,6 +12,10 @@ import ./pile { Pile, all_precede, are_in_order, has_each_item, items_of, total_
 // A larger chart has larger parts.
 const part_bits = 8
 const max_parts = 1 << part_bits
+
+// The offsets of a pile's features for one part, and how many bytes those features take. An offset
+// is small, since a pile takes no more features once it's as large as a part.
+type Hand { offsets: List<u32> = [], size: Size = 0 }
 
 // Returns the parts in the curve's order. Within each, features stay in the order that they came.
 // The sample is some of their positions, and decides only how even the parts are.
@@ -26,7 +31,7 @@ internal fn deal(take piles: List<Pile>, sample: [u64], part_size: Size) -> List
   hands = hands_of_each(piles, borders, part_count)
 
   // Each pile is freed once it's dealt, so the features are never held twice.
-  var parts = List.filled_by(part_count, _ => Pile.with_room(part_size))
+  var parts = List.filled_by(part_count, number => Pile.with_room(size_of_part(hands, number)))
   for n, edit pile in piles {
     invariant every number in 0..part_count {
       parts[number].items == share(items_of(given[..n]), borders, number)
@@ -41,11 +46,7 @@ internal fn deal(take piles: List<Pile>, sample: [u64], part_size: Size) -> List
   parts
 }
 
-fn hands_of_each(
-  piles: [Pile],
-  borders: [u64; max_parts],
-  part_count: Size,
-) -> List<List<List<u32>>> {
+fn hands_of_each(piles: [Pile], borders: [u64; max_parts], part_count: Size) -> List<List<Hand>> {
   proved require are_borders(borders, part_count)
     and every pile in piles { pile.has_short_offsets() }
   claim result.size == piles.size
@@ -57,13 +58,11 @@ fn hands_of_each(
   parallel.filled_by(piles.size, n => hands_of(piles[n], borders, part_count))
 }
 
-// A hand is the offsets of a pile's features for one part. They're small, since a pile takes no
-// more features once it's as large as a part.
-fn hands_of(pile: Pile, borders: [u64; max_parts], part_count: Size) -> List<List<u32>> {
+fn hands_of(pile: Pile, borders: [u64; max_parts], part_count: Size) -> List<Hand> {
   proved require are_borders(borders, part_count) and pile.has_short_offsets()
   claim result.size == part_count and are_hands(result, pile, borders)
 
-  var hands = List.filled_by(part_count, _ => List<u32>())
+  var hands = List.filled_by(part_count, _ => Hand {})
   spec var done = 0
   proof has_each_item(pile)
   pile.each_position((at, position) => {
@@ -72,12 +71,14 @@ fn hands_of(pile: Pile, borders: [u64; max_parts], part_count: Size) -> List<Lis
       is_hand(hands[number], pile, share(pile.items[..done], borders, number))
     }
 
+    invariant every hand in hands { hand.size <= at }
+
     prove done < pile.count
       and pile.has_item(at)
       and pile.item(at) == pile.items[done]
       and position == pile.items[done].position()
     spec before = hands
-    add_to_hand(edit hands, part_at(borders, position), at)
+    add_to_hand(edit hands, part_at(borders, position), at, pile.size_of(at))
     prove every number in 0..part_count {
       is_hand(hands[number], pile, share(pile.items[..done + 1], borders, number))
     } by {
@@ -91,24 +92,29 @@ fn hands_of(pile: Pile, borders: [u64; max_parts], part_count: Size) -> List<Lis
   hands
 }
 
-fn add_to_hand(edit hands: [List<u32>], number: Size, at: Int) {
-  proved require number < hands.size and 0 <= at < 1 << 32
+fn add_to_hand(edit hands: [Hand], number: Size, at: Int, size: Count) {
+  proved require number < hands.size and 0 <= at < 1 << 32 and hands[number].size <= at
 
-  hands[number].push(u32(at))
+  hands[number].offsets.push(u32(at))
+  hands[number].size += size
 }
 
-fn add_hands(
-  edit parts: [Pile],
-  pile: Pile,
-  hands: [List<u32>],
-  borders: ProofOnly<[u64; max_parts]>,
-) {
+// Parts can be far from even, so each is measured before it's given room.
+fn size_of_part(hands: [List<Hand>], number: Size) -> Count {
+  proved require every of_pile in hands { number < of_pile.size }
+
+  var size: Count = 0
+  for of_pile in hands { size = within_limit(size + of_pile[number].size) }
+  size
+}
+
+fn add_hands(edit parts: [Pile], pile: Pile, hands: [Hand], borders: ProofOnly<[u64; max_parts]>) {
   proved require hands.size == parts.size and are_hands(hands, pile, borders)
   claim every number in 0..parts.size {
     parts[number].items == (old parts)[number].items + share(pile.items, borders, number)
   }
 
-  parts.parallel_each((number, edit part) => copy_all(edit part, pile, hands[number]))
+  parts.parallel_each((number, edit part) => copy_all(edit part, pile, hands[number].offsets))
 }
 
 // A part has the positions that are above its border, up to and including the next one.

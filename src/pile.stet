@@ -33,15 +33,20 @@ pub fn Pile.new() -> Pile {
 }
 
 // The allocator gives a block of this size back to the system when it's freed, and keeps a smaller
-// one for itself. Room that's never used takes no memory.
+// one for itself.
 const returned_block_size = 32 << 20
 
-// Returns an empty pile that's expected to grow to about this size.
+// A pile of this size nearly fills such a block, and has room for the feature that takes it over.
+pub const full_size = returned_block_size - (2 << 20)
+
+// Returns an empty pile with room for this many bytes. Spare room counts against a caller's limit
+// on memory, so it's rounded up to a returned block only if it would fill most of one.
 pub fn Pile.with_room(size: Size) -> Pile {
   claim result.items == []
 
+  room = if size > returned_block_size / 2 { max(size, returned_block_size) } else { size }
   var pile = Pile {}
-  pile.bytes.reserve_exact(min(4 * size, returned_block_size))
+  pile.bytes.reserve_exact(room)
   pile
 }
 
@@ -140,6 +145,14 @@ internal inline fn Pile.record(self, at: Size) -> [u8] {
   proved require @has_item(at)
 
   @bytes[at + header_size..@end_of(at)]
+}
+
+// Returns how many of the pile's bytes a feature takes.
+internal inline fn Pile.size_of(self, at: Size) -> Count {
+  proved require @has_item(at)
+  claim result == header_size + @item(at).size()
+
+  @end_of(at) - at
 }
 
 inline fn Pile.end_of(self, at: Size) -> Size {

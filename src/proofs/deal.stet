@@ -44,11 +44,12 @@ spec fn share(items: [Item], borders: [u64; max_parts], number: Int) -> [Item] {
   items.filter(item => part_of(borders, item) == number)
 }
 
-spec fn is_hand(hand: [u32], pile: Pile, items: [Item]) -> Bool {
-  (every at in hand { pile.has_item(at) }) and hand.map(at => pile.item(at)) == items
+spec fn is_hand(hand: Hand, pile: Pile, items: [Item]) -> Bool {
+  (every at in hand.offsets { pile.has_item(at) })
+    and hand.offsets.map(at => pile.item(at)) == items
 }
 
-spec fn are_hands(hands: [List<u32>], pile: Pile, borders: [u64; max_parts]) -> Bool {
+spec fn are_hands(hands: [Hand], pile: Pile, borders: [u64; max_parts]) -> Bool {
   every number in 0..hands.size {
     is_hand(hands[number], pile, share(pile.items, borders, number))
   }
