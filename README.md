@@ -75,7 +75,7 @@ Opening:
 Packing:
 - The file has each added feature once, sorted by the position that src/hilbert.stet gives its centre. Those with the same position stay in the order that they were added.
 - A contour's pieces have each of its segments and no more, and a view that touches a segment's box touches its piece's. `add_contour` fails only if it's given no points, and then adds nothing.
-- Adding and packing come to an end. The only place where they can panic is the check that a chart is under 256 TB.
+- Adding and packing come to an end. The only place where they can panic is a check on sizes, which passes any that's under 256 TB.
 
 ### Where the proofs stop
 - The claims are written in the words of src/model.stet, so read that as part of them. Tests tie the format to a file that was worked out by hand.

@@ -3,6 +3,7 @@
 import crc
 import ./src/builder { Builder, pieces }
 import ./src/chart { Chart }
+import ./src/format
 import ./src/geometry { Point, Rect }
 import ./src/model { Item, dot, full_scan, is_chart }
 
@@ -45,6 +46,14 @@ pub fn pack_and_redraw(take builder: Builder, view: Rect) -> ProofOnly<List<Item
   chart = Chart.open(file)
   proof model.reordering_keeps_each(chart.items(), added)
   redraw(chart, view)
+}
+
+// Adding and packing may panic in `within_limit`, so it has to pass every size under 256 TB.
+pub fn passes_the_limit(size: Size) -> Size {
+  require size < 1 << 48
+  claim never panics
+
+  format.within_limit(size)
 }
 
 // A box touches a view exactly when they share a point, which is what `Rect.touches` claims.
