@@ -1,7 +1,7 @@
 # seachart
 A Stet package that packs buoys, wrecks and depth contours into a static Hilbert-ordered R-tree, and returns whatever is in view as slices of the file. Opening a chart and querying it allocate nothing.
 
-Add it to a program with `stet add PATH/TO/THIS/FOLDER sea/seachart`. This example also needs `may edit bay.chart` among the program's limits in its package.stet.
+Add it to a program with `stet add PATH/TO/THIS/FOLDER sea/seachart`, which can take two minutes the first time. This example also needs `may edit bay.chart` among the program's limits in its package.stet.
 
 ```stet
 import io
@@ -90,4 +90,4 @@ Packing:
 - That the fast pass vouches for every full leaf of a sound file. If it gave up early, opening would only be slower.
 - The speed. test/two_million.sh fails if packing takes over 10 s, or the mean harbour view over 0.5 ms.
 - That packing fits the limit on memory that's given above (tests/memory.tests). The peak of 485 MB was only measured.
-- That the example above runs in a new program, which doesn't have to prove this package's claims again (test/importer.sh).
+- That the example above runs in a new program, which doesn't have to prove this package's claims again once it's added (slow/importer.sh, which the gate doesn't run).

@@ -1,6 +1,7 @@
 #!/bin/sh
 # Adds the package to a new program, and runs the README's example there. Its proof mustn't have to
 # prove the package's claims too. It would, for a minute, if a `pub fn` had a `proved require`.
+# Run it from the project's top. With an empty cache, `stet add` alone takes about two minutes.
 set -e
 package=$(pwd)
 program=$(mktemp -d)
