@@ -37,7 +37,15 @@ That prints the contour with its two points, and the buoy. demo/main.stet draws 
 | `chart.query(view)` | Iterates over the features whose boxes touch the view, even at a corner, in the file's order. Each has its `kind`, `bounds`, `bytes` and `points()`. |
 | `chart.count()` | Returns the number of features. |
 
-Coordinates are i32s on a plane, in any unit. Millionths of a degree give about 11 cm, with room to carry longitudes on past 180°. A `Rect` whose minimum is above its maximum panics where it's made, so use `Rect.spanning` for corners that may come in either order.
+Coordinates are i32s on a plane, in any unit. Millionths of a degree give about 11 cm. A `Rect` whose minimum is above its maximum panics where it's made, so use `Rect.spanning` for corners that may come in either order.
+
+## Limits
+- The display holds the whole file, which a chart borrows. A `Chart` can't be stored in one record with its file.
+- Coordinates don't wrap at 180°, so a chart of Fiji has to carry its longitudes on past it. Otherwise a view from 179.9°E to 179.9°W gets the rest of the world.
+- A sound file that's out of Hilbert order opens. Its answers are right, but slow: a harbour takes 7 ms among two million shuffled features.
+- Each piece has its own copy of a contour's bytes, which suits a short label. A line of 100,000 points with 800 KB of bytes makes a file of 2.5 GB.
+- The checksum is a CRC, which catches accidents. Someone who changes a chart on purpose can make it suit, and the chart opens if it's still sound.
+- Opening uses one core, and takes no memory.
 
 ## Speed and size
 A file takes about 25 bytes for each feature, besides its bytes and 8 for each point. A chart borrows the whole file, so that's the memory that a display needs.
