@@ -26,7 +26,16 @@ fn main() {
 }
 ```
 
-That prints the contour with its two points, and the buoy. demo/main.stet draws a chart as a yacht sails into a bay: `stet build demo/main.stet -o tmp/demo && tmp/demo`.
+That prints:
+
+```text
+contour: 5 m
+  0, 0
+  80, 30
+buoy: No 2, red
+```
+
+demo/main.stet draws a chart as a yacht sails into a bay: `stet build demo/main.stet -o tmp/demo && tmp/demo`.
 
 | Call | What it does |
 |-|-|
@@ -99,4 +108,5 @@ Packing:
 - That the fast pass vouches for every full leaf of a sound file. If it gave up early, opening would only be slower.
 - The speed. test/two_million.sh fails if packing takes over 10 s, or the mean harbour view over 0.5 ms.
 - That packing fits the limit on memory that's given above (tests/memory.tests). The peak of 485 MB was only measured.
-- That the example above runs in a new program, which doesn't have to prove this package's claims again once it's added (slow/importer.sh, which the gate doesn't run).
+- That the example above prints what's shown (test/readme.sh).
+- That it also runs in a new program, which doesn't have to prove this package's claims again once it's added (slow/importer.sh, which the gate doesn't run).

@@ -15,9 +15,4 @@ sed -i 's/^  may run nothing$/&\n  may edit bay.chart/' package.stet
 stet prove -v > proved.out 2>&1 || { cat proved.out; exit 1; }
 if grep 'seachart/.*: proved' proved.out; then exit 1; fi
 stet run src/main.stet > run.out
-diff - run.out <<END
-contour: 5 m
-  0, 0
-  80, 30
-buoy: No 2, red
-END
+sed -n '/^```text$/,/^```$/{/^```/!p}' "$package/README.md" | diff - run.out
