@@ -21,6 +21,7 @@ import ./src/geometry
 import ./src/model
 import ./src/points
 import ./src/validate
+import ./src/zoom
 
 // A place on the plane, as `x` and `y`.
 pub type Point = geometry.Point
@@ -30,6 +31,15 @@ pub type Rect = geometry.Rect
 
 // A buoy, a wreck or a contour.
 pub type Kind = format.Kind
+
+// A zoom level, from 0 for an ocean to 15 for a berth.
+pub type Zoom = zoom.Zoom
+
+// The `first` and `last` levels at which a feature shows. Make one by `ZoomRange.new`.
+pub type ZoomRange = zoom.ZoomRange
+
+// What `ZoomRange.new` fails with if the range runs backwards, or goes outside 0 to 15.
+pub type BadRange = zoom.BadRange
 
 // Collects features by `add` and `add_contour`, and makes the file by `pack`.
 pub type Builder = builder.Builder
