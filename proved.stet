@@ -6,6 +6,7 @@ import ./src/chart { Chart }
 import ./src/format
 import ./src/geometry { Point, Rect }
 import ./src/model { Item, dot, full_scan, is_chart }
+import ./src/zoom { ZoomRange }
 
 // Of a file and a shorter start of it, at most one opens.
 pub fn both_open(file: [u8], cut_at: Size) -> Bool {
@@ -37,7 +38,7 @@ pub fn redraw(chart: Chart, view: Rect) -> ProofOnly<List<Item>> {
 }
 
 // What's packed opens, and a query of it gets just the features that were added and touch the view.
-// Each comes as often as it was added, with the same kind, box, points and bytes.
+// Each comes as often as it was added, with the same kind, box, points, bytes, range and mark.
 pub fn pack_and_redraw(take builder: Builder, view: Rect) -> ProofOnly<List<Item>> {
   claim succeeds and is_permutation(result, full_scan(builder.items(), view))
 
@@ -78,28 +79,41 @@ pub proof fn damage_is_refused(file: [u8], at: Int, byte: u8) {
 }
 
 // Each segment is in a piece, and any view that touches the segment's box touches that piece's.
-pub proof fn pieces_leave_no_gap(line: [Point], bytes: [u8], segment: Int, view: Rect) {
+pub proof fn pieces_leave_no_gap(
+  line: [Point],
+  bytes: [u8],
+  range: ZoomRange,
+  is_danger: Bool,
+  segment: Int,
+  view: Rect,
+) {
   require 0 <= segment < line.size - 1
-  claim pieces(line, bytes).get(segment / 32) is some(piece)
+  claim pieces(line, bytes, range, is_danger).get(segment / 32) is some(piece)
     and piece.line.get(segment % 32) == line[segment]
     and piece.line.get(segment % 32 + 1) == line[segment + 1]
     and (piece.bounds.touches(view)
       or not dot(line[segment]).join(dot(line[segment + 1])).touches(view))
 
-  points = pieces(line, bytes)[segment / 32].line
+  points = pieces(line, bytes, range, is_danger)[segment / 32].line
   model.hull_covers(points.map(dot), points.size)
 }
 
-// The pieces have no other segments, and none twice. Each is a contour with the line's bytes.
-pub proof fn pieces_add_nothing(line: [Point], bytes: [u8]) {
+// The pieces have no other segments, and none twice. Each is a contour with the line's bytes, range
+// and mark.
+pub proof fn pieces_add_nothing(line: [Point], bytes: [u8], range: ZoomRange, is_danger: Bool) {
   require line.size > 0
-  claim every piece in pieces(line, bytes) {
-    piece.kind == :contour and piece.bytes == bytes and 1 <= piece.line.size <= 33
+  claim every piece in pieces(line, bytes, range, is_danger) {
+    piece.kind == :contour
+      and piece.bytes == bytes
+      and 1 <= piece.line.size <= 33
+      and piece.first_zoom == range.first
+      and piece.last_zoom == range.last
+      and piece.is_danger == is_danger
   }
 
-  claim pieces(line, bytes).sum(piece => piece.line.size - 1) == line.size - 1
+  claim pieces(line, bytes, range, is_danger).sum(piece => piece.line.size - 1) == line.size - 1
 
-  all = pieces(line, bytes)
+  all = pieces(line, bytes, range, is_danger)
   prove every n in 0..=all.size {
     all[..n].sum(piece => piece.line.size - 1) == min(32 * n, line.size - 1)
   }

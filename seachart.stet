@@ -56,13 +56,13 @@ pub type Refusal = validate.Refusal
 // An iterator over the features in a view.
 pub type Query = chart.Query
 
-// One result of a query, with its `kind`, `bounds`, `bytes` and `points()`.
+// One result of a query, with its `kind`, `bounds`, `bytes`, `range`, `is_danger` and `points()`.
 pub type Feature = chart.Feature
 
 // An iterator over the points of a piece of contour.
 pub type Points = points.Points
 
-// A feature as the claims describe it, with its `kind`, `bounds`, `line` and `bytes`. Only proofs
-// can use it, or the Edges that are its bounds.
+// A feature as the claims describe it, with its `kind`, `bounds`, `line`, `bytes`, `first_zoom`,
+// `last_zoom` and `is_danger`. Only proofs can use it, or the Edges that are its bounds.
 pub type Item = model.Item
 pub type Edges = model.Edges

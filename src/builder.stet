@@ -10,6 +10,7 @@ import ./model {
 }
 import ./pack { pack }
 import ./pile { Pile, full_size, items_of }
+import ./zoom { ZoomRange }
 
 // Shorter pieces have tighter boxes, so less is drawn outside the view, but they take more room.
 const segments_per_piece = 32
@@ -46,16 +47,33 @@ pub fn Builder.new() -> Builder {
 }
 
 // Adds a feature. The bytes can be anything, and a query returns them as they are.
-pub fn Builder.add(edit self, kind: Kind, bounds: Rect, bytes: [u8]) {
-  claim @items() == (old self).items() + [Item { kind, bounds: edges(bounds), line: [], bytes }]
+pub fn Builder.add(
+  edit self,
+  kind: Kind,
+  bounds: Rect,
+  bytes: [u8],
+  range: ZoomRange = ZoomRange.all(),
+  is_danger: Bool = false,
+) {
+  spec item = Item { kind, bounds: edges(bounds), line: [], bytes }.tagged(range, is_danger)
+
+  claim @items() == (old self).items() + [item]
   claim never panics except [format.within_limit]
   claim terminates
 
-  @push(kind, bounds, [], bytes)
+  @push(kind, bounds, [], bytes, range, is_danger)
 }
 
-inline fn Builder.push(edit self, kind: Kind, bounds: Rect, line: [Point], bytes: [u8]) {
-  spec item = Item { kind, bounds: edges(bounds), line, bytes }
+inline fn Builder.push(
+  edit self,
+  kind: Kind,
+  bounds: Rect,
+  line: [Point],
+  bytes: [u8],
+  range: ZoomRange,
+  is_danger: Bool,
+) {
+  spec item = Item { kind, bounds: edges(bounds), line, bytes }.tagged(range, is_danger)
 
   require line.size <= 255
   proved require item.is_sound()
@@ -66,14 +84,21 @@ inline fn Builder.push(edit self, kind: Kind, bounds: Rect, line: [Point], bytes
   }
 
   if @pile.count % features_per_sample == 0 { @sample.push(hilbert.position(bounds.centre())) }
-  @pile.push(kind, bounds, line, bytes)
+  @pile.push(kind, bounds, line, bytes, range, is_danger)
 }
 
 // Adds a contour line, in pieces of up to 32 segments. Each piece starts at the point where the one
-// before it ends, and is a feature with its own copy of the bytes.
-pub fn Builder.add_contour(edit self, line: [Point], bytes: [u8]) fails EmptyContour {
+// before it ends, and is a feature with the line's range and mark, and its own copy of the bytes.
+pub fn Builder.add_contour(
+  edit self,
+  line: [Point],
+  bytes: [u8],
+  range: ZoomRange = ZoomRange.all(),
+  is_danger: Bool = false,
+) fails EmptyContour {
   claim fails == line.is_empty()
-  claim @items() == (old self).items() + if succeeds { pieces(line, bytes) } else { [] }
+  claim @items()
+    == (old self).items() + if succeeds { pieces(line, bytes, range, is_danger) } else { [] }
   claim never panics except [format.within_limit]
   claim terminates
 
@@ -81,9 +106,10 @@ pub fn Builder.add_contour(edit self, line: [Point], bytes: [u8]) fails EmptyCon
 
   // A single point has no segments, but is still a piece.
   for first in 0..max(line.size - 1, 1) by segments_per_piece {
-    invariant @items() == (old self).items() + pieces(line, bytes)[..first / 32]
+    invariant @items() == (old self).items() + pieces(line, bytes, range, is_danger)[..first / 32]
 
-    @add_piece(line[first..min(first + segments_per_piece + 1, line.size)], bytes)
+    piece = line[first..min(first + segments_per_piece + 1, line.size)]
+    @add_piece(piece, bytes, range, is_danger)
   }
 }
 
@@ -94,16 +120,24 @@ spec fn contour(line: [Point], bytes: [u8]) -> Item {
 }
 
 // The features that a contour is split into.
-pub spec fn pieces(line: [Point], bytes: [u8]) -> [Item] {
+pub spec fn pieces(line: [Point], bytes: [u8], range: ZoomRange, is_danger: Bool) -> [Item] {
   require line.size > 0
 
   count = max((line.size + 30) / 32, 1)
-  range_list(0, count).map(n => contour(line[32 * n..min(32 * n + 33, line.size)], bytes))
+  range_list(0, count).map(n => {
+    contour(line[32 * n..min(32 * n + 33, line.size)], bytes).tagged(range, is_danger)
+  })
 }
 
-simd fn Builder.add_piece(edit self, piece: [Point], bytes: [u8]) {
+simd fn Builder.add_piece(
+  edit self,
+  piece: [Point],
+  bytes: [u8],
+  range: ZoomRange,
+  is_danger: Bool,
+) {
   require 1 <= piece.size <= segments_per_piece + 1
-  claim @items() == (old self).items() + [contour(piece, bytes)]
+  claim @items() == (old self).items() + [contour(piece, bytes).tagged(range, is_danger)]
 
   var bounds = Rect.at(piece[0])
   for n, point in piece {
@@ -112,7 +146,7 @@ simd fn Builder.add_piece(edit self, piece: [Point], bytes: [u8]) {
     bounds = bounds.union(Rect.at(point))
   }
 
-  @push(:contour, bounds, piece, bytes)
+  @push(:contour, bounds, piece, bytes, range, is_danger)
 }
 
 // Returns the chart file. It uses the builder up, so that the features aren't in memory twice. A

@@ -7,23 +7,30 @@ import ./hilbert
 
 test "a file of two features, worked by hand" {
   var builder = Builder.new()
-  builder.add(:wreck, Rect { min_x: 5, min_y: 6, max_x: 7, max_y: 8 }, "Mary Rose")
+  builder.add(
+    :wreck,
+    Rect { min_x: 5, min_y: 6, max_x: 7, max_y: 8 },
+    "Mary Rose",
+    ZoomRange.new(3, 12),
+    is_danger: true,
+  )
   builder.add(:buoy, Rect.at(Point { x: -2, y: -1 }), "No 1")
 
   // The curve starts in the lower left, so the buoy comes first.
   var rest = List<u8>()
-  for number in [325, 2] { rest.put_le64(u64(number)) }
+  for number in [329, 2] { rest.put_le64(u64(number)) }
   for (buoy, wreck) in [(-2, 5), (-1, 6), (-2, 7), (-1, 8)] {
     rest.put_le32(u32.wrap(buoy))
     rest.put_le32(u32.wrap(wreck))
     rest.grow_by(14 * 4, 0)
   }
 
-  for entry in [312, 316 + (1 << 48), 325] { rest.put_le64(u64(entry)) }
+  for entry in [316, 320 + (1 << 48), 329] { rest.put_le64(u64(entry)) }
+  rest.extend([0xf0, 0, 0xc3, 1])
   rest.extend("No 1Mary Rose")
 
   var expected = copy "SEACHART".bytes
-  expected.put_le32(1)
+  expected.put_le32(2)
   expected.put_le32(crc.crc32c(0, rest))
   expect builder.pack() == expected + rest
 }
@@ -56,14 +63,15 @@ fn expect_plain_file(part_size: Size, count: Size, seed: Int, place: fn(Int) -> 
   var rng = random.new(seed), builder = Builder { part_size }, features = List<plain.Feature>()
   for n in 0..count {
     bytes = concat(["{n}", rng.bytes(rng.below(40))])
+    (range, is_danger) = (plain.any_range(edit rng), rng.chance(0.05))
     if rng.chance(0.1) {
       line = List.filled_by(rng.between(1, 70), _ => place(n))
-      builder.add_contour(line, bytes)
-      features.append(plain.pieces(line, bytes))
+      builder.add_contour(line, bytes, range, is_danger)
+      features.append(plain.pieces(line, bytes, range, is_danger))
     } else {
       (kind, bounds) = (Kind.all[rng.below(3)], Rect.spanning(place(n), place(n)))
-      builder.add(kind, bounds, bytes)
-      features.push(plain.Feature { kind, bounds, bytes })
+      builder.add(kind, bounds, bytes, range, is_danger)
+      features.push(plain.Feature { kind, bounds, bytes, range, is_danger })
     }
   }
 

@@ -10,6 +10,7 @@ import ./geometry { Rect }
 import ./model { Item, edges, full_scan, is_chart, is_sound, items_in, points_in, stated_layout }
 import ./points { Points }
 import ./validate { Refusal, validate }
+import ./zoom { ZoomRange }
 
 // An open chart. It borrows the file's bytes, and has none of its own.
 pub type Chart { file: [u8], layout: Layout }
@@ -38,10 +39,19 @@ pub fn Chart.count(self) -> Size {
 }
 
 // A feature in view. Both `bytes` and `point_bytes` are slices of the file.
-pub data Feature { kind: Kind, bounds: Rect, bytes: [u8], point_bytes: [u8] }
+pub data Feature {
+  kind: Kind,
+  bounds: Rect,
+  bytes: [u8],
+  point_bytes: [u8],
+  range: ZoomRange = ZoomRange.all(),
+  is_danger: Bool = false,
+}
 
 pub spec fn Feature.item(self) -> Item {
-  Item { kind: @kind, bounds: edges(@bounds), line: points_in(@point_bytes), bytes: @bytes }
+  Item { kind: @kind, bounds: edges(@bounds), line: points_in(@point_bytes), bytes: @bytes }.tagged(
+    @range, @is_danger,
+  )
 }
 
 // Returns the points of a piece that `add_contour` made. Any other feature has none.
@@ -84,8 +94,9 @@ pub spec fn Query.remaining(self) -> [Item] {
   scan_from(@walk.chart, @walk.view, @walk.level, if @walk.level == 0 { @from } else { @walk.from })
 }
 
-// A leaf's boxes, the file from its first entry on, and a bit for each result that's still to come.
-type Leaf { boxes: [u8], entries: [u8], slots: u16 } where boxes.size == node_size
+// A leaf's boxes, the file from its first entry on, any tags from its first on, and a bit for each
+// result that's still to come.
+type Leaf { boxes: [u8], entries: [u8], tags: [u8], slots: u16 } where boxes.size == node_size
 
 pub Query is Iterator {
   inline fn next(edit self) -> Feature? {
@@ -119,12 +130,15 @@ pub Query is Iterator {
     proof leaf_has_item(@walk.chart, @walk.node, @leaf, slot)
     @from = proof_only(index + 1)
     entry = format.load_entry(@leaf.entries[slot * entry_size..][..2 * entry_size], 0)
+    tag = format.load_tag(@leaf.tags, slot)
 
     Feature {
       kind: entry.kind else never,
       bounds: format.load_box(@leaf.boxes, 4 * slot) else never,
       bytes: @file[entry.points_end..entry.end],
       point_bytes: @file[entry.start..entry.points_end],
+      range: ZoomRange.between(format.first_zoom(tag), format.last_zoom(tag)),
+      is_danger: format.danger_number(tag) != 0,
     }
   }
 }
@@ -157,6 +171,7 @@ inline fn Walk.leaf(self) -> Leaf {
   Leaf {
     boxes: @chart.file[start..start + node_size],
     entries: @chart.file[@chart.layout.entry_at(@node * node_slots)..],
+    tags: @chart.file[@chart.layout.tag_at(@node * node_slots)..@chart.layout.tags_end()],
     slots: @pending[0],
   }
 }

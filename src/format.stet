@@ -1,4 +1,4 @@
-// The chart file's format. Numbers are little-endian, and the four parts follow with no gaps.
+// The chart file's format. Numbers are little-endian, and the parts follow with no gaps.
 //
 // header   "SEACHART", the version (u32), the CRC-32C of all that follows it (u32), the file's size
 //          (u64) and the number of features (u64).
@@ -10,17 +10,27 @@
 // entries  A u64 for each feature. Its low 48 bits are the offset in the file of the feature's
 //          record, the next 8 are its kind, and the top 8 are its number of points. One more u64
 //          repeats the file's size, so each record ends where the next entry points.
+// tags     A u16 for each feature. Its low four bits are the first zoom level of the feature's
+// range,
+//          and the next four are the last. Its high byte is 1 for a danger, and otherwise 0.
 // records  Each feature's points, which only a contour can have, and then the bytes that were
 //          supplied. If a feature has points, its box is the smallest that has them all.
+//
+// That's version 2. Version 1 has no tags, and is otherwise the same. It's read but never written.
 
 import crc
 import masks
 import ./geometry { Rect }
-import ./model { edges, edges_at, kind_in, offset_in, point_count_in }
+import ./model {
+  edges, edges_at, first_in, is_danger_in, is_sound_tag, kind_in, last_in, offset_in,
+  point_count_in,
+}
 import ./points { point_size }
+import ./zoom { Zoom, ZoomRange }
 
 pub const magic = "SEACHART"
-pub const version: u32 = 1
+pub const version: u32 = 2
+pub const untagged_version: u32 = 1
 
 pub const version_at = 8
 pub const checksum_at = 12
@@ -33,6 +43,7 @@ pub const node_slots = 16
 pub const column_size = 4 * node_slots
 pub const node_size = 4 * column_size
 pub const entry_size = 8
+pub const tag_size = 2
 pub const empty_slot = Rect { min_x: 0, min_y: 0, max_x: 0, max_y: 0 }
 
 // No list of bytes is longer than this. A chart has to be shorter, so that its size fits an entry.
@@ -67,9 +78,10 @@ pub fn checksum(file: [u8]) -> u32 {
   crc.crc32c(0, file[summed_from..])
 }
 
-// Where each part of a file is. All of it follows from the number of features.
+// Where each part of a file is. All of it follows from the version and the number of features.
 pub type Layout {
   pub readonly count: Count,
+  pub readonly has_tags: Bool,
   pub readonly root_level: Level,
   pub readonly level_boxes: [Count; max_levels],
   pub readonly level_starts: [Offset; max_levels],
@@ -90,8 +102,8 @@ pub type Layout {
   }
   claim @level_boxes[@root_level] <= 16 and @entries_start == @level_starts[@root_level] + 256
 
-pub fn Layout.new(count: Count) -> Layout {
-  claim result.count == count
+pub fn Layout.new(count: Count, has_tags: Bool = true) -> Layout {
+  claim result.count == count and result.has_tags == has_tags
   claim never panics
   claim terminates
 
@@ -115,7 +127,14 @@ pub fn Layout.new(count: Count) -> Layout {
     nodes = nodes_for(level_boxes[level])
     end = level_starts[level] + nodes * node_size
     if nodes == 1 {
-      return Layout { count, root_level: level, level_boxes, level_starts, entries_start: end }
+      return Layout {
+        count,
+        has_tags,
+        root_level: level,
+        level_boxes,
+        level_starts,
+        entries_start: end,
+      }
     }
 
     level += 1
@@ -159,7 +178,16 @@ pub fn Layout.box_at(self, level: Level, index: Count) -> Size {
 
 pub fn Layout.entry_at(self, index: Count) -> Size { @entries_start + index * entry_size }
 
-pub fn Layout.records_start(self) -> Size { @entry_at(@count) + entry_size }
+pub fn Layout.entries_end(self) -> Size { @entry_at(@count) + entry_size }
+
+// In a file that has no tags, they take no room.
+pub fn Layout.tag_at(self, index: Count) -> Size {
+  @entries_end() + if @has_tags { index * tag_size } else { 0 }
+}
+
+pub fn Layout.tags_end(self) -> Size { @tag_at(@count) }
+
+pub fn Layout.records_start(self) -> Size { @tags_end() }
 
 // Takes the lowest slot out of a set that has a bit for each.
 pub inline fn take_slot(edit slots: u16) -> Slot {
@@ -243,4 +271,32 @@ pub fn load_entry(file: [u8], at: Size) -> Entry {
     end: record_start(file.load_le64(at + entry_size)),
     kind: kinds.get(kind_number(word)),
   }
+}
+
+// Returns the u16 that's stored for a feature.
+pub fn tag(range: ZoomRange, is_danger: Bool) -> u16 {
+  claim first_in(result) == range.first and last_in(result) == range.last
+  claim is_danger_in(result) == is_danger and is_sound_tag(result)
+
+  u16(range.first + 16 * range.last + 256 * Int(is_danger))
+}
+
+// These are the three fields of a tag.
+pub fn first_zoom(tag: u16) -> Zoom { Int(tag & 15) }
+pub fn last_zoom(tag: u16) -> Zoom { Int((tag >> 4) & 15) }
+pub fn danger_number(tag: u16) -> Int { Int(tag >> 8) }
+
+// Whether the range runs forwards, and the mark is 0 or 1.
+pub inline fn is_valid_tag(tag: u16) -> Bool {
+  claim result == is_sound_tag(tag)
+
+  (first_zoom(tag) <= last_zoom(tag)) & (danger_number(tag) <= 1)
+}
+
+// Every feature of a file that has no tags is read as having this one.
+const untagged: u16 = tag(ZoomRange.all(), false)
+
+// Returns one of some tags, which are empty if the file has none.
+pub inline fn load_tag(tags: [u8], index: Count) -> u16 {
+  tags.le16(index * tag_size) else untagged
 }

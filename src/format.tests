@@ -13,5 +13,7 @@ test "the layout of 257 features, worked by hand" {
   expect layout.box_at(0, 18) == 32 + 256 + 8
   expect layout.node_at(1, 0) == 32 + 17 * 256 and layout.node_at(2, 0) == 32 + 19 * 256
   expect layout.entry_at(0) == 32 + 20 * 256
-  expect layout.records_start() == 32 + 20 * 256 + 258 * 8
+  expect layout.tag_at(0) == 32 + 20 * 256 + 258 * 8
+  expect layout.records_start() == layout.tag_at(0) + 257 * 2
+  expect Layout.new(257, has_tags: false).records_start() == 32 + 20 * 256 + 258 * 8
 }

@@ -8,6 +8,7 @@ import crc
 import ./format { Kind, Layout, Level }
 import ./geometry { Point, Rect }
 import ./hilbert
+import ./zoom { ZoomRange }
 
 // Four numbers that should be a box, but may be inside out.
 pub spec data Edges { min_x: Int, min_y: Int, max_x: Int, max_y: Int }
@@ -66,6 +67,10 @@ pub spec fn i32_at(bytes: [u8], at: Int) -> i32 {
   if 0 <= at <= bytes.size - 4 { i32.wrap(bytes.load_le32(at)) } else { 0 }
 }
 
+pub spec fn u16_at(bytes: [u8], at: Int) -> u16 {
+  if 0 <= at <= bytes.size - 2 { bytes.load_le16(at) } else { 0 }
+}
+
 pub spec fn u64_at(bytes: [u8], at: Int) -> u64 {
   if 0 <= at <= bytes.size - 8 { bytes.load_le64(at) } else { 0 }
 }
@@ -112,6 +117,14 @@ pub spec fn extent(line: [Point]) -> Edges {
 pub spec fn offset_in(entry: u64) -> Int { entry % (1 << 48) }
 pub spec fn kind_in(entry: u64) -> Int { (entry >> 48) % 256 }
 pub spec fn point_count_in(entry: u64) -> Int { entry >> 56 }
+
+// The three fields of a tag.
+pub spec fn first_in(tag: u16) -> Int { tag % 16 }
+pub spec fn last_in(tag: u16) -> Int { tag / 16 % 16 }
+pub spec fn is_danger_in(tag: u16) -> Bool { tag >= 256 }
+
+// The range runs forwards, and the mark is 0 or 1.
+pub spec fn is_sound_tag(tag: u16) -> Bool { first_in(tag) <= last_in(tag) and tag < 512 }
 
 // The tree.
 
@@ -198,9 +211,13 @@ pub spec fn is_sound_feature(file: [u8], layout: Layout, index: Int) -> Bool {
   is_sound_record(file, box(file, layout, 0, index), entry(file, layout, index), end)
 }
 
-pub spec fn records_start(layout: Layout) -> Int { layout.entries_start + 8 * (layout.count + 1) }
+pub spec fn tags_start(layout: Layout) -> Int { layout.entries_start + 8 * (layout.count + 1) }
 
-// The records follow one another, from the end of the entries to the end of the file.
+pub spec fn records_start(layout: Layout) -> Int {
+  tags_start(layout) + if layout.has_tags { 2 * layout.count } else { 0 }
+}
+
+// The records follow one another, from where they should start to the end of the file.
 pub spec fn has_sound_features(file: [u8], layout: Layout) -> Bool {
   offset_in(entry(file, layout, 0)) == records_start(layout)
     and (every index in 0..layout.count { is_sound_feature(file, layout, index) })
@@ -208,12 +225,21 @@ pub spec fn has_sound_features(file: [u8], layout: Layout) -> Bool {
     and file.size < 1 << 48
 }
 
+// In a file with no tags, each feature has the range 0 to 15 and isn't a danger.
+pub spec fn tag(file: [u8], layout: Layout, index: Int) -> u16 {
+  if layout.has_tags { u16_at(file, tags_start(layout) + 2 * index) } else { 0x00f0 }
+}
+
+pub spec fn has_sound_tags(file: [u8], layout: Layout) -> Bool {
+  every index in 0..layout.count { is_sound_tag(tag(file, layout, index)) }
+}
+
 // The whole file.
 
 pub spec fn has_sound_header(file: [u8], layout: Layout) -> Bool {
   records_start(layout) <= file.size
     and file[..8] == "SEACHART"
-    and i32_at(file, 8) == 1
+    and i32_at(file, 8) == (if layout.has_tags { 2 } else { 1 })
     and u64_at(file, 16) == file.size
     and u64_at(file, 24) == layout.count
 }
@@ -223,6 +249,7 @@ pub spec fn is_sound(file: [u8], layout: Layout) -> Bool {
   has_sound_header(file, layout)
     and has_sound_tree(file, layout)
     and has_sound_features(file, layout)
+    and has_sound_tags(file, layout)
 }
 
 pub spec fn has_right_checksum(file: [u8]) -> Bool {
@@ -234,13 +261,28 @@ pub spec fn is_chart(file: [u8]) -> Bool {
   is_sound(file, stated_layout(file)) and has_right_checksum(file)
 }
 
-// The layout that follows from the count in the header, if any file could have that many features.
-pub spec fn stated_layout(file: [u8]) -> Layout { Layout.new(Int(min(u64_at(file, 24), 1 << 48))) }
+// The layout that follows from the header, if any file could have that many features.
+pub spec fn stated_layout(file: [u8]) -> Layout {
+  Layout.new(Int(min(u64_at(file, 24), 1 << 48)), i32_at(file, 8) == 2)
+}
 
 // What a chart holds.
 
 // A feature, as it's added and as it's found.
-pub spec data Item { kind: Kind, bounds: Edges, line: List<Point>, bytes: List<u8> }
+pub spec data Item {
+  kind: Kind,
+  bounds: Edges,
+  line: List<Point>,
+  bytes: List<u8>,
+  first_zoom: Int = 0,
+  last_zoom: Int = 15,
+  is_danger: Bool = false,
+}
+
+// The same feature, with this range and mark.
+pub spec fn Item.tagged(self, range: ZoomRange, is_danger: Bool) -> Item {
+  Item { ..self, first_zoom: range.first, last_zoom: range.last, is_danger }
+}
 
 // The number of bytes in a feature's record.
 pub spec fn Item.size(self) -> Int { 8 * @line.size + @bytes.size }
@@ -262,13 +304,13 @@ pub spec fn Item.position(self) -> u64 {
   })
 }
 
-// An entry has a known kind, and its record has room for its points.
-pub spec fn fits(entry: u64, record: [u8]) -> Bool {
-  kind_in(entry) <= 2 and 8 * point_count_in(entry) <= record.size
+// An entry has a known kind, its tag is sound, and its record has room for its points.
+pub spec fn fits(entry: u64, tag: u16, record: [u8]) -> Bool {
+  kind_in(entry) <= 2 and is_sound_tag(tag) and 8 * point_count_in(entry) <= record.size
 }
 
-// The feature that has this box, entry and record.
-pub spec fn item_of(bounds: Edges, entry: u64, record: [u8]) -> Item {
+// The feature that has this box, entry, tag and record.
+pub spec fn item_of(bounds: Edges, entry: u64, tag: u16, record: [u8]) -> Item {
   points_size = min(8 * point_count_in(entry), record.size)
   Item {
     kind: match kind_in(entry) {
@@ -279,6 +321,9 @@ pub spec fn item_of(bounds: Edges, entry: u64, record: [u8]) -> Item {
     bounds,
     line: points_in(record[..points_size]),
     bytes: record[points_size..],
+    first_zoom: first_in(tag),
+    last_zoom: last_in(tag),
+    is_danger: is_danger_in(tag),
   }
 }
 
@@ -290,7 +335,7 @@ pub spec fn item_at(file: [u8], layout: Layout, index: Int) -> Item {
   start = offset_in(entry(file, layout, index))
   end = offset_in(entry(file, layout, index + 1))
   record = if start <= end <= file.size { file[start..end] } else { [] }
-  item_of(box(file, layout, 0, index), entry(file, layout, index), record)
+  item_of(box(file, layout, 0, index), entry(file, layout, index), tag(file, layout, index), record)
 }
 
 // All the features, in the file's order.

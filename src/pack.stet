@@ -4,7 +4,7 @@ part proofs/pack, proofs/index
 
 import parallel
 import ./checksum
-import ./format { Layout, Level, entry_size, node_size, node_slots, within_limit }
+import ./format { Layout, Level, entry_size, node_size, node_slots, tag_size, within_limit }
 import ./geometry { Rect }
 import ./model {
   Edges, Item, at_position, edges, edges_at, hull, node_count, is_hilbert_sort, is_reordering,
@@ -16,14 +16,15 @@ import ./pile { Pile, all_precede, are_in_order, has_each_item, has_parts, items
 pub const parts_at_once = 4
 
 // What the index needs to know of a feature.
-type Indexed { bounds: Rect, entry: u64, record: ProofOnly<List<u8>> }
-  claim model.fits(@entry, @record) and model.item_of(edges(@bounds), @entry, @record).is_sound()
+type Indexed { bounds: Rect, entry: u64, tag: u16, record: ProofOnly<List<u8>> }
+  claim model.fits(@entry, @tag, @record)
+    and model.item_of(edges(@bounds), @entry, @tag, @record).is_sound()
 
-inline fn Indexed.new(bounds: Rect, entry: u64, _record: [u8]) -> Indexed {
-  proved require model.fits(entry, _record)
-    and model.item_of(edges(bounds), entry, _record).is_sound()
+inline fn Indexed.new(bounds: Rect, entry: u64, tag: u16, _record: [u8]) -> Indexed {
+  proved require model.fits(entry, tag, _record)
+    and model.item_of(edges(bounds), entry, tag, _record).is_sound()
 
-  Indexed { bounds, entry, record: proof_only(_record) }
+  Indexed { bounds, entry, tag, record: proof_only(_record) }
 }
 
 // Every feature of a part has to come before those of the next, on the Hilbert curve.
@@ -117,7 +118,7 @@ fn store_records(edit records: [u8], records_at: Size, part: Pile) -> List<Index
     records[filled..filled + record.size].copy_from(record)
     entry = format.moved(part.entry(at), records_at + filled)
     filled += record.size
-    feature = Indexed.new(part.bounds(at), entry, record)
+    feature = Indexed.new(part.bounds(at), entry, part.tag(at), record)
     prove feature.item() == items[n]
     prove records[..filled] == before + record
     prove are_placed(record, records_at + before.size, [feature])
@@ -161,7 +162,8 @@ inline fn key_of(position: u64) -> Int {
   Int.wrap(position ^ (u64(1) << 63))
 }
 
-// The number of features whose boxes and entries have been stored, and the union of each leaf.
+// The number of features whose boxes, entries and tags have been stored, and the union of each
+// leaf.
 type Index { count: Size, leaves: List<Rect>, features: ProofOnly<List<Indexed>> }
   claim @count == @features.size and @leaves.map(edges) == parents(boxes_of(@features))
 
@@ -171,7 +173,7 @@ fn Index.new() -> Index {
   Index { count: 0, leaves: [], features: proof_only([]) }
 }
 
-// Stores the boxes and entries of the next few parts' features.
+// Stores the boxes, entries and tags of the next few parts' features.
 fn Index.store(edit self, edit file: [u8], layout: Layout, parts: [List<Indexed>]) {
   proved require has_index(file, layout, @features)
   proved require @count + joined(parts).size <= layout.count
@@ -185,7 +187,8 @@ fn Index.store(edit self, edit file: [u8], layout: Layout, parts: [List<Indexed>
     prove joined(parts) == joined(parts[..n]) + features + joined(parts[n + 1..])
 
     spec before = file
-    store_entries(edit file[layout.entry_at(0)..layout.records_start()], @count, features)
+    store_entries(edit file[layout.entry_at(0)..layout.entries_end()], @count, features)
+    store_tags(edit file[layout.tag_at(0)..layout.tags_end()], @count, features)
     spec middle = file
     prove nodes_of(middle, layout, 0) == nodes_of(before, layout, 0)
     store_leaves(
@@ -218,6 +221,20 @@ fn store_entries(edit entries: [u8], first: Size, features: [Indexed]) {
     invariant every done in 0..n { model.u64_at(stretch, 8 * done) == features[done].entry }
 
     stretch.store_le64(n * entry_size, feature.entry)
+  }
+}
+
+// Stores the tags of the features from `first` on.
+fn store_tags(edit tags: [u8], first: Size, features: [Indexed]) {
+  require (first + features.size) * tag_size <= tags.size
+  claim tags[..2 * first] == (old tags)[..2 * first]
+  claim has_tags(tags[2 * first..], features)
+
+  edit stretch = tags[first * tag_size..][..features.size * tag_size]
+  for n, feature in features {
+    invariant every done in 0..n { model.u16_at(stretch, 2 * done) == features[done].tag }
+
+    stretch.store_le16(n * tag_size, feature.tag)
   }
 }
 
@@ -378,7 +395,7 @@ fn union_of(boxes: [Rect]) -> Rect {
 // This has to come last, since the checksum covers the rest.
 fn store_header(edit file: [u8], count: Size) {
   require file.size >= format.header_size
-  claim file[..8] == "SEACHART" and model.i32_at(file, 8) == 1
+  claim file[..8] == "SEACHART" and model.i32_at(file, 8) == 2
   claim model.u64_at(file, 16) == file.size and model.u64_at(file, 24) == count
   claim model.has_right_checksum(file)
   claim file[32..] == (old file)[32..]

@@ -1,19 +1,21 @@
 // Features that are waiting to be packed, one after another in a list of bytes.
 //
-// Each has its box (four i32s), its entry and then its record. The entry is as it will be in the
-// file, except that it has the record's size in place of its offset. So a feature moves with one
-// copy, and a pile is one block of memory, which can be given back as soon as it's been packed.
+// Each has its box (four i32s), its entry, its tag and then its record. The entry is as it will be
+// in the file, except that it has the record's size in place of its offset. So a feature moves with
+// one copy, and a pile is one block of memory, which can be given back as soon as it's been packed.
 
 part proofs/pile
 
-import ./format { Count, Kind, entry_size, within_limit }
+import ./format { Count, Kind, entry_size, tag_size, within_limit }
 import ./geometry { Point, Rect }
 import ./hilbert
-import ./model { Edges, Item, edges, i32_at, offset_in, u64_at }
+import ./model { Edges, Item, edges, i32_at, offset_in, u16_at, u64_at }
 import ./points { point_size }
+import ./zoom { ZoomRange }
 
 const entry_at = 16
-const header_size = entry_at + entry_size
+const tag_at = entry_at + entry_size
+const header_size = tag_at + tag_size
 
 // A feature is known by its offset in `bytes`.
 pub type Pile {
@@ -74,14 +76,23 @@ pub fn total_size(piles: [Pile]) -> Count {
   total
 }
 
-internal inline fn Pile.push(edit self, kind: Kind, bounds: Rect, line: [Point], bytes: [u8]) {
-  spec item = Item { kind, bounds: edges(bounds), line, bytes }
+internal inline fn Pile.push(
+  edit self,
+  kind: Kind,
+  bounds: Rect,
+  line: [Point],
+  bytes: [u8],
+  range: ZoomRange,
+  is_danger: Bool,
+) {
+  spec item = Item { kind, bounds: edges(bounds), line, bytes }.tagged(range, is_danger)
 
   require line.size <= 255
   proved require item.is_sound()
   claim @items == old @items + [item] and @offsets == old @offsets + [old @size()]
 
-  header = header_of(kind, bounds, u8(line.size), within_limit(line.size * point_size + bytes.size))
+  size = within_limit(line.size * point_size + bytes.size)
+  header = header_of(kind, bounds, u8(line.size), size, format.tag(range, is_danger))
   spec before = @bytes
   @bytes.extend(header)
   points.put_points(edit @bytes, line)
@@ -95,10 +106,17 @@ internal inline fn Pile.push(edit self, kind: Kind, bounds: Rect, line: [Point],
   @count += 1
 }
 
-inline fn header_of(kind: Kind, bounds: Rect, point_count: u8, size: Size) -> [u8; header_size] {
+inline fn header_of(
+  kind: Kind,
+  bounds: Rect,
+  point_count: u8,
+  size: Size,
+  tag: u16,
+) -> [u8; header_size] {
   require size < format.max_file_size
   claim bounds_in(result) == edges(bounds)
   claim u64_at(result, entry_at) == format.entry(size, kind, point_count)
+  claim u16_at(result, tag_at) == tag
 
   var header = [u8(0); header_size]
   for n, edge in [bounds.min_x, bounds.min_y, bounds.max_x, bounds.max_y] {
@@ -106,6 +124,7 @@ inline fn header_of(kind: Kind, bounds: Rect, point_count: u8, size: Size) -> [u
   }
 
   header.store_le64(entry_at, format.entry(size, kind, point_count))
+  header.store_le16(tag_at, tag)
   header
 }
 
@@ -139,6 +158,12 @@ internal inline fn Pile.entry(self, at: Size) -> u64 {
   proved require @has_item(at)
 
   @bytes.load_le64(at + entry_at)
+}
+
+internal inline fn Pile.tag(self, at: Size) -> u16 {
+  proved require @has_item(at)
+
+  @bytes.load_le16(at + tag_at)
 }
 
 internal inline fn Pile.record(self, at: Size) -> [u8] {

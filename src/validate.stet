@@ -18,7 +18,7 @@ pub type Refusal =
   | truncated
   | trailing_bytes
   | bad_checksum
-  | inconsistent(Size)  // The offset of a count, a box or an entry that disagrees with the rest.
+  | inconsistent(Size)  // The offset of a number that disagrees with the rest of the file.
 
 pub Refusal is Shown {
   fn text(self) -> Text {
@@ -50,6 +50,7 @@ pub fn validate(file: [u8]) -> Layout fails Refusal {
   check_checksum(file, skimmed.checksum)
   check_tree(file, layout, skimmed.sound_leaves)
   check_entries(file, layout, skimmed.sound_leaves * node_slots)
+  check_tags(file, layout)
   layout
 }
 
@@ -68,7 +69,8 @@ fn check_header(file: [u8]) -> Layout fails Refusal {
   if not format.magic.bytes.starts_with(file.first_items(format.magic.size)) { fail :not_a_chart }
   if file.size < header_size { fail :truncated }
   version = file.load_le32(format.version_at)
-  if version != format.version { fail :unknown_version(version) }
+  has_tags = version == format.version
+  if not has_tags and version != format.untagged_version { fail :unknown_version(version) }
 
   file_size = file.load_le64(format.file_size_at)
   if u64(file.size) < file_size { fail :truncated }
@@ -76,7 +78,7 @@ fn check_header(file: [u8]) -> Layout fails Refusal {
 
   count = file.load_le64(format.count_at)
   if count <= file_size {
-    layout = Layout.new(Int(count))
+    layout = Layout.new(Int(count), has_tags)
     if layout.records_start() <= file.size { return layout }
   }
 
@@ -155,7 +157,7 @@ spec fn is_hull(union: Rect?, boxes: [model.Edges], count: Int) -> Bool {
   }
 }
 
-// Checks that the records follow one another, from the end of the entries to the end of the file.
+// Checks that the records follow one another, from where they should start to the end of the file.
 // Those before `first` have been checked already.
 fn check_entries(file: [u8], layout: Layout, first: Count) fails Refusal {
   require layout.records_start() <= file.size, first <= layout.count
@@ -203,4 +205,15 @@ fn is_sound(file: [u8], entry: Entry, box: Rect?) -> Bool {
 
   // A line that strayed from its box would be missing from some views that it crosses.
   entry.kind == :contour and points.bounds_of(file[entry.start..entry.points_end]) == box
+}
+
+fn check_tags(file: [u8], layout: Layout) fails Refusal {
+  require layout.records_start() <= file.size
+  claim succeeds == model.has_sound_tags(file, layout)
+
+  if not layout.has_tags { return }
+  for index in 0..layout.count {
+    at = layout.tag_at(index)
+    if not format.is_valid_tag(file.load_le16(at)) { fail :inconsistent(at) }
+  }
 }

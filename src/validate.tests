@@ -52,7 +52,7 @@ test "a file with any one bit flipped is refused" {
 test "a refusal says what's wrong" {
   var file = sample(3)
   expect validate("GIF89a") fails :not_a_chart
-  expect validate(with_u32(file, format.version_at, 2)) fails :unknown_version(2)
+  expect validate(with_u32(file, format.version_at, 3)) fails :unknown_version(3)
   expect validate(file + [0]) fails :trailing_bytes
   file[file.size - 1] = 'x'
   expect validate(file) fails :bad_checksum
@@ -122,4 +122,11 @@ test "points that disagree with their box, their record or their kind are refuse
   (kind, point_count) = each((2, 1), (2, 3), (2, 255), (0, 2), (1, 2))
   expect refusal(with_u32(file, entry_at + 4, (kind << 16) + (point_count << 24)))
     == :inconsistent(entry_at)
+}
+
+test "a range that runs backwards, or a mark that isn't 0 or 1, is refused" {
+  var file = sample(40)
+  at = Layout.new(40).tag_at(each(0, 15, 16, 31, 32, 39))
+  file.store_le16(at, each(u16(0x0089), 0x000f, 0x02f0, 0x81f0))
+  expect refusal(sealed(file)) == :inconsistent(at)
 }

@@ -3,28 +3,49 @@
 // the rectangles and the Hilbert curve.
 
 import crc
+import random
 import /src/format { Kind, Layout }
 import /src/geometry { Point, Rect }
 import /src/hilbert
 import /src/validate { Refusal }
+import /src/zoom { ZoomRange }
 
-pub data Feature { kind: Kind, bounds: Rect, line: List<Point> = [], bytes: List<u8> }
+pub data Feature {
+  kind: Kind,
+  bounds: Rect,
+  line: List<Point> = [],
+  bytes: List<u8>,
+  range: ZoomRange = ZoomRange.all(),
+  is_danger: Bool = false,
+}
 
-pub fn pieces(line: [Point], bytes: [u8]) -> List<Feature> {
+pub fn any_range(edit rng: random.Rng) -> ZoomRange {
+  (a, b) = (rng.below(16), rng.below(16))
+  ZoomRange.new(min(a, b), max(a, b))
+}
+
+pub fn pieces(line: [Point], bytes: [u8], range: ZoomRange, is_danger: Bool) -> List<Feature> {
   List.filled_by(max((line.size - 1).ceil_div(32), 1), n => {
     piece = line[32 * n..].first_items(33)
-    Feature { kind: :contour, bounds: union_of(piece.map(Rect.at)), line: piece, bytes }
+    bounds = union_of(piece.map(Rect.at))
+    Feature { kind: :contour, bounds, line: piece, bytes, range, is_danger }
   })
 }
 
-pub fn pack(features: [Feature]) -> List<u8> {
-  layout = Layout.new(features.size)
+// Version 1 is what the package wrote before there were ranges and marks.
+pub fn pack(features: [Feature], version: u32 = 2) -> List<u8> {
+  layout = Layout.new(features.size, version == 2)
   sorted = features.sorted_by(feature => hilbert.position(feature.bounds.centre()))
   var file = List.filled(layout.records_start(), u8(0))
   for index, feature in sorted {
     at = layout.entry_at(index)
     file.store_le64(at, u64(file.size))
     (file[at + 6], file[at + 7]) = (u8(Int(feature.kind)), u8(feature.line.size))
+    if version == 2 {
+      file[layout.tag_at(index)] = u8(feature.range.first + 16 * feature.range.last)
+      file[layout.tag_at(index) + 1] = u8(feature.is_danger)
+    }
+
     for point in feature.line {
       file.put_le32(u32.wrap(point.x))
       file.put_le32(u32.wrap(point.y))
@@ -46,7 +67,7 @@ pub fn pack(features: [Feature]) -> List<u8> {
 
   file.store_le64(layout.entry_at(layout.count), u64(file.size))
   file[..8].copy_from("SEACHART".bytes)
-  file.store_le32(8, 1)
+  file.store_le32(8, version)
   file.store_le64(16, u64(file.size))
   file.store_le64(24, u64(layout.count))
   file.store_le32(12, crc.crc32c(0, file[16..]))
@@ -63,14 +84,17 @@ fn union_of(boxes: [Rect]) -> Rect {
 pub fn refusal(file: [u8]) -> Refusal? {
   if not "SEACHART".bytes.starts_with(file.first_items(8)) { return :not_a_chart }
   if file.size < 32 { return :truncated }
-  if file.load_le32(8) != 1 { return :unknown_version(file.load_le32(8)) }
+  version = file.load_le32(8)
+  if version != 1 and version != 2 { return :unknown_version(version) }
   if u64(file.size) < file.load_le64(16) { return :truncated }
   if u64(file.size) > file.load_le64(16) { return :trailing_bytes }
   if file.load_le32(12) != crc.crc32c(0, file[16..]) { return :bad_checksum }
   if file.load_le64(24) > u64(file.size) { return :inconsistent(24) }
-  layout = Layout.new(Int(file.load_le64(24)))
+  layout = Layout.new(Int(file.load_le64(24)), version == 2)
   if layout.records_start() > file.size { return :inconsistent(24) }
-  :inconsistent(try (tree_fault(file, layout) else entry_fault(file, layout)))
+  :inconsistent(
+    try (tree_fault(file, layout) else entry_fault(file, layout) else tag_fault(file, layout))
+  )
 }
 
 fn tree_fault(file: [u8], layout: Layout) -> Size? {
@@ -122,6 +146,16 @@ fn entry_fault(file: [u8], layout: Layout) -> Size? {
 
   last_at = layout.entry_at(layout.count)
   if expected == file.size and file.load_le64(last_at) == u64(file.size) { none } else { last_at }
+}
+
+fn tag_fault(file: [u8], layout: Layout) -> Size? {
+  if not layout.has_tags { return none }
+  for index in 0..layout.count {
+    at = layout.tag_at(index)
+    if file[at] % 16 > file[at] / 16 or file[at + 1] > 1 { return at }
+  }
+
+  none
 }
 
 fn box_at(file: [u8], at: Size) -> Rect? {

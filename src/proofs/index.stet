@@ -38,7 +38,7 @@ spec fn nodes_of(file: [u8], layout: Layout, level: Level) -> [u8] {
 spec fn entries_of(file: [u8], layout: Layout) -> [u8] {
   require model.records_start(layout) <= file.size
 
-  file[layout.entries_start..model.records_start(layout)]
+  file[layout.entries_start..model.tags_start(layout)]
 }
 
 spec fn box_in(nodes: [u8], index: Int) -> Edges {
@@ -58,6 +58,10 @@ spec fn has_boxes(nodes: [u8], boxes: [Edges]) -> Bool {
 
 spec fn has_entries(entries: [u8], features: [Indexed]) -> Bool {
   every n in 0..features.size { model.u64_at(entries, 8 * n) == features[n].entry }
+}
+
+spec fn has_tags(tags: [u8], features: [Indexed]) -> Bool {
+  every n in 0..features.size { model.u16_at(tags, 2 * n) == features[n].tag }
 }
 
 // The lowest `done` levels have their boxes, and the rest are blank.

@@ -62,7 +62,7 @@ proof fn key_is_position(order: [Ranked], part: Pile, position: u64) {
 
 // Records.
 
-spec fn Indexed.item(self) -> Item { model.item_of(edges(@bounds), @entry, @record) }
+spec fn Indexed.item(self) -> Item { model.item_of(edges(@bounds), @entry, @tag, @record) }
 
 spec fn items_in(features: [Indexed]) -> [Item] { features.map(feature => feature.item()) }
 

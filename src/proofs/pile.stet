@@ -30,6 +30,7 @@ spec fn item_in(stored: [u8]) -> Item {
   model.item_of(
     bounds_in(stored),
     u64_at(stored, entry_at),
+    u16_at(stored, tag_at),
     stored[min(header_size, stored.size)..],
   )
 }
@@ -42,7 +43,7 @@ spec fn is_stored(stored: [u8]) -> Bool {
 
   entry = u64_at(stored, entry_at)
   stored.size == header_size + offset_in(entry)
-    and model.fits(entry, stored[header_size..])
+    and model.fits(entry, u16_at(stored, tag_at), stored[header_size..])
     and item_in(stored).is_sound()
 }
 
@@ -82,12 +83,15 @@ proof fn stays_stored(bytes: [u8], more: [u8], at: Int, end: Int, item: Item) {
 // What `push` writes is the feature that it was given.
 proof fn reads_back(header: [u8], point_bytes: [u8], item: Item) {
   spec entry = u64_at(header, entry_at)
+  spec tag = u16_at(header, tag_at)
   spec stored = header + point_bytes + item.bytes
 
   require header.size == header_size, stored.size <= 1 << 48, item.is_sound()
   require bounds_in(header) == item.bounds, offset_in(entry) == item.size()
   require model.kind_in(entry) == Int(item.kind), model.point_count_in(entry) == item.line.size
   require point_bytes.size == 8 * item.line.size, model.points_in(point_bytes) == item.line
+  require model.first_in(tag) == item.first_zoom, model.last_in(tag) == item.last_zoom
+  require model.is_danger_in(tag) == item.is_danger, model.is_sound_tag(tag)
 
   claim is_stored(stored) and item_in(stored) == item
 }
@@ -122,11 +126,12 @@ pub spec fn all_precede(earlier: [Item], later: [Item]) -> Bool {
   }
 }
 
-// A feature's box, entry and record are all that there is to it.
+// A feature's box, entry, tag and record are all that there is to it.
 pub proof fn has_parts(pile: Pile, at: Size) {
   require pile.has_item(at)
-  claim pile.item(at) == model.item_of(pile.item(at).bounds, pile.entry(at), pile.record(at))
-  claim model.fits(pile.entry(at), pile.record(at)) and pile.item(at).is_sound()
+  claim pile.item(at)
+    == model.item_of(pile.item(at).bounds, pile.entry(at), pile.tag(at), pile.record(at))
+  claim model.fits(pile.entry(at), pile.tag(at), pile.record(at)) and pile.item(at).is_sound()
   claim pile.record(at).size == pile.item(at).size()
 }
 

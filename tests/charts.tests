@@ -1,0 +1,52 @@
+// Charts that several tests use.
+
+import codec
+import seachart { Builder, Chart, Point, Rect, ZoomRange }
+import ./plain
+
+// Seven features that show at different levels. Fine is in two pieces.
+pub fn approach() -> List<u8> {
+  var builder = Builder.new()
+  builder.add(:buoy, Rect.at(Point { x: 5, y: 5 }), "Old")
+  builder.add(:buoy, Rect.at(Point { x: 0, y: 0 }), "Fairway", ZoomRange.new(4, 15))
+  builder.add(:buoy, Rect.at(Point { x: 10, y: 10 }), "No 2", ZoomRange.new(10, 15))
+
+  close_in = ZoomRange.new(12, 15)
+  builder.add(:wreck, Rect { min_x: 20, min_y: 20, max_x: 30, max_y: 25 }, "Marigold", close_in)
+  builder.add(:wreck, Rect.at(Point { x: 40, y: 40 }), "Kestrel", close_in, is_danger: true)
+
+  line = List.filled_by(65, x => Point { x: i32(x), y: 50 })
+  builder.add_contour([line[0], line[64]], "Coarse", ZoomRange.new(0, 7))
+  builder.add_contour(line, "Fine", ZoomRange.new(8, 15))
+  builder.pack()
+}
+
+// A buoy, a wreck and a contour, as the package packed them before there were ranges and marks.
+pub fn old_bay() -> List<u8> {
+  hex = """
+    534541434841525401000000e1326c6464010000000000000300000000000000
+    0000000064000000900100000000000000000000000000000000000000000000
+    0000000000000000000000000000000000000000000000000000000000000000
+    000000005a0000000a0000000000000000000000000000000000000000000000
+    0000000000000000000000000000000000000000000000000000000000000000
+    5000000064000000d60100000000000000000000000000000000000000000000
+    0000000000000000000000000000000000000000000000000000000000000000
+    1e0000005a000000280000000000000000000000000000000000000000000000
+    0000000000000000000000000000000000000000000000000000000000000000
+    400100000000020253010000000000005c010000000001006401000000000000
+    0000000000000000500000001e00000035206d4e6f20322c207265644d617269
+    676f6c64
+    """
+
+  codec.from_hex(hex.replace("\n", "")) else panic("it's all hex")
+}
+
+// Returns the same features in the old format, which loses their ranges and marks.
+pub fn as_old(file: [u8]) -> List<u8> {
+  features = Chart.open(file).query(Rect.everywhere()).map(found => {
+    line = found.points().list()
+    plain.Feature { kind: found.kind, bounds: found.bounds, line, bytes: found.bytes }
+  })
+
+  plain.pack(features, version: 1)
+}
