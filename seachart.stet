@@ -47,7 +47,7 @@ pub type Builder = builder.Builder
 // What `add_contour` fails with if it's given no points.
 pub type EmptyContour = builder.EmptyContour
 
-// A file that `Chart.open` has checked, ready to `query`.
+// A file that `Chart.open` has checked, ready to `query` or `sift`.
 pub type Chart = chart.Chart
 
 // Why `Chart.open` refused a file.

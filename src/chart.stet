@@ -7,10 +7,13 @@ import ./format {
   Count, Kind, Layout, Level, column_size, entry_size, max_levels, node_size, node_slots,
 }
 import ./geometry { Rect }
-import ./model { Item, edges, full_scan, is_chart, is_sound, items_in, points_in, stated_layout }
+import ./model {
+  Item, edges, full_scan, is_chart, is_sound, items_in, points_in, sifted, stated_layout,
+}
 import ./points { Points }
+import ./sieve
 import ./validate { Refusal, validate }
-import ./zoom { ZoomRange }
+import ./zoom { Zoom, ZoomRange }
 
 // An open chart. It borrows the file's bytes, and has none of its own.
 pub type Chart { file: [u8], layout: Layout }
@@ -70,11 +73,31 @@ pub fn Chart.query(self, view: Rect) -> Query {
   claim never panics
   claim terminates
 
+  @start(Search { view, wanted: none })
+}
+
+// Returns those of the query's features that are dangers, or are of one of the kinds and have the
+// zoom level in their range. They come in the same order.
+pub fn Chart.sift(self, view: Rect, zoom: Zoom, kinds: [Kind]) -> Query {
+  claim result.remaining() == sifted(full_scan(@items(), view), zoom, kinds)
+  claim never allocates
+  claim never panics
+  claim terminates
+
+  @start(Search { view, wanted: sieve.wanted(zoom, kinds) })
+}
+
+// What a query is looking for. A sifted one also wants some bits of a summary (sieve.stet).
+type Search { view: Rect, wanted: u64? }
+
+inline fn Chart.start(self, search: Search) -> Query {
+  claim result.remaining() == @items().filter(item => search.finds(item))
+
   root_level = @layout.root_level
   var pending = [u16(0); max_levels]
-  pending[root_level] = @slots_touching(view, root_level, 0)
-  proof scan_from_start(self, view, root_level)
-  walk = Walk { chart: self, view, level: root_level, node: 0, pending, from: proof_only(0) }
+  pending[root_level] = @slots_to_visit(search, root_level, 0)
+  proof scan_from_start(self, search, root_level)
+  walk = Walk { chart: self, search, level: root_level, node: 0, pending, from: proof_only(0) }
   Query { file: @file, leaf: walk.leaf(), walk, from: proof_only(0) }
 }
 
@@ -84,14 +107,19 @@ pub type Query { file: [u8], leaf: Leaf, walk: Walk, from: ProofOnly<Int> }
   claim @file == @walk.chart.file
   claim if @walk.level == 0 {
     @leaf.is_at(@walk.chart, @walk.node)
-      and are_pending(@walk.chart, @walk.view, 0, @walk.node, @from, @leaf.slots)
+      and are_pending(@walk.chart, @walk.search, 0, @walk.node, @from, @leaf.slots)
   } else {
     @leaf.slots == 0
   }
 
 // The results that are still to come.
 pub spec fn Query.remaining(self) -> [Item] {
-  scan_from(@walk.chart, @walk.view, @walk.level, if @walk.level == 0 { @from } else { @walk.from })
+  scan_from(
+    @walk.chart,
+    @walk.search,
+    @walk.level,
+    if @walk.level == 0 { @from } else { @walk.from },
+  )
 }
 
 // A leaf's boxes, the file from its first entry on, any tags from its first on, and a bit for each
@@ -111,7 +139,7 @@ pub Query is Iterator {
     claim terminates
 
     if @leaf.slots == 0 {
-      proof if @walk.level == 0 { skip_rest(@walk.chart, @walk.view, 0, @walk.node, @from) }
+      proof if @walk.level == 0 { skip_rest(@walk.chart, @walk.search, 0, @walk.node, @from) }
       prove @walk.remaining() == (old self).remaining()
       if not @walk.find_leaf() {
         @from = proof_only(16 * @walk.node + 16)
@@ -125,8 +153,8 @@ pub Query is Iterator {
     spec slots = @leaf.slots
     slot = format.take_slot(edit @leaf.slots)
     spec index = 16 * @walk.node + slot
-    proof skip_to_slot(@walk.chart, @walk.view, 0, @walk.node, @from, slots, slot)
-    proof scan_finds(@walk.chart, @walk.view, index)
+    proof skip_to_slot(@walk.chart, @walk.search, 0, @walk.node, @from, slots, slot)
+    proof scan_finds(@walk.chart, @walk.search, index)
     proof leaf_has_item(@walk.chart, @walk.node, @leaf, slot)
     @from = proof_only(index + 1)
     entry = format.load_entry(@leaf.entries[slot * entry_size..][..2 * entry_size], 0)
@@ -145,21 +173,21 @@ pub Query is Iterator {
 
 // A depth-first walk of the tree, which is at one node of one level. It needs no stack of nodes,
 // since a node's parent is its number divided by 16. For that node and each one above it, `pending`
-// has a bit for each slot that touches the view and hasn't been visited. On its own level, it has
+// has a bit for each slot that suits the search and hasn't been visited. On its own level, it has
 // visited the boxes before the one numbered `from`.
 type Walk {
   chart: read Chart,
-  view: Rect,
+  search: Search,
   level: Level,
   node: Count,
   pending: [u16; max_levels],
   from: ProofOnly<Int>,
 }
-  claim is_walk(@chart, @view, @level, @node, @from, @pending)
+  claim is_walk(@chart, @search, @level, @node, @from, @pending)
 
 // The results that are under the boxes still to visit, leaving out the leaf that the walk is at.
 spec fn Walk.remaining(self) -> [Item] {
-  scan_from(@chart, @view, @level, if @level == 0 { 16 * @node + 16 } else { @from })
+  scan_from(@chart, @search, @level, if @level == 0 { 16 * @node + 16 } else { @from })
 }
 
 // Returns the leaf that the walk is at. If it's still at a higher node, the leaf has no results.
@@ -176,15 +204,15 @@ inline fn Walk.leaf(self) -> Leaf {
   }
 }
 
-// Moves on to the next leaf that has a feature in view. Returns false if there are no more.
+// Moves on to the next leaf that has a result. Returns false if there are no more.
 simd fn Walk.find_leaf(edit self) -> Bool {
   claim terminates
-  claim @chart == old @chart and @view == old @view
+  claim @chart == old @chart and @search == old @search
   claim if result {
     @level == 0
       and @from == 16 * @node
       and @pending[0] != 0
-      and scan_from(@chart, @view, 0, @from) == (old self).remaining()
+      and scan_from(@chart, @search, 0, @from) == (old self).remaining()
   } else {
     @level == @chart.layout.root_level and @remaining() == [] and (old self).remaining() == []
   }
@@ -193,24 +221,24 @@ simd fn Walk.find_leaf(edit self) -> Bool {
   @pending[0] = 0
   @from = proof_only(if @level == 0 { 16 * @node + 16 } else { @from })
   while @pending[0] == 0 {
-    invariant is_walk(@chart, @view, @level, @node, @from, @pending)
-    invariant scan_from(@chart, @view, @level, @from) == to_come
+    invariant is_walk(@chart, @search, @level, @node, @from, @pending)
+    invariant scan_from(@chart, @search, @level, @from) == to_come
     invariant @pending[0] == 0 or (@level == 0 and @from == 16 * @node)
     decreases (as_number(@pending), max_levels - @level)
 
     if @pending[@level] != 0 {
       spec (parent, slots) = (@node, @pending[@level])
       slot = format.take_slot(edit @pending[@level])
-      proof skip_to_slot(@chart, @view, @level, parent, @from, slots, slot)
+      proof skip_to_slot(@chart, @search, @level, parent, @from, slots, slot)
       @node = @node * node_slots + slot
       @level -= 1
       @from = proof_only(16 * @node)
-      @pending[@level] = @chart.slots_touching(@view, @level, @node)
+      @pending[@level] = @chart.slots_to_visit(@search, @level, @node)
       prove every level in @level + 1..=@chart.layout.root_level {
         ancestor(@node, level - @level) == ancestor(parent, level - @level - 1)
       }
     } else if @level < @chart.layout.root_level {
-      proof skip_rest(@chart, @view, @level, @node, @from)
+      proof skip_rest(@chart, @search, @level, @node, @from)
       prove every level in @level + 1..=@chart.layout.root_level {
         ancestor(@node, level - @level) == ancestor(@node / 16, level - @level - 1)
       }
@@ -219,8 +247,8 @@ simd fn Walk.find_leaf(edit self) -> Bool {
       @node /= node_slots
       @level += 1
     } else {
-      proof skip_rest(@chart, @view, @level, @node, @from)
-      proof scan_from_end(@chart, @view, @level, 16)
+      proof skip_rest(@chart, @search, @level, @node, @from)
+      proof scan_from_end(@chart, @search, @level, 16)
       return false
     }
   }
@@ -228,12 +256,25 @@ simd fn Walk.find_leaf(edit self) -> Bool {
   true
 }
 
+// Returns a bit for each of a node's boxes that may have a result under it.
+inline fn Chart.slots_to_visit(self, search: Search, level: Level, node: Count) -> u16 {
+  proved require @layout.has_node(level, node)
+  claim are_pending(self, search, level, node, 16 * node, result)
+
+  touching = @slots_touching(search.view, level, node)
+  wanted = search.wanted else return touching
+  touching & sieve.slots_wanted(@file, @layout, level, node, wanted)
+}
+
 // Returns a bit for each of a node's boxes that touches the view.
 inline fn Chart.slots_touching(self, view: Rect, level: Level, node: Count) -> u16 {
   proved require @layout.has_node(level, node)
 
   // The vector code agrees with the plain test, and never reports an empty slot.
-  claim are_pending(self, view, level, node, 16 * node, result)
+  claim every slot in 0..16 {
+    has_bit(result, slot) == is_in_view(self, view, level, 16 * node + slot)
+  }
+
   claim every slot in 0..node_slots {
     if format.load_box(@file, @layout.node_at(level, node) + 4 * slot) is some(box) {
       has_bit(result, slot) == (slot < @layout.slots_used(level, node) and box.touches(view))

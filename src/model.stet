@@ -234,6 +234,24 @@ pub spec fn has_sound_tags(file: [u8], layout: Layout) -> Bool {
   every index in 0..layout.count { is_sound_tag(tag(file, layout, index)) }
 }
 
+// Summaries.
+
+// There's a bit for the feature's kind at each level of its range, and one for a danger.
+pub spec fn summary_of(kind: Int, first: Int, last: Int, is_danger: Bool) -> u64 {
+  zooms = (u64(2) << (last & 15)) -% (u64(1) << (first & 15))
+  (zooms <<% (16 * (kind & 3))) | (u64(is_danger) << 48)
+}
+
+pub spec fn feature_summary(entry: u64, tag: u16) -> u64 {
+  summary_of(kind_in(entry), first_in(tag), last_in(tag), is_danger_in(tag))
+}
+
+// The summary of what's under a box.
+pub spec fn summary(file: [u8], layout: Layout, level: Level, index: Int) -> u64 {
+  if level > 0 { return u64.max_value() }
+  feature_summary(entry(file, layout, index), tag(file, layout, index))
+}
+
 // The whole file.
 
 pub spec fn has_sound_header(file: [u8], layout: Layout) -> Bool {
@@ -351,6 +369,13 @@ pub spec fn items_in(file: [u8], layout: Layout) -> [Item] {
 // What a query has to return.
 pub spec fn full_scan(items: [Item], view: Rect) -> [Item] {
   items.filter(item => item.bounds.touches(view))
+}
+
+// What a sifted query has to keep of that.
+pub spec fn sifted(items: [Item], zoom: Int, kinds: [Kind]) -> [Item] {
+  items.filter(item => {
+    item.is_danger or (kinds.has(item.kind) and item.first_zoom <= zoom <= item.last_zoom)
+  })
 }
 
 // Order.

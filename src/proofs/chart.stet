@@ -8,18 +8,33 @@ spec fn is_in_view(chart: Chart, view: Rect, level: Level, index: Int) -> Bool {
     and model.box(chart.file, chart.layout, level, index).touches(view)
 }
 
-// A full scan of the features that are under a level's boxes, from one of them on.
-spec fn scan_from(chart: Chart, view: Rect, level: Level, from: Int) -> [Item] {
-  decreases level
-
-  if level > 0 { return scan_from(chart, view, level - 1, 16 * from) }
-  full_scan(chart.items()[min(max(from, 0), chart.layout.count)..], view)
+// Whether the search wants anything that this summary stands for.
+spec fn Search.wants(self, summary: u64) -> Bool {
+  if @wanted is some(bits) { summary & bits != 0 } else { true }
 }
 
-// The bits are those of a node's boxes that are in view, from one of them on.
+spec fn Search.finds(self, item: Item) -> Bool {
+  item.bounds.touches(@view)
+    and @wants(model.summary_of(Int(item.kind), item.first_zoom, item.last_zoom, item.is_danger))
+}
+
+spec fn is_worth_visiting(chart: Chart, search: Search, level: Level, index: Int) -> Bool {
+  is_in_view(chart, search.view, level, index)
+    and search.wants(model.summary(chart.file, chart.layout, level, index))
+}
+
+// A full scan of the features that are under a level's boxes, from one of them on.
+spec fn scan_from(chart: Chart, search: Search, level: Level, from: Int) -> [Item] {
+  decreases level
+
+  if level > 0 { return scan_from(chart, search, level - 1, 16 * from) }
+  chart.items()[min(max(from, 0), chart.layout.count)..].filter(item => search.finds(item))
+}
+
+// The bits are those of a node's boxes that are worth visiting, from one of them on.
 spec fn are_pending(
   chart: Chart,
-  view: Rect,
+  search: Search,
   level: Level,
   node: Int,
   from: Int,
@@ -27,7 +42,7 @@ spec fn are_pending(
 ) -> Bool {
   16 * node <= from <= 16 * node + 16 and every slot in 0..16 {
     has_bit(slots, slot)
-      == (16 * node + slot >= from and is_in_view(chart, view, level, 16 * node + slot))
+      == (16 * node + slot >= from and is_worth_visiting(chart, search, level, 16 * node + slot))
   }
 }
 
@@ -40,7 +55,7 @@ spec fn ancestor(node: Int, levels_up: Int) -> Int {
 // Each node above the walk's own has been visited up to the slot that leads down to it.
 spec fn is_walk(
   chart: Chart,
-  view: Rect,
+  search: Search,
   level: Level,
   node: Int,
   from: Int,
@@ -48,16 +63,16 @@ spec fn is_walk(
 ) -> Bool {
   chart.layout.has_node(level, node)
     and (level == 0 or pending[0] == 0)
-    and are_pending(chart, view, level, node, from, pending[level])
+    and are_pending(chart, search, level, node, from, pending[level])
     and every above in level + 1..=chart.layout.root_level {
-      is_past(chart, view, above, ancestor(node, above - level - 1), pending[above])
+      is_past(chart, search, above, ancestor(node, above - level - 1), pending[above])
     }
 }
 
-spec fn is_past(chart: Chart, view: Rect, level: Level, index: Int, slots: u16) -> Bool {
+spec fn is_past(chart: Chart, search: Search, level: Level, index: Int, slots: u16) -> Bool {
   opaque
 
-  are_pending(chart, view, level, index / 16, index + 1, slots)
+  are_pending(chart, search, level, index / 16, index + 1, slots)
 }
 
 // Reads the pending slots as one number, with the highest level first. Going down takes a slot from
@@ -78,73 +93,77 @@ spec fn Leaf.is_at(self, chart: Chart, node: Int) -> Bool {
     and @entries == chart.file[entries_start..]
 }
 
-proof fn scan_from_start(chart: Chart, view: Rect, level: Level) {
-  claim scan_from(chart, view, level, 0) == full_scan(chart.items(), view)
+proof fn scan_from_start(chart: Chart, search: Search, level: Level) {
+  claim scan_from(chart, search, level, 0) == chart.items().filter(item => search.finds(item))
 }
 
-proof fn scan_from_end(chart: Chart, view: Rect, level: Level, from: Int) {
+proof fn scan_from_end(chart: Chart, search: Search, level: Level, from: Int) {
   require level <= chart.layout.root_level, from >= chart.layout.level_boxes[level]
   decreases level
-  claim scan_from(chart, view, level, from) == []
+  claim scan_from(chart, search, level, from) == []
 
-  if level > 0 { scan_from_end(chart, view, level - 1, 16 * from) }
+  if level > 0 { scan_from_end(chart, search, level - 1, 16 * from) }
 }
 
-proof fn scan_finds(chart: Chart, view: Rect, index: Int) {
-  require index >= 0, is_in_view(chart, view, 0, index)
-  claim scan_from(chart, view, 0, index)
-    == [chart.items()[index]] + scan_from(chart, view, 0, index + 1)
+proof fn scan_finds(chart: Chart, search: Search, index: Int) {
+  require index >= 0, is_worth_visiting(chart, search, 0, index)
+  claim scan_from(chart, search, 0, index)
+    == [chart.items()[index]] + scan_from(chart, search, 0, index + 1)
 }
 
-proof fn parent_is_in_view(chart: Chart, view: Rect, level: Level, index: Int) {
-  require level < chart.layout.root_level, index >= 0, is_in_view(chart, view, level, index)
-  claim is_in_view(chart, view, level + 1, index / 16)
+proof fn parent_is_worth_visiting(chart: Chart, search: Search, level: Level, index: Int) {
+  require level < chart.layout.root_level,
+    index >= 0,
+    is_worth_visiting(chart, search, level, index)
+  claim is_worth_visiting(chart, search, level + 1, index / 16)
 
   model.parent_covers(chart.file, chart.layout, level, index)
 }
 
-// Nothing in view is under boxes that are out of view.
-proof fn skip(chart: Chart, view: Rect, level: Level, from: Int, to: Int) {
+// No result is under boxes that aren't worth visiting.
+proof fn skip(chart: Chart, search: Search, level: Level, from: Int, to: Int) {
   require level <= chart.layout.root_level, 0 <= from <= to
-  require every index in from..to { not is_in_view(chart, view, level, index) }
+  require every index in from..to { not is_worth_visiting(chart, search, level, index) }
   decreases level
-  claim scan_from(chart, view, level, from) == scan_from(chart, view, level, to)
+  claim scan_from(chart, search, level, from) == scan_from(chart, search, level, to)
 
   if level > 0 {
-    prove every index in 16 * from..16 * to { not is_in_view(chart, view, level - 1, index) } by {
-      parent_is_in_view(chart, view, level - 1, index)
+    prove every index in 16 * from..16 * to {
+      not is_worth_visiting(chart, search, level - 1, index)
+    } by {
+      parent_is_worth_visiting(chart, search, level - 1, index)
     }
 
-    skip(chart, view, level - 1, 16 * from, 16 * to)
+    skip(chart, search, level - 1, 16 * from, 16 * to)
   } else {
     items = chart.items()
     (first, end) = (min(from, items.size), min(to, items.size))
-    prove every index in first..end { not items[index].bounds.touches(view) }
+    prove every index in first..end { not search.finds(items[index]) }
   }
 }
 
 proof fn skip_to_slot(
   chart: Chart,
-  view: Rect,
+  search: Search,
   level: Level,
   node: Int,
   from: Int,
   slots: u16,
   slot: Int,
 ) {
-  require chart.layout.has_node(level, node), are_pending(chart, view, level, node, from, slots)
+  require chart.layout.has_node(level, node), are_pending(chart, search, level, node, from, slots)
   require 0 <= slot < 16, has_bit(slots, slot), every lower in 0..slot { not has_bit(slots, lower) }
-  claim from <= 16 * node + slot and is_in_view(chart, view, level, 16 * node + slot)
-  claim scan_from(chart, view, level, from) == scan_from(chart, view, level, 16 * node + slot)
+  claim from <= 16 * node + slot and is_worth_visiting(chart, search, level, 16 * node + slot)
+  claim scan_from(chart, search, level, from) == scan_from(chart, search, level, 16 * node + slot)
 
-  skip(chart, view, level, from, 16 * node + slot)
+  skip(chart, search, level, from, 16 * node + slot)
 }
 
-proof fn skip_rest(chart: Chart, view: Rect, level: Level, node: Int, from: Int) {
-  require chart.layout.has_node(level, node), are_pending(chart, view, level, node, from, 0)
-  claim scan_from(chart, view, level, from) == scan_from(chart, view, level, 16 * node + 16)
+proof fn skip_rest(chart: Chart, search: Search, level: Level, node: Int, from: Int) {
+  require chart.layout.has_node(level, node), are_pending(chart, search, level, node, from, 0)
+  claim scan_from(chart, search, level, from) == scan_from(chart, search, level, 16 * node + 16)
 
-  skip(chart, view, level, from, 16 * node + 16)
+  skip(chart, search, level, from, 16 * node + 16)
 }
 
 // A leaf's own slices have a feature's box and entries, and those are sound.
