@@ -18,15 +18,18 @@ test "a file of two features, worked by hand" {
 
   // The curve starts in the lower left, so the buoy comes first.
   var rest = List<u8>()
-  for number in [329, 2] { rest.put_le64(u64(number)) }
+  for number in [337, 2] { rest.put_le64(u64(number)) }
   for (buoy, wreck) in [(-2, 5), (-1, 6), (-2, 7), (-1, 8)] {
     rest.put_le32(u32.wrap(buoy))
     rest.put_le32(u32.wrap(wreck))
     rest.grow_by(14 * 4, 0)
   }
 
-  for entry in [316, 320 + (1 << 48), 329] { rest.put_le64(u64(entry)) }
+  for entry in [324, 328 + (1 << 48), 337] { rest.put_le64(u64(entry)) }
   rest.extend([0xf0, 0, 0xc3, 1])
+
+  // Buoys show at every level and wrecks at 3 to 12, there are no contours, and there's a danger.
+  for bits in [u16(0xffff), 0x1ff8, 0, 1] { rest.put_le16(bits) }
   rest.extend("No 1Mary Rose")
 
   var expected = copy "SEACHART".bytes

@@ -13,10 +13,15 @@
 // tags     A u16 for each feature. Its low four bits are the first zoom level of the feature's
 // range,
 //          and the next four are the last. Its high byte is 1 for a danger, and otherwise 0.
+// summary  A u64 for each node, in the same order, which says when anything under the node shows.
+//          It has bit 16 * kind + zoom if a feature of that kind has that zoom level in its range,
+//          and bit 48 if any feature is a danger. Its other bits are zero.
 // records  Each feature's points, which only a contour can have, and then the bytes that were
 //          supplied. If a feature has points, its box is the smallest that has them all.
 //
-// That's version 2. Version 1 has no tags, and is otherwise the same. It's read but never written.
+// That's version 2. Version 1, which is read but never written, has no tags or summaries. The CRC
+// doesn't cover the version, but neither kind of file can pass for the other: even an empty chart
+// has a summary for its root, so its first entry would point to the wrong place.
 
 import crc
 import masks
@@ -44,6 +49,7 @@ pub const column_size = 4 * node_slots
 pub const node_size = 4 * column_size
 pub const entry_size = 8
 pub const tag_size = 2
+pub const summary_size = 8
 pub const empty_slot = Rect { min_x: 0, min_y: 0, max_x: 0, max_y: 0 }
 
 // No list of bytes is longer than this. A chart has to be shorter, so that its size fits an entry.
@@ -149,6 +155,8 @@ fn nodes_for(boxes: Count) -> Count { max((boxes + node_slots - 1) / node_slots,
 // Returns how many boxes a level has, which is how many nodes the level below has.
 pub fn Layout.boxes(self, level: Level) -> Count { @level_boxes[level] }
 
+pub fn Layout.nodes(self, level: Level) -> Count { nodes_for(@level_boxes[level]) }
+
 pub spec fn Layout.has_node(self, level: Level, node: Int) -> Bool {
   level <= @root_level and 0 <= node < nodes_for(@level_boxes[level])
 }
@@ -187,7 +195,14 @@ pub fn Layout.tag_at(self, index: Count) -> Size {
 
 pub fn Layout.tags_end(self) -> Size { @tag_at(@count) }
 
-pub fn Layout.records_start(self) -> Size { @tags_end() }
+// Only a file that has tags has summaries.
+pub fn Layout.summary_at(self, level: Level, node: Count) -> Size {
+  @tags_end() + (@level_starts[level] / node_size + node) * summary_size
+}
+
+pub fn Layout.records_start(self) -> Size {
+  @tags_end() + if @has_tags { @entries_start / node_size * summary_size } else { 0 }
+}
 
 // Takes the lowest slot out of a set that has a bit for each.
 pub inline fn take_slot(edit slots: u16) -> Slot {

@@ -213,8 +213,10 @@ pub spec fn is_sound_feature(file: [u8], layout: Layout, index: Int) -> Bool {
 
 pub spec fn tags_start(layout: Layout) -> Int { layout.entries_start + 8 * (layout.count + 1) }
 
+// Each feature has a tag, and each node a summary, unless the file has neither.
 pub spec fn records_start(layout: Layout) -> Int {
-  tags_start(layout) + if layout.has_tags { 2 * layout.count } else { 0 }
+  tags_start(layout)
+    + if layout.has_tags { 2 * layout.count + 8 * (layout.entries_start / 256) } else { 0 }
 }
 
 // The records follow one another, from where they should start to the end of the file.
@@ -246,10 +248,55 @@ pub spec fn feature_summary(entry: u64, tag: u16) -> u64 {
   summary_of(kind_in(entry), first_in(tag), last_in(tag), is_danger_in(tag))
 }
 
-// The summary of what's under a box.
+pub spec fn summary_start(layout: Layout, level: Level, node: Int) -> Int {
+  tags_start(layout) + 2 * layout.count + 8 * (layout.level_starts[level] / 256 + node)
+}
+
+// The summary of what's under a box. In a file with no tags, anything may be under a node.
 pub spec fn summary(file: [u8], layout: Layout, level: Level, index: Int) -> u64 {
-  if level > 0 { return u64.max_value() }
-  feature_summary(entry(file, layout, index), tag(file, layout, index))
+  if level == 0 {
+    return feature_summary(entry(file, layout, index), tag(file, layout, index))
+  }
+
+  if not layout.has_tags { return u64.max_value() }
+  u64_at(file, summary_start(layout, level - 1, index))
+}
+
+// The summaries of the boxes that a node has in use.
+pub spec fn summaries_in(file: [u8], layout: Layout, level: Level, node: Int) -> [u64] {
+  opaque
+
+  claim result.size == max(min(layout.level_boxes[level] - 16 * node, 16), 0)
+  claim every slot in 0..result.size {
+    result[slot] == summary(file, layout, level, 16 * node + slot)
+  }
+
+  range_list(0, max(min(layout.level_boxes[level] - 16 * node, 16), 0))
+    .map(slot => summary(file, layout, level, 16 * node + slot))
+}
+
+// The bits that any of the first `count` of these has.
+pub spec fn merged(summaries: [u64], count: Int) -> u64 {
+  require 0 <= count <= summaries.size
+  decreases count
+
+  if count == 0 { 0 } else { merged(summaries, count - 1) | summaries[count - 1] }
+}
+
+// A node's summary has the bits of its boxes' summaries, and no others.
+pub spec fn is_sound_summary(file: [u8], layout: Layout, level: Level, node: Int) -> Bool {
+  opaque
+
+  summaries = summaries_in(file, layout, level, node)
+  u64_at(file, summary_start(layout, level, node)) == merged(summaries, summaries.size)
+}
+
+pub spec fn is_summed_up(file: [u8], layout: Layout, level: Level) -> Bool {
+  every node in 0..node_count(layout, level) { is_sound_summary(file, layout, level, node) }
+}
+
+pub spec fn has_sound_summaries(file: [u8], layout: Layout) -> Bool {
+  not layout.has_tags or every level in 0..=layout.root_level { is_summed_up(file, layout, level) }
 }
 
 // The whole file.
@@ -268,6 +315,7 @@ pub spec fn is_sound(file: [u8], layout: Layout) -> Bool {
     and has_sound_tree(file, layout)
     and has_sound_features(file, layout)
     and has_sound_tags(file, layout)
+    and has_sound_summaries(file, layout)
 }
 
 pub spec fn has_right_checksum(file: [u8]) -> Bool {

@@ -11,6 +11,7 @@ import ./model {
   offset_in,
 }
 import ./pile { Pile, all_precede, are_in_order, has_each_item, has_parts, items_of, total_count }
+import ./sieve
 
 // These parts are in memory twice for a moment, so more would cost memory.
 pub const parts_at_once = 4
@@ -310,7 +311,8 @@ inline fn add_to_leaf(
   union
 }
 
-// Stores what has to wait for every feature: the last entry, the upper levels and the header.
+// Stores what has to wait for every feature: the last entry, the upper levels, the summaries and
+// the header.
 fn finish(edit file: [u8], layout: Layout, take index: Index) {
   proved require is_stored_up_to(file, layout, file.size, index) and index.count == layout.count
   proved require layout == Layout.new(layout.count) and file.size < format.max_file_size
@@ -321,6 +323,7 @@ fn finish(edit file: [u8], layout: Layout, take index: Index) {
   file.store_le64(layout.entry_at(layout.count), u64(file.size))
   spec ended = file
   store_upper_levels(edit file, layout, take index.leaves, proof_only(boxes_of(features)))
+  store_summaries(edit file, layout)
   store_header(edit file, layout.count)
 
   prove file[layout.entries_start..] == ended[layout.entries_start..]
@@ -390,6 +393,19 @@ fn union_of(boxes: [Rect]) -> Rect {
   }
 
   union
+}
+
+// Stores each node's summary, from the leaves up.
+fn store_summaries(edit file: [u8], layout: Layout) {
+  proved require layout.records_start() <= file.size and layout.has_tags
+  claim model.has_sound_summaries(file, layout)
+
+  for level in 0..layout.root_level + 1 {
+    for node in 0..layout.nodes(level) {
+      summary = sieve.node_summary(file, layout, level, node)
+      file.store_le64(layout.summary_at(level, node), summary)
+    }
+  }
 }
 
 // This has to come last, since the checksum covers the rest.

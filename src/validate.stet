@@ -10,6 +10,7 @@ import ./model {
   is_sound_feature, is_sound_level, is_sound_node, offset_in, stated_layout,
 }
 import ./points
+import ./sieve
 import ./skim { skim }
 
 pub type Refusal =
@@ -51,6 +52,7 @@ pub fn validate(file: [u8]) -> Layout fails Refusal {
   check_tree(file, layout, skimmed.sound_leaves)
   check_entries(file, layout, skimmed.sound_leaves * node_slots)
   check_tags(file, layout)
+  check_summaries(file, layout)
   layout
 }
 
@@ -215,5 +217,22 @@ fn check_tags(file: [u8], layout: Layout) fails Refusal {
   for index in 0..layout.count {
     at = layout.tag_at(index)
     if not format.is_valid_tag(file.load_le16(at)) { fail :inconsistent(at) }
+  }
+}
+
+// Checks that each node's summary is exactly what's under it. A missing bit would hide features
+// from sifted queries.
+fn check_summaries(file: [u8], layout: Layout) fails Refusal {
+  require layout.records_start() <= file.size
+  claim succeeds == model.has_sound_summaries(file, layout)
+
+  if not layout.has_tags { return }
+  for level in 0..layout.root_level + 1 {
+    for node in 0..layout.nodes(level) {
+      at = layout.summary_at(level, node)
+      if file.load_le64(at) != sieve.node_summary(file, layout, level, node) {
+        fail :inconsistent(at)
+      }
+    }
   }
 }

@@ -1,5 +1,7 @@
+import /tests/charts
 import ./builder { Builder }
 import ./geometry { Point }
+import ./zoom { ZoomRange }
 
 // Wrecks along a diagonal, each with a record of two bytes.
 fn sample(count: Size) -> List<u8> {
@@ -129,4 +131,37 @@ test "a range that runs backwards, or a mark that isn't 0 or 1, is refused" {
   at = Layout.new(40).tag_at(each(0, 15, 16, 31, 32, 39))
   file.store_le16(at, each(u16(0x0089), 0x000f, 0x02f0, 0x81f0))
   expect refusal(sealed(file)) == :inconsistent(at)
+}
+
+test "any node's summary is refused if any bit of it is wrong" {
+  count = each(0, 3, 257)
+  file = sample(count)
+  layout = Layout.new(count)
+  for at in layout.tags_end()..layout.records_start() by 8 {
+    for bit in 0..64 {
+      var changed = copy file
+      changed.store_le64(at, file.load_le64(at) ^ (u64(1) << bit))
+      expect refusal(sealed(changed)) == :inconsistent(at)
+    }
+  }
+}
+
+test "a danger, a kind or a range that its leaf's summary leaves out is refused" {
+  var builder = Builder.new()
+  for _ in 0..40 {
+    builder.add(:wreck, Rect.everywhere(), "", ZoomRange.new(5, 9))
+  }
+
+  var file = builder.pack()
+  (layout, index) = (Layout.new(40), each(0..40))
+  (tag_at, kind_at) = (layout.tag_at(index), layout.entry_at(index) + 6)
+  (at, byte) = each((tag_at + 1, 1), (kind_at, 0), (kind_at, 2), (tag_at, 0x94), (tag_at, 0xa5))
+  file[at] = u8(byte)
+  expect refusal(sealed(file)) == :inconsistent(layout.summary_at(0, index / 16))
+}
+
+test "a file can't pass for the other version" {
+  file = sample(each(0, 1, 40))
+  expect validate(with_u32(file, format.version_at, 1)) fails :inconsistent(_)
+  expect validate(with_u32(charts.as_old(file), format.version_at, 2)) fails :inconsistent(_)
 }

@@ -6,7 +6,7 @@ mkdir -p tmp
 stet build bench/passage.stet -o tmp/passage
 tmp/passage > tmp/passage.out
 diff - tmp/passage.out <<END
-330,945,679 bytes, CRC 6fc17c0a
+332,012,367 bytes, CRC baef17df
 2,000,000 features
 harbour: 177724 views of 286 features, digest -6827583719331779872
 open_sea: 20077 views of 40 features, digest -696835910792405500

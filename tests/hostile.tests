@@ -2,13 +2,15 @@
 
 import crc
 import random
-import seachart { Builder, Chart, Point, Rect }
+import seachart { Builder, Chart, Point, Rect, ZoomRange }
+import ./charts
+import ./plain
 
 fn sample() -> List<u8> {
   var builder = Builder.new()
   for i in 0..20 {
     corner = Point { x: i32(7 * i - 70), y: i32(i * i % 23 - 11) }
-    builder.add(:buoy, Rect.at(corner), "{i}")
+    builder.add(:buoy, Rect.at(corner), "{i}", ZoomRange.new(i / 2, 11), is_danger: i == 7)
     builder.add(:wreck, Rect.spanning(corner, Point { x: corner.x + 9, y: 0 }), "")
   }
 
@@ -22,6 +24,7 @@ fn expect_refused_or_sound(take file: List<u8>) -> Bool {
   chart = Chart.open(file) catch _ { return false }
   everything = chart.query(Rect.everywhere()).list()
   expect everything.size == chart.count()
+  expect plain.sifts_as_by_hand(chart, Rect.everywhere())
   for feature in everything {
     expect feature.points().all(point => feature.bounds.has(point))
 
@@ -60,4 +63,30 @@ test "so is a file with several bytes changed" (seed: Int) {
   }
 
   expect expect_refused_or_sound(file)
+}
+
+test "an old or a new chart is refused if it's cut short anywhere" {
+  file = each(charts.approach(), charts.old_bay())
+  for size in 0..file.size { expect Chart.open(file[..size]) fails :truncated }
+}
+
+test "with any byte at any other value it's refused, or with its checksum mended sifts as by hand" {
+  set_time_limit(120s)
+  file = each(charts.approach(), charts.old_bay())
+  var accepted = 0
+  for at in 0..file.size {
+    for change in 1..=255 {
+      var changed = copy file
+      changed[at] +%= u8(change)
+      expect Chart.open(changed) fails _
+
+      changed.store_le32(12, crc.crc32c(0, changed[16..]))
+      chart = Chart.open(changed) catch _ { continue }
+      expect plain.sifts_as_by_hand(chart, Rect.everywhere())
+      expect plain.sifts_as_by_hand(chart, Rect { min_x: 0, min_y: 0, max_x: 39, max_y: 39 })
+      accepted += 1
+    }
+  }
+
+  expect accepted > 0
 }

@@ -33,7 +33,7 @@ fn pack_within(limit: Int, features: [(Point, Int)]) -> Size {
 
 test "a chart of 11 MB packs in 64 MB" {
   features = List.filled_by(11_000, n => (Point { x: i32(n), y: 0 }, 1000))
-  expect pack_within(64 << 20, features) == 11_298_200
+  expect pack_within(64 << 20, features) == 11_304_080
 }
 
 test "any chart packs in three times its size, and 100 MB and 64 bytes a feature more" {

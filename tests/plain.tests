@@ -66,6 +66,12 @@ pub fn pack(features: [Feature], version: u32 = 2) -> List<u8> {
     boxes = boxes.chunks(16).map(union_of)
   }
 
+  if version == 2 {
+    for n, summary in summaries(file, layout) {
+      file.store_le64(layout.tags_end() + 8 * n, summary)
+    }
+  }
+
   file.store_le64(layout.entry_at(layout.count), u64(file.size))
   file[..8].copy_from("SEACHART".bytes)
   file.store_le32(8, version)
@@ -94,7 +100,7 @@ pub fn refusal(file: [u8]) -> Refusal? {
   layout = Layout.new(Int(file.load_le64(24)), version == 2)
   if layout.records_start() > file.size { return :inconsistent(24) }
   :inconsistent(
-    try (tree_fault(file, layout) else entry_fault(file, layout) else tag_fault(file, layout))
+    try (tree_fault(file, layout) else entry_fault(file, layout) else sifting_fault(file, layout))
   )
 }
 
@@ -149,14 +155,37 @@ fn entry_fault(file: [u8], layout: Layout) -> Size? {
   if expected == file.size and file.load_le64(last_at) == u64(file.size) { none } else { last_at }
 }
 
-fn tag_fault(file: [u8], layout: Layout) -> Size? {
+fn sifting_fault(file: [u8], layout: Layout) -> Size? {
   if not layout.has_tags { return none }
   for index in 0..layout.count {
     at = layout.tag_at(index)
     if file[at] % 16 > file[at] / 16 or file[at + 1] > 1 { return at }
   }
 
+  for n, summary in summaries(file, layout) {
+    at = layout.tags_end() + 8 * n
+    if file.load_le64(at) != summary { return at }
+  }
+
   none
+}
+
+// Returns what each node's summary should be, going straight from the features that are under it.
+fn summaries(file: [u8], layout: Layout) -> List<u64> {
+  var all = List<u64>()
+  for level in 0..=layout.root_level {
+    var nodes = List.filled(max(layout.boxes(level).ceil_div(16), 1), u64(0))
+    for index in 0..layout.count {
+      edit summary = nodes[index >> (4 * (level + 1))]
+      (kind, range) = (Int(file[layout.entry_at(index) + 6]), Int(file[layout.tag_at(index)]))
+      for zoom in range % 16..=range / 16 { summary |= u64(1) << (16 * kind + zoom) }
+      if file[layout.tag_at(index) + 1] == 1 { summary |= u64(1) << 48 }
+    }
+
+    all.append(nodes)
+  }
+
+  all
 }
 
 fn box_at(file: [u8], at: Size) -> Rect? {
