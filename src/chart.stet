@@ -16,8 +16,8 @@ import ./validate { Refusal, validate }
 import ./zoom { Zoom, ZoomRange }
 
 // An open chart. It borrows the file's bytes, and has none of its own.
-pub type Chart { file: [u8], layout: Layout }
-  claim is_sound(@file, @layout)
+pub type Chart { file: [u8], layout: Layout, tags: [u8] }
+  claim is_sound(@file, @layout) and @tags == @file[@layout.tag_at(0)..@layout.tags_end()]
 
 // Checks the whole file, so that no query has to.
 pub fn Chart.open(file: [u8]) -> Chart fails Refusal {
@@ -28,7 +28,8 @@ pub fn Chart.open(file: [u8]) -> Chart fails Refusal {
   claim never panics
   claim terminates
 
-  Chart { file, layout: validate(file) }
+  layout = validate(file)
+  Chart { file, layout, tags: file[layout.tag_at(0)..layout.tags_end()] }
 }
 
 // All the chart's features, in the file's order.
@@ -101,8 +102,8 @@ inline fn Chart.start(self, search: Search) -> Query {
   Query { file: @file, leaf: walk.leaf(), walk, from: proof_only(0) }
 }
 
-// All that a result needs is in `file` and `leaf`, which stay in registers in the caller's loop.
-// The results so far are those before the feature numbered `from`.
+// All that a result needs but its tag is in `file` and `leaf`, which stay in registers in the
+// caller's loop. The results so far are those before the feature numbered `from`.
 pub type Query { file: [u8], leaf: Leaf, walk: Walk, from: ProofOnly<Int> }
   claim @file == @walk.chart.file
   claim if @walk.level == 0 {
@@ -122,9 +123,8 @@ pub spec fn Query.remaining(self) -> [Item] {
   )
 }
 
-// A leaf's boxes, the file from its first entry on, any tags from its first on, and a bit for each
-// result that's still to come.
-type Leaf { boxes: [u8], entries: [u8], tags: [u8], slots: u16 } where boxes.size == node_size
+// A leaf's boxes, the file from its first entry on, and a bit for each result that's still to come.
+type Leaf { boxes: [u8], entries: [u8], slots: u16 } where boxes.size == node_size
 
 pub Query is Iterator {
   inline fn next(edit self) -> Feature? {
@@ -158,7 +158,9 @@ pub Query is Iterator {
     proof leaf_has_item(@walk.chart, @walk.node, @leaf, slot)
     @from = proof_only(index + 1)
     entry = format.load_entry(@leaf.entries[slot * entry_size..][..2 * entry_size], 0)
-    tag = format.load_tag(@leaf.tags, slot)
+
+    // This can't panic, so it costs nothing if the caller reads neither the range nor the mark.
+    tag = format.load_tag(@walk.chart.tags, @walk.node * node_slots + slot)
 
     Feature {
       kind: entry.kind else never,
@@ -199,7 +201,6 @@ inline fn Walk.leaf(self) -> Leaf {
   Leaf {
     boxes: @chart.file[start..start + node_size],
     entries: @chart.file[@chart.layout.entry_at(@node * node_slots)..],
-    tags: @chart.file[@chart.layout.tag_at(@node * node_slots)..@chart.layout.tags_end()],
     slots: @pending[0],
   }
 }

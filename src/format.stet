@@ -312,6 +312,4 @@ pub inline fn is_valid_tag(tag: u16) -> Bool {
 const untagged: u16 = tag(ZoomRange.all(), false)
 
 // Returns one of some tags, which are empty if the file has none.
-pub inline fn load_tag(tags: [u8], index: Count) -> u16 {
-  tags.le16(index * tag_size) else untagged
-}
+pub inline fn load_tag(tags: [u8], index: Size) -> u16 { tags.le16(index * tag_size) else untagged }

@@ -121,7 +121,7 @@ pub spec fn point_count_in(entry: u64) -> Int { entry >> 56 }
 // The three fields of a tag.
 pub spec fn first_in(tag: u16) -> Int { tag % 16 }
 pub spec fn last_in(tag: u16) -> Int { tag / 16 % 16 }
-pub spec fn is_danger_in(tag: u16) -> Bool { tag >= 256 }
+pub spec fn is_danger_in(tag: u16) -> Bool { tag / 256 % 2 == 1 }
 
 // The range runs forwards, and the mark is 0 or 1.
 pub spec fn is_sound_tag(tag: u16) -> Bool { first_in(tag) <= last_in(tag) and tag < 512 }

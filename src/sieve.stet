@@ -5,7 +5,8 @@
 // bits for each kind at each zoom level, since a mask of kinds and a mask of levels couldn't skip a
 // node in which some features are hidden by their kind and the rest by their range.
 
-import ./format { Count, Kind, Layout, Level, node_slots }
+import masks
+import ./format { Count, Kind, Layout, Level, entry_size, node_slots, summary_size, tag_size }
 import ./model
 import ./zoom { Zoom }
 
@@ -23,13 +24,34 @@ pub fn wanted(zoom: Zoom, kinds: [Kind]) -> u64 {
 pub inline fn feature_summary(entry: u64, tag: u16) -> u64 {
   claim result == model.feature_summary(entry, tag)
 
-  zooms = (u64(2) << format.last_zoom(tag)) -% (u64(1) << format.first_zoom(tag))
-  (zooms <<% (bits_per_kind * (format.kind_number(entry) & 3)))
-    | (u64(format.danger_number(tag) != 0) << danger_bit)
+  // It takes the fields apart as u64s, since vector code is slow to mix widths.
+  wide = u64(tag)
+  (first, last, danger) = (Int(wide & 15), Int((wide >> 4) & 15), (wide >> 8) & 1)
+  kind_shift = Int((entry >> 44) & 0x30)
+  (((u64(2) << last) -% (u64(1) << first)) <<% kind_shift) | (danger << danger_bit)
+}
+
+// Returns the summaries of a full leaf's features.
+pub inline fn feature_summaries(entries: [u8], tags: [u8]) -> [u64; node_slots] {
+  require entries.size >= node_slots * entry_size, tags.size >= node_slots * tag_size
+
+  var summaries = [u64(0); node_slots]
+  for slot in 0..node_slots {
+    summaries[slot] =
+      feature_summary(entries.load_le64(slot * entry_size), tags.load_le16(slot * tag_size))
+  }
+
+  summaries
+}
+
+pub inline fn merge(summaries: [u64; node_slots]) -> u64 {
+  var bits = u64(0)
+  for summary in summaries { bits |= summary }
+  bits
 }
 
 // Returns the summary of what's under a box. In a file with no tags, anything may be under a node.
-inline fn summary(file: [u8], layout: Layout, level: Level, index: Count) -> u64 {
+fn summary(file: [u8], layout: Layout, level: Level, index: Count) -> u64 {
   proved require layout.records_start() <= file.size and level <= layout.root_level
   proved require index < layout.boxes(level)
   claim result == model.summary(file, layout, level, index)
@@ -44,29 +66,43 @@ inline fn summary(file: [u8], layout: Layout, level: Level, index: Count) -> u64
   }
 }
 
-// Works out what a node's summary should be, from those of its boxes.
-internal fn node_summary(file: [u8], layout: Layout, level: Level, node: Count) -> u64 {
-  spec summaries = model.summaries_in(file, layout, level, node)
-
+// Returns the summaries of a node's boxes, with zero for an empty slot. Nearly every node is full,
+// and is read by vector instructions.
+inline fn summaries_in(file: [u8], layout: Layout, level: Level, node: Count) -> [u64; node_slots] {
   proved require layout.records_start() <= file.size and layout.has_node(level, node)
-  claim result == model.merged(summaries, summaries.size)
 
-  var bits = u64(0)
-  for slot in 0..layout.slots_used(level, node) {
-    bits |= summary(file, layout, level, node * node_slots + slot)
+  first = node * node_slots
+  used = layout.slots_used(level, node)
+  var summaries = [u64(0); node_slots]
+  if used < node_slots or not layout.has_tags {
+    for slot in 0..used { summaries[slot] = summary(file, layout, level, first + slot) }
+  } else if level == 0 {
+    summaries = feature_summaries(file[layout.entry_at(first)..], file[layout.tag_at(first)..])
+  } else {
+    stored = file[layout.summary_at(level - 1, first)..][..node_slots * summary_size]
+    for slot in 0..node_slots { summaries[slot] = stored.load_le64(slot * summary_size) }
   }
 
-  bits
+  summaries
+}
+
+// Works out what a node's summary should be, from those of its boxes.
+internal simd fn node_summary(file: [u8], layout: Layout, level: Level, node: Count) -> u64 {
+  proved require layout.records_start() <= file.size and layout.has_node(level, node)
+
+  merge(summaries_in(file, layout, level, node))
 }
 
 // Returns a bit for each of a node's boxes that may have something under it that's wanted.
-internal fn slots_wanted(file: [u8], layout: Layout, level: Level, node: Count, bits: u64) -> u16 {
+internal simd fn slots_wanted(
+  file: [u8],
+  layout: Layout,
+  level: Level,
+  node: Count,
+  bits: u64,
+) -> u16 {
   proved require layout.records_start() <= file.size and layout.has_node(level, node)
 
-  var slots = u16(0)
-  for slot in 0..layout.slots_used(level, node) {
-    slots |= u16(summary(file, layout, level, node * node_slots + slot) & bits != 0) << slot
-  }
-
-  slots
+  summaries = summaries_in(file, layout, level, node)
+  masks.bitmask_x16(slot => summaries[slot] & bits != 0)
 }

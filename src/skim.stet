@@ -9,7 +9,7 @@ part proofs/skim
 import crc
 import masks
 import ./checksum { Sum }
-import ./format { Count, Kind, Layout, entry_size, node_size, node_slots }
+import ./format { Count, Kind, Layout, entry_size, node_size, node_slots, tag_size }
 import ./geometry { Rect }
 import ./lookahead { Lookahead, fetch_next_page }
 import ./model {
@@ -17,17 +17,21 @@ import ./model {
   is_sound_record, i32_at, kind_in, offset_in, point_count_in, points_in, u64_at,
 }
 import ./points { point_size }
+import ./sieve
 
-// The first `sound_leaves` leaves are full, agree with their parents and have sound records.
+// The first `sound_leaves` leaves are full, agree with their parents, and have sound records, tags
+// and summaries.
 pub data Skimmed { checksum: u32, sound_leaves: Count }
 
 // A leaf's entries, and the next one, which says where its last record ends.
 const leaf_entries_size = (node_slots + 1) * entry_size
 
 // The checksum catches up once in this many leaves, since each call has a fixed cost. Sixteen
-// leaves and their entries are 6 KB, and the records of four are often about as much.
+// leaves and their entries are 6 KB, and the records of four are often about as much. The tags of
+// 128 are 4 KB.
 const leaves_per_index_sum = 16
 const leaves_per_records_sum = 4
+const leaves_per_tags_sum = 128
 
 pub simd fn skim(file: [u8], layout: Layout) -> Skimmed {
   require layout.records_start() <= file.size
@@ -47,15 +51,17 @@ pub simd fn skim(file: [u8], layout: Layout) -> Skimmed {
   }
 
   nodes = file[format.summed_from..layout.entry_at(0)]
-  entries = file[layout.entry_at(0)..records_start]
+  entries = file[layout.entry_at(0)..layout.entries_end()]
+  tags_and_summaries = file[layout.entries_end()..records_start]
   records = file[records_start..]
-  var nodes_sum = Sum {}, entries_sum = Sum {}, records_sum = Sum {}
+  var nodes_sum = Sum {}, entries_sum = Sum {}, tags_sum = Sum {}, records_sum = Sum {}
   var lookahead = Lookahead.new(records_start), leaf: Count = 0
   while leaf < layout.count / node_slots {
     // The leaves so far are sound, and each sum is right as far as it's got.
     invariant every done in 0..leaf { is_sound_node(file, layout, 0, done) }
     invariant every index in 0..16 * leaf { is_sound_feature(file, layout, index) }
     invariant nodes_sum.is_of(nodes) and entries_sum.is_of(entries) and records_sum.is_of(records)
+    invariant tags_sum.is_of(tags_and_summaries)
 
     boxes = file[layout.node_at(0, leaf)..][..node_size]
     words = file[layout.entry_at(leaf * node_slots)..][..leaf_entries_size]
@@ -64,7 +70,8 @@ pub simd fn skim(file: [u8], layout: Layout) -> Skimmed {
     if not (records_start <= end <= file.size
         and has_union(boxes, parent)
         and has_sound_entries(words)
-        and has_points_in_boxes(file, boxes, words, edit lookahead)) {
+        and has_points_in_boxes(file, boxes, words, edit lookahead)
+        and (not layout.has_tags or has_sound_sieve(file, layout, leaf, words))) {
       break
     }
 
@@ -72,6 +79,7 @@ pub simd fn skim(file: [u8], layout: Layout) -> Skimmed {
     lookahead.keep_ahead_of(file, end)
     fetch_next_page(file, layout.node_at(0, leaf), node_size)
     fetch_next_page(file, layout.entry_at(leaf * node_slots), node_slots * entry_size)
+    fetch_next_page(file, layout.tag_at(leaf * node_slots), node_slots * tag_size)
 
     leaf += 1
     if leaf % leaves_per_records_sum == 0 { records_sum.catch_up(records, end - records_start) }
@@ -79,18 +87,22 @@ pub simd fn skim(file: [u8], layout: Layout) -> Skimmed {
       nodes_sum.catch_up(nodes, leaf * node_size)
       entries_sum.catch_up(entries, leaf * node_slots * entry_size)
     }
+
+    if leaf % leaves_per_tags_sum == 0 {
+      tags_sum.catch_up(tags_and_summaries, leaf * node_slots * tag_size)
+    }
   }
 
   nodes_sum.finish(nodes)
   entries_sum.finish(entries)
+  tags_sum.finish(tags_and_summaries)
   records_sum.finish(records)
-  spec (summed, middle) = (file[16..], nodes.size + entries.size)
-  proof checksum.joins(summed, nodes.size, middle)
-  proof checksum.joins(summed, middle, summed.size)
-  Skimmed {
-    checksum: checksum.joined(checksum.joined(nodes_sum.value, entries_sum), records_sum),
-    sound_leaves: leaf,
-  }
+  spec (summed, to_tags, to_records) = (file[16..], nodes.size + entries.size, records_start - 16)
+  proof checksum.joins(summed, nodes.size, to_tags)
+  proof checksum.joins(summed, to_tags, to_records)
+  proof checksum.joins(summed, to_records, summed.size)
+  index_sum = checksum.joined(checksum.joined(nodes_sum.value, entries_sum), tags_sum)
+  Skimmed { checksum: checksum.joined(index_sum, records_sum), sound_leaves: leaf }
 }
 
 // Whether no box of a full node is inside out, and the parent is exactly their union.
@@ -102,9 +114,7 @@ inline fn has_union(boxes: [u8], parent: Rect) -> Bool {
   spec node = boxes_at(boxes, 0)
   var min_x = i32.max_value(), min_y = i32.max_value()
   var max_x = i32.min_value(), max_y = i32.min_value()
-  var inside_out = u32(0)
   for slot in 0..node_slots {
-    invariant (inside_out == 0) == every done in 0..slot { node[done].is_upright() }
     invariant if slot == 0 {
       min_x == i32.max_value()
         and min_y == i32.max_value()
@@ -114,18 +124,23 @@ inline fn has_union(boxes: [u8], parent: Rect) -> Bool {
       hull(node, slot) == model.Edges { min_x, min_y, max_x, max_y }
     }
 
-    west = i32.wrap(boxes.load_le32(4 * slot))
-    south = i32.wrap(boxes.load_le32(4 * slot + format.column_size))
-    east = i32.wrap(boxes.load_le32(4 * slot + 2 * format.column_size))
-    north = i32.wrap(boxes.load_le32(4 * slot + 3 * format.column_size))
-    min_x = min(min_x, west)
-    min_y = min(min_y, south)
-    max_x = max(max_x, east)
-    max_y = max(max_y, north)
-    inside_out |= u32((west > east) | (south > north))
+    min_x = min(min_x, edge(boxes, 0, slot))
+    min_y = min(min_y, edge(boxes, 1, slot))
+    max_x = max(max_x, edge(boxes, 2, slot))
+    max_y = max(max_y, edge(boxes, 3, slot))
   }
 
+  inside_out = masks.bitmask_x16(slot => {
+    (edge(boxes, 0, slot) > edge(boxes, 2, slot)) | (edge(boxes, 1, slot) > edge(boxes, 3, slot))
+  })
+
   inside_out == 0 and has_edges(parent, min_x, min_y, max_x, max_y)
+}
+
+inline fn edge(boxes: [u8], column: Int, slot: format.Slot) -> i32 {
+  require boxes.size == node_size, 0 <= column < 4
+
+  i32.wrap(boxes.load_le32(4 * slot + column * format.column_size))
 }
 
 fn has_edges(box: Rect, min_x: i32, min_y: i32, max_x: i32, max_y: i32) -> Bool {
@@ -151,6 +166,16 @@ inline fn has_sound_entries(words: [u8]) -> Bool {
   })
 
   faulty == 0
+}
+
+// Whether each of a full leaf's tags is sound, and its summary is exactly that of its features.
+inline fn has_sound_sieve(file: [u8], layout: Layout, leaf: Count, words: [u8]) -> Bool {
+  require words.size == leaf_entries_size
+
+  tags = file[layout.tag_at(leaf * node_slots)..][..node_slots * tag_size]
+  faulty = masks.bitmask_x16(slot => not format.is_valid_tag(tags.load_le16(slot * tag_size)))
+  summary = sieve.merge(sieve.feature_summaries(words, tags))
+  faulty == 0 and summary == file.load_le64(layout.summary_at(0, leaf))
 }
 
 // Whether each feature with points has the smallest box that has them all.

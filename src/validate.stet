@@ -51,8 +51,8 @@ pub fn validate(file: [u8]) -> Layout fails Refusal {
   check_checksum(file, skimmed.checksum)
   check_tree(file, layout, skimmed.sound_leaves)
   check_entries(file, layout, skimmed.sound_leaves * node_slots)
-  check_tags(file, layout)
-  check_summaries(file, layout)
+  check_tags(file, layout, skimmed.sound_leaves * node_slots)
+  check_summaries(file, layout, skimmed.sound_leaves)
   layout
 }
 
@@ -209,26 +209,28 @@ fn is_sound(file: [u8], entry: Entry, box: Rect?) -> Bool {
   entry.kind == :contour and points.bounds_of(file[entry.start..entry.points_end]) == box
 }
 
-fn check_tags(file: [u8], layout: Layout) fails Refusal {
+// The tags before `first` have been checked already.
+fn check_tags(file: [u8], layout: Layout, first: Count) fails Refusal {
   require layout.records_start() <= file.size
   claim succeeds == model.has_sound_tags(file, layout)
 
   if not layout.has_tags { return }
-  for index in 0..layout.count {
+  for index in first..layout.count {
     at = layout.tag_at(index)
     if not format.is_valid_tag(file.load_le16(at)) { fail :inconsistent(at) }
   }
 }
 
 // Checks that each node's summary is exactly what's under it. A missing bit would hide features
-// from sifted queries.
-fn check_summaries(file: [u8], layout: Layout) fails Refusal {
+// from sifted queries. The leaves before `first_leaf` have been checked already.
+fn check_summaries(file: [u8], layout: Layout, first_leaf: Count) fails Refusal {
   require layout.records_start() <= file.size
   claim succeeds == model.has_sound_summaries(file, layout)
 
   if not layout.has_tags { return }
   for level in 0..layout.root_level + 1 {
-    for node in 0..layout.nodes(level) {
+    first = if level == 0 { first_leaf } else { 0 }
+    for node in first..layout.nodes(level) {
       at = layout.summary_at(level, node)
       if file.load_le64(at) != sieve.node_summary(file, layout, level, node) {
         fail :inconsistent(at)
