@@ -3,10 +3,10 @@
 import crc
 import ./src/builder { Builder, pieces }
 import ./src/chart { Chart }
-import ./src/format
+import ./src/format { Kind }
 import ./src/geometry { Point, Rect }
-import ./src/model { Item, dot, full_scan, is_chart }
-import ./src/zoom { ZoomRange }
+import ./src/model { Item, dot, full_scan, is_chart, sifted }
+import ./src/zoom { Zoom, ZoomRange }
 
 // Of a file and a shorter start of it, at most one opens.
 pub fn both_open(file: [u8], cut_at: Size) -> Bool {
@@ -37,6 +37,26 @@ pub fn redraw(chart: Chart, view: Rect) -> ProofOnly<List<Item>> {
   proof_only(drawn)
 }
 
+// The same holds for a sifted query, which gets what sifting a full scan by hand would.
+pub fn sifted_redraw(chart: Chart, view: Rect, zoom: Zoom, kinds: [Kind]) -> ProofOnly<List<Item>> {
+  spec by_hand = sifted(full_scan(chart.items(), view), zoom, kinds)
+
+  claim result == by_hand
+  claim never allocates
+  claim never panics
+  claim terminates
+
+  spec var drawn = List<Item>()
+  for feature in chart.sift(view, zoom, kinds) {
+    invariant drawn + _rest.remaining() == by_hand
+    decreases _rest.remaining().size
+
+    spec drawn.push(feature.item())
+  }
+
+  proof_only(drawn)
+}
+
 // What's packed opens, and a query of it gets just the features that were added and touch the view.
 // Each comes as often as it was added, with the same kind, box, points, bytes, range and mark.
 pub fn pack_and_redraw(take builder: Builder, view: Rect) -> ProofOnly<List<Item>> {
@@ -47,6 +67,46 @@ pub fn pack_and_redraw(take builder: Builder, view: Rect) -> ProofOnly<List<Item
   chart = Chart.open(file)
   proof model.reordering_keeps_each(chart.items(), added)
   redraw(chart, view)
+}
+
+// A sifted query of what's packed gets just the added features that it should show. So whatever the
+// level and the kinds, it gets each danger that was added and touches the view.
+pub fn pack_and_sift(
+  take builder: Builder,
+  view: Rect,
+  zoom: Zoom,
+  kinds: [Kind],
+) -> ProofOnly<List<Item>> {
+  claim succeeds and is_permutation(result, sifted(full_scan(builder.items(), view), zoom, kinds))
+  claim succeeds and every item in builder.items() {
+    if item.is_danger and item.bounds.touches(view) { result.has(item) }
+  }
+
+  spec added = builder.items()
+  file = builder.pack()
+  chart = Chart.open(file)
+  proof model.reordering_keeps_each(chart.items(), added)
+  sifted_redraw(chart, view, zoom, kinds)
+}
+
+// In any file that opens, no level and no choice of kinds hides a danger that has a point in view.
+pub proof fn no_danger_is_hidden(chart: Chart, view: Rect, zoom: Zoom, kinds: [Kind]) {
+  claim every item in chart.items() {
+    if item.is_danger and item.bounds.touches(view) {
+      chart.sift(view, zoom, kinds).remaining().has(item)
+    }
+  }
+}
+
+// In a chart that was packed before there were ranges, every feature has 0 to 15 and is no danger.
+pub fn old_features(file: [u8]) -> ProofOnly<List<Item>> {
+  claim if succeeds and model.i32_at(file, 8) == 1 {
+    every item in result {
+      item.first_zoom == 0 and item.last_zoom == 15 and not item.is_danger
+    }
+  }
+
+  redraw(Chart.open(file), Rect.everywhere())
 }
 
 // Adding and packing may panic in `within_limit`, so it has to pass every size under 256 TB.
@@ -72,6 +132,15 @@ pub proof fn damage_is_refused(file: [u8], at: Int, byte: u8) {
     crc.crc32c_shows_change(0, file[16..], at - 16, byte)
   } else {
     prove damaged[16..] == file[16..]
+    if at == 8 and is_chart(damaged) {
+      // It would have to be the other version, whose records start somewhere else.
+      (layout, other) = (model.stated_layout(file), model.stated_layout(damaged))
+      prove model.u64_at(damaged, 24) == model.u64_at(file, 24)
+      prove layout.has_tags != other.has_tags
+      format.same_tree(layout, other)
+      prove model.entry(damaged, other, 0) == model.entry(file, layout, 0)
+    }
+
     if at >= 8 {
       prove damaged.load_le32(at / 4 * 4) != file.load_le32(at / 4 * 4)
     }

@@ -85,7 +85,9 @@ pub fn Chart.sift(self, view: Rect, zoom: Zoom, kinds: [Kind]) -> Query {
   claim never panics
   claim terminates
 
-  @start(Search { view, wanted: sieve.wanted(zoom, kinds) })
+  search = Search { view, wanted: sieve.wanted(zoom, kinds) }
+  proof bits_do_the_sifting(self, search, zoom, kinds)
+  @start(search)
 }
 
 // What a query is looking for. A sifted one also wants some bits of a summary (sieve.stet).
@@ -156,11 +158,13 @@ pub Query is Iterator {
     proof skip_to_slot(@walk.chart, @walk.search, 0, @walk.node, @from, slots, slot)
     proof scan_finds(@walk.chart, @walk.search, index)
     proof leaf_has_item(@walk.chart, @walk.node, @leaf, slot)
+    proof item_has_tag(@walk.chart, index)
     @from = proof_only(index + 1)
     entry = format.load_entry(@leaf.entries[slot * entry_size..][..2 * entry_size], 0)
 
     // This can't panic, so it costs nothing if the caller reads neither the range nor the mark.
     tag = format.load_tag(@walk.chart.tags, @walk.node * node_slots + slot)
+    prove tag == model.tag(@file, @walk.chart.layout, index)
 
     Feature {
       kind: entry.kind else never,

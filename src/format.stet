@@ -149,6 +149,16 @@ pub fn Layout.new(count: Count, has_tags: Bool = true) -> Layout {
   }
 }
 
+// The version makes no difference to where the entries start.
+pub proof fn same_tree(a: Layout, b: Layout) {
+  require a.count == b.count
+  claim a.entries_start == b.entries_start
+
+  prove every level in 0..=min(a.root_level, b.root_level) {
+    a.level_boxes[level] == b.level_boxes[level] and a.level_starts[level] == b.level_starts[level]
+  }
+}
+
 // A chart with no features still has a root.
 fn nodes_for(boxes: Count) -> Count { max((boxes + node_slots - 1) / node_slots, 1) }
 

@@ -232,14 +232,20 @@ pub spec fn tag(file: [u8], layout: Layout, index: Int) -> u16 {
   if layout.has_tags { u16_at(file, tags_start(layout) + 2 * index) } else { 0x00f0 }
 }
 
+pub spec fn has_sound_tags_before(file: [u8], layout: Layout, end: Int) -> Bool {
+  every index in 0..end { is_sound_tag(tag(file, layout, index)) }
+}
+
 pub spec fn has_sound_tags(file: [u8], layout: Layout) -> Bool {
-  every index in 0..layout.count { is_sound_tag(tag(file, layout, index)) }
+  has_sound_tags_before(file, layout, layout.count)
 }
 
 // Summaries.
 
 // There's a bit for the feature's kind at each level of its range, and one for a danger.
 pub spec fn summary_of(kind: Int, first: Int, last: Int, is_danger: Bool) -> u64 {
+  opaque
+
   zooms = (u64(2) << (last & 15)) -% (u64(1) << (first & 15))
   (zooms <<% (16 * (kind & 3))) | (u64(is_danger) << 48)
 }
@@ -297,6 +303,27 @@ pub spec fn is_summed_up(file: [u8], layout: Layout, level: Level) -> Bool {
 
 pub spec fn has_sound_summaries(file: [u8], layout: Layout) -> Bool {
   not layout.has_tags or every level in 0..=layout.root_level { is_summed_up(file, layout, level) }
+}
+
+proof fn merged_has_each(summaries: [u64], count: Int, n: Int, bits: u64) {
+  require 0 <= n < count <= summaries.size, summaries[n] & bits != 0
+  decreases count
+  claim merged(summaries, count) & bits != 0
+
+  if n < count - 1 { merged_has_each(summaries, count - 1, n, bits) }
+}
+
+// This is why a query may skip all that's under a box whose summary has none of its bits.
+pub proof fn parent_has_bits(file: [u8], layout: Layout, level: Level, index: Int, bits: u64) {
+  require has_sound_summaries(file, layout), level < layout.root_level
+  require 0 <= index < layout.level_boxes[level], summary(file, layout, level, index) & bits != 0
+  claim summary(file, layout, level + 1, index / 16) & bits != 0
+
+  if layout.has_tags {
+    summaries = summaries_in(file, layout, level, index / 16)
+    prove is_sound_summary(file, layout, level, index / 16)
+    merged_has_each(summaries, summaries.size, index % 16, bits)
+  }
 }
 
 // The whole file.
@@ -360,6 +387,10 @@ pub spec fn Item.is_sound(self) -> Bool {
   @bounds.is_upright() and (@line.size == 0 or (@kind == :contour and @bounds == extent(@line)))
 }
 
+pub spec fn Item.summary(self) -> u64 {
+  summary_of(Int(@kind), @first_zoom, @last_zoom, @is_danger)
+}
+
 // Where a feature's centre is on the curve.
 pub spec fn Item.position(self) -> u64 {
   opaque
@@ -421,9 +452,11 @@ pub spec fn full_scan(items: [Item], view: Rect) -> [Item] {
 
 // What a sifted query has to keep of that.
 pub spec fn sifted(items: [Item], zoom: Int, kinds: [Kind]) -> [Item] {
-  items.filter(item => {
-    item.is_danger or (kinds.has(item.kind) and item.first_zoom <= zoom <= item.last_zoom)
-  })
+  items.filter(item => item.is_shown(zoom, kinds))
+}
+
+pub spec fn Item.is_shown(self, zoom: Int, kinds: [Kind]) -> Bool {
+  @is_danger or (kinds.has(@kind) and @first_zoom <= zoom <= @last_zoom)
 }
 
 // Order.

@@ -1,6 +1,6 @@
 // Sorts features into Hilbert order, and writes them out as a chart file.
 
-part proofs/pack, proofs/index
+part proofs/pack, proofs/index, proofs/summaries
 
 import parallel
 import ./checksum
@@ -189,8 +189,11 @@ fn Index.store(edit self, edit file: [u8], layout: Layout, parts: [List<Indexed>
 
     spec before = file
     store_entries(edit file[layout.entry_at(0)..layout.entries_end()], @count, features)
+    spec entered = file
     store_tags(edit file[layout.tag_at(0)..layout.tags_end()], @count, features)
     spec middle = file
+    prove tags_of(entered, layout) == tags_of(before, layout)
+    prove entries_of(middle, layout) == entries_of(entered, layout)
     prove nodes_of(middle, layout, 0) == nodes_of(before, layout, 0)
     store_leaves(
       edit file[format.header_size..layout.level_end(0)],
@@ -204,6 +207,11 @@ fn Index.store(edit self, edit file: [u8], layout: Layout, parts: [List<Indexed>
     prove boxes_of(@features + features) == boxes_of(@features) + boxes_of(features)
     prove has_entries(entries_of(middle, layout), @features + features) by {
       more_entries(entries_of(before, layout), entries_of(middle, layout), @features, features)
+    }
+
+    prove tags_of(file, layout) == tags_of(middle, layout)
+    prove has_tags(tags_of(middle, layout), @features + features) by {
+      more_tags(tags_of(before, layout), tags_of(middle, layout), @features, features)
     }
 
     @features = proof_only(@features + features)
@@ -323,10 +331,21 @@ fn finish(edit file: [u8], layout: Layout, take index: Index) {
   file.store_le64(layout.entry_at(layout.count), u64(file.size))
   spec ended = file
   store_upper_levels(edit file, layout, take index.leaves, proof_only(boxes_of(features)))
+  spec built = file
   store_summaries(edit file, layout)
+  spec summed = file
   store_header(edit file, layout.count)
 
-  prove file[layout.entries_start..] == ended[layout.entries_start..]
+  proof stays_summed(summed, file, layout, layout.root_level, 1)
+  prove model.has_sound_summaries(file, layout)
+  prove file[32..layout.tags_end()] == built[32..layout.tags_end()]
+  prove file[layout.entries_start..layout.tags_end()]
+    == ended[layout.entries_start..layout.tags_end()]
+  prove tags_of(file, layout) == tags_of(before, layout)
+  prove every n in 0..layout.count { model.tag(file, layout, n) == features[n].tag } by {
+    prove model.tag(file, layout, n) == model.u16_at(tags_of(file, layout), 2 * n)
+  }
+
   prove file[layout.records_start()..] == before[layout.records_start()..]
   prove every n in 0..layout.count { model.entry(file, layout, n) == features[n].entry } by {
     prove model.entry(ended, layout, n) == model.u64_at(entries_of(before, layout), 8 * n)
@@ -398,12 +417,27 @@ fn union_of(boxes: [Rect]) -> Rect {
 // Stores each node's summary, from the leaves up.
 fn store_summaries(edit file: [u8], layout: Layout) {
   proved require layout.records_start() <= file.size and layout.has_tags
-  claim model.has_sound_summaries(file, layout)
+  claim is_summed_before(file, layout, layout.root_level, 1)
+  claim file[..layout.tags_end()] == (old file)[..layout.tags_end()]
+  claim file[layout.records_start()..] == (old file)[layout.records_start()..]
 
   for level in 0..layout.root_level + 1 {
+    invariant is_summed_before(file, layout, level, 0)
+    invariant file[..layout.tags_end()] == (old file)[..layout.tags_end()]
+    invariant file[layout.records_start()..] == (old file)[layout.records_start()..]
+
     for node in 0..layout.nodes(level) {
+      invariant is_summed_before(file, layout, level, node)
+      invariant file[..layout.tags_end()] == (old file)[..layout.tags_end()]
+      invariant file[layout.records_start()..] == (old file)[layout.records_start()..]
+
+      at = layout.summary_at(level, node)
       summary = sieve.node_summary(file, layout, level, node)
-      file.store_le64(layout.summary_at(level, node), summary)
+      spec before = file
+      file.store_le64(at, summary)
+      proof stays_summed(before, file, layout, level, node)
+      proof same_summaries(before, file, layout, level, node, at)
+      prove model.is_sound_summary(file, layout, level, node)
     }
   }
 }

@@ -5,9 +5,11 @@
 // bits for each kind at each zoom level, since a mask of kinds and a mask of levels couldn't skip a
 // node in which some features are hidden by their kind and the rest by their range.
 
+part proofs/sieve
+
 import masks
 import ./format { Count, Kind, Layout, Level, entry_size, node_slots, summary_size, tag_size }
-import ./model
+import ./model { merged, u16_at, u64_at }
 import ./zoom { Zoom }
 
 const bits_per_kind = 16
@@ -15,8 +17,15 @@ const danger_bit = 48
 
 // Returns the bits that a query wants. The one for dangers is always among them.
 pub fn wanted(zoom: Zoom, kinds: [Kind]) -> u64 {
+  claim result == bits_for(zoom, kinds)
+
   var bits = u64(1) << danger_bit
-  for kind in kinds { bits |= u64(1) << (bits_per_kind * Int(kind) + zoom) }
+  for n, kind in kinds {
+    invariant bits == bits_for(zoom, kinds[..n])
+
+    bits |= u64(1) << (bits_per_kind * Int(kind) + zoom)
+  }
+
   bits
 }
 
@@ -34,9 +43,16 @@ pub inline fn feature_summary(entry: u64, tag: u16) -> u64 {
 // Returns the summaries of a full leaf's features.
 pub inline fn feature_summaries(entries: [u8], tags: [u8]) -> [u64; node_slots] {
   require entries.size >= node_slots * entry_size, tags.size >= node_slots * tag_size
+  claim every slot in 0..16 {
+    result[slot] == model.feature_summary(u64_at(entries, 8 * slot), u16_at(tags, 2 * slot))
+  }
 
   var summaries = [u64(0); node_slots]
   for slot in 0..node_slots {
+    invariant every done in 0..slot {
+      summaries[done] == model.feature_summary(u64_at(entries, 8 * done), u16_at(tags, 2 * done))
+    }
+
     summaries[slot] =
       feature_summary(entries.load_le64(slot * entry_size), tags.load_le16(slot * tag_size))
   }
@@ -45,8 +61,15 @@ pub inline fn feature_summaries(entries: [u8], tags: [u8]) -> [u64; node_slots] 
 }
 
 pub inline fn merge(summaries: [u64; node_slots]) -> u64 {
+  claim result == merged(summaries, 16)
+
   var bits = u64(0)
-  for summary in summaries { bits |= summary }
+  for n, summary in summaries {
+    invariant bits == merged(summaries, n)
+
+    bits |= summary
+  }
+
   bits
 }
 
@@ -70,6 +93,14 @@ fn summary(file: [u8], layout: Layout, level: Level, index: Count) -> u64 {
 // and is read by vector instructions.
 inline fn summaries_in(file: [u8], layout: Layout, level: Level, node: Count) -> [u64; node_slots] {
   proved require layout.records_start() <= file.size and layout.has_node(level, node)
+  claim every slot in 0..16 {
+    result[slot]
+      == if 16 * node + slot < layout.level_boxes[level] {
+        model.summary(file, layout, level, 16 * node + slot)
+      } else {
+        0
+      }
+  }
 
   first = node * node_slots
   used = layout.slots_used(level, node)
@@ -88,9 +119,14 @@ inline fn summaries_in(file: [u8], layout: Layout, level: Level, node: Count) ->
 
 // Works out what a node's summary should be, from those of its boxes.
 internal simd fn node_summary(file: [u8], layout: Layout, level: Level, node: Count) -> u64 {
-  proved require layout.records_start() <= file.size and layout.has_node(level, node)
+  spec in_use = model.summaries_in(file, layout, level, node)
 
-  merge(summaries_in(file, layout, level, node))
+  proved require layout.records_start() <= file.size and layout.has_node(level, node)
+  claim result == merged(in_use, in_use.size)
+
+  summaries = summaries_in(file, layout, level, node)
+  proof same_merged(summaries, in_use, 16)
+  merge(summaries)
 }
 
 // Returns a bit for each of a node's boxes that may have something under it that's wanted.
@@ -102,6 +138,11 @@ internal simd fn slots_wanted(
   bits: u64,
 ) -> u16 {
   proved require layout.records_start() <= file.size and layout.has_node(level, node)
+  claim every slot in 0..16 {
+    has_bit(result, slot)
+      == (16 * node + slot < layout.level_boxes[level]
+        and model.summary(file, layout, level, 16 * node + slot) & bits != 0)
+  }
 
   summaries = summaries_in(file, layout, level, node)
   masks.bitmask_x16(slot => summaries[slot] & bits != 0)

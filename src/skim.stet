@@ -41,6 +41,9 @@ pub simd fn skim(file: [u8], layout: Layout) -> Skimmed {
   // Its verdict is never too kind. One that's too harsh only leaves more to the plain checks.
   claim every leaf in 0..result.sound_leaves { is_sound_node(file, layout, 0, leaf) }
   claim every index in 0..16 * result.sound_leaves { is_sound_feature(file, layout, index) }
+  claim model.has_sound_tags_before(file, layout, 16 * result.sound_leaves)
+  claim not layout.has_tags
+    or every leaf in 0..result.sound_leaves { model.is_sound_summary(file, layout, 0, leaf) }
   claim result.sound_leaves == 0
     or offset_in(model.entry(file, layout, 0)) == layout.records_start()
 
@@ -60,6 +63,9 @@ pub simd fn skim(file: [u8], layout: Layout) -> Skimmed {
     // The leaves so far are sound, and each sum is right as far as it's got.
     invariant every done in 0..leaf { is_sound_node(file, layout, 0, done) }
     invariant every index in 0..16 * leaf { is_sound_feature(file, layout, index) }
+    invariant model.has_sound_tags_before(file, layout, 16 * leaf)
+    invariant not layout.has_tags
+      or every done in 0..leaf { model.is_sound_summary(file, layout, 0, done) }
     invariant nodes_sum.is_of(nodes) and entries_sum.is_of(entries) and records_sum.is_of(records)
     invariant tags_sum.is_of(tags_and_summaries)
 
@@ -171,11 +177,30 @@ inline fn has_sound_entries(words: [u8]) -> Bool {
 // Whether each of a full leaf's tags is sound, and its summary is exactly that of its features.
 inline fn has_sound_sieve(file: [u8], layout: Layout, leaf: Count, words: [u8]) -> Bool {
   require words.size == leaf_entries_size
+  proved require layout.has_tags
+    and layout.records_start() <= file.size
+    and leaf < layout.count / 16
+  proved require words == file[layout.entries_start + 128 * leaf..][..136]
+  claim if result {
+    model.is_sound_summary(file, layout, 0, leaf) and every index in 16 * leaf..16 * leaf + 16 {
+      model.is_sound_tag(model.tag(file, layout, index))
+    }
+  }
 
   tags = file[layout.tag_at(leaf * node_slots)..][..node_slots * tag_size]
   faulty = masks.bitmask_x16(slot => not format.is_valid_tag(tags.load_le16(slot * tag_size)))
-  summary = sieve.merge(sieve.feature_summaries(words, tags))
-  faulty == 0 and summary == file.load_le64(layout.summary_at(0, leaf))
+  summaries = sieve.feature_summaries(words, tags)
+  prove every slot in 0..16 {
+    u64_at(words, 8 * slot) == model.entry(file, layout, 16 * leaf + slot)
+      and model.u16_at(tags, 2 * slot) == model.tag(file, layout, 16 * leaf + slot)
+  }
+
+  prove every index in 16 * leaf..16 * leaf + 16 {
+    has_bit(faulty, index - 16 * leaf) != model.is_sound_tag(model.tag(file, layout, index))
+  }
+
+  proof sieve.same_merged(summaries, model.summaries_in(file, layout, 0, leaf), 16)
+  faulty == 0 and sieve.merge(summaries) == file.load_le64(layout.summary_at(0, leaf))
 }
 
 // Whether each feature with points has the smallest box that has them all.

@@ -7,7 +7,7 @@ import ./format { Count, Entry, Layout, Level, header_size, node_slots }
 import ./geometry { Rect }
 import ./model {
   are_sound_boxes, boxes_at, edges, has_sound_features, has_sound_header, has_sound_tree, hull,
-  is_sound_feature, is_sound_level, is_sound_node, offset_in, stated_layout,
+  is_sound_feature, is_sound_level, is_sound_node, is_sound_summary, offset_in, stated_layout,
 }
 import ./points
 import ./sieve
@@ -212,10 +212,13 @@ fn is_sound(file: [u8], entry: Entry, box: Rect?) -> Bool {
 // The tags before `first` have been checked already.
 fn check_tags(file: [u8], layout: Layout, first: Count) fails Refusal {
   require layout.records_start() <= file.size
+  proved require model.has_sound_tags_before(file, layout, first)
   claim succeeds == model.has_sound_tags(file, layout)
 
   if not layout.has_tags { return }
   for index in first..layout.count {
+    invariant model.has_sound_tags_before(file, layout, index)
+
     at = layout.tag_at(index)
     if not format.is_valid_tag(file.load_le16(at)) { fail :inconsistent(at) }
   }
@@ -225,13 +228,23 @@ fn check_tags(file: [u8], layout: Layout, first: Count) fails Refusal {
 // from sifted queries. The leaves before `first_leaf` have been checked already.
 fn check_summaries(file: [u8], layout: Layout, first_leaf: Count) fails Refusal {
   require layout.records_start() <= file.size
+  proved require not layout.has_tags
+    or every leaf in 0..first_leaf { is_sound_summary(file, layout, 0, leaf) }
   claim succeeds == model.has_sound_summaries(file, layout)
 
   if not layout.has_tags { return }
   for level in 0..layout.root_level + 1 {
+    invariant every below in 0..level { model.is_summed_up(file, layout, below) }
+
     first = if level == 0 { first_leaf } else { 0 }
     for node in first..layout.nodes(level) {
+      invariant every done in 0..node { is_sound_summary(file, layout, level, done) }
+
       at = layout.summary_at(level, node)
+      prove if model.has_sound_summaries(file, layout) {
+        is_sound_summary(file, layout, level, node)
+      }
+
       if file.load_le64(at) != sieve.node_summary(file, layout, level, node) {
         fail :inconsistent(at)
       }

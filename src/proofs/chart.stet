@@ -14,8 +14,7 @@ spec fn Search.wants(self, summary: u64) -> Bool {
 }
 
 spec fn Search.finds(self, item: Item) -> Bool {
-  item.bounds.touches(@view)
-    and @wants(model.summary_of(Int(item.kind), item.first_zoom, item.last_zoom, item.is_danger))
+  item.bounds.touches(@view) and @wants(item.summary())
 }
 
 spec fn is_worth_visiting(chart: Chart, search: Search, level: Level, index: Int) -> Bool {
@@ -105,10 +104,58 @@ proof fn scan_from_end(chart: Chart, search: Search, level: Level, from: Int) {
   if level > 0 { scan_from_end(chart, search, level - 1, 16 * from) }
 }
 
+// A feature's range, mark and summary are what its tag says.
+proof fn item_has_tag(chart: Chart, index: Int) {
+  spec item = chart.items()[index]
+  spec tag = model.tag(chart.file, chart.layout, index)
+
+  require 0 <= index < chart.layout.count
+
+  claim item.first_zoom == model.first_in(tag) and item.last_zoom == model.last_in(tag)
+  claim item.is_danger == model.is_danger_in(tag) and model.is_sound_tag(tag)
+  claim item.summary() == model.summary(chart.file, chart.layout, 0, index)
+
+  prove model.is_sound_feature(chart.file, chart.layout, index)
+  unfold model.item_at(chart.file, chart.layout, index)
+}
+
+// Searching for the bits is the same as sifting a full scan by hand.
+proof fn bits_do_the_sifting(chart: Chart, search: Search, zoom: Zoom, kinds: [Kind]) {
+  require search.wanted == sieve.bits_for(zoom, kinds)
+  claim chart.items().filter(item => search.finds(item))
+    == sifted(full_scan(chart.items(), search.view), zoom, kinds)
+
+  items = chart.items()
+  prove every index in 0..items.size {
+    search.wants(items[index].summary()) == items[index].is_shown(zoom, kinds)
+  } by {
+    item_has_tag(chart, index)
+    sieve.wanted_is_shown(items[index], zoom, kinds)
+  }
+
+  one_filter_does_both(items, search, zoom, kinds)
+}
+
+proof fn one_filter_does_both(items: [Item], search: Search, zoom: Zoom, kinds: [Kind]) {
+  require every item in items { search.wants(item.summary()) == item.is_shown(zoom, kinds) }
+  decreases items.size
+  claim items.filter(item => search.finds(item))
+    == sifted(full_scan(items, search.view), zoom, kinds)
+
+  if items.size > 0 {
+    (rest, last) = (items[..items.size - 1], items[items.size - 1])
+    one_filter_does_both(rest, search, zoom, kinds)
+    prove full_scan(items, search.view)
+      == full_scan(rest, search.view) + full_scan([last], search.view)
+  }
+}
+
 proof fn scan_finds(chart: Chart, search: Search, index: Int) {
   require index >= 0, is_worth_visiting(chart, search, 0, index)
   claim scan_from(chart, search, 0, index)
     == [chart.items()[index]] + scan_from(chart, search, 0, index + 1)
+
+  item_has_tag(chart, index)
 }
 
 proof fn parent_is_worth_visiting(chart: Chart, search: Search, level: Level, index: Int) {
@@ -118,6 +165,9 @@ proof fn parent_is_worth_visiting(chart: Chart, search: Search, level: Level, in
   claim is_worth_visiting(chart, search, level + 1, index / 16)
 
   model.parent_covers(chart.file, chart.layout, level, index)
+  if search.wanted is some(bits) {
+    model.parent_has_bits(chart.file, chart.layout, level, index, bits)
+  }
 }
 
 // No result is under boxes that aren't worth visiting.
@@ -138,7 +188,9 @@ proof fn skip(chart: Chart, search: Search, level: Level, from: Int, to: Int) {
   } else {
     items = chart.items()
     (first, end) = (min(from, items.size), min(to, items.size))
-    prove every index in first..end { not search.finds(items[index]) }
+    prove every index in first..end { not search.finds(items[index]) } by {
+      item_has_tag(chart, index)
+    }
   }
 }
 

@@ -41,6 +41,12 @@ spec fn entries_of(file: [u8], layout: Layout) -> [u8] {
   file[layout.entries_start..model.tags_start(layout)]
 }
 
+spec fn tags_of(file: [u8], layout: Layout) -> [u8] {
+  require model.records_start(layout) <= file.size, layout.has_tags
+
+  file[model.tags_start(layout)..model.tags_start(layout) + 2 * layout.count]
+}
+
 spec fn box_in(nodes: [u8], index: Int) -> Edges {
   edges_at(nodes, index / 16 * 256 + 4 * (index % 16))
 }
@@ -80,11 +86,13 @@ spec fn has_levels(file: [u8], layout: Layout, lowest: [Edges], done: Int) -> Bo
     }
 }
 
-// The file has these features' boxes and entries, and nothing yet above the leaves.
+// The file has these features' boxes, entries and tags, and nothing yet above the leaves.
 spec fn has_index(file: [u8], layout: Layout, features: [Indexed]) -> Bool {
   model.records_start(layout) <= file.size
     and has_levels(file, layout, boxes_of(features), 1)
     and has_entries(entries_of(file, layout), features)
+    and layout.has_tags
+    and has_tags(tags_of(file, layout), features)
 }
 
 proof fn more_entries(before: [u8], entries: [u8], earlier: [Indexed], later: [Indexed]) {
@@ -92,6 +100,13 @@ proof fn more_entries(before: [u8], entries: [u8], earlier: [Indexed], later: [I
   require has_entries(before, earlier), entries[..8 * earlier.size] == before[..8 * earlier.size]
   require has_entries(entries[8 * earlier.size..], later)
   claim has_entries(entries, earlier + later)
+}
+
+proof fn more_tags(before: [u8], tags: [u8], earlier: [Indexed], later: [Indexed]) {
+  require before.size == tags.size, 2 * (earlier.size + later.size) <= tags.size
+  require has_tags(before, earlier), tags[..2 * earlier.size] == before[..2 * earlier.size]
+  require has_tags(tags[2 * earlier.size..], later)
+  claim has_tags(tags, earlier + later)
 }
 
 proof fn same_hull(a: [Edges], b: [Edges], count: Int) {
@@ -240,11 +255,13 @@ proof fn features_are_sound(file: [u8], layout: Layout, features: [Indexed]) {
     start <= file.size < 1 << 48,
     are_placed(file[start..], start, features)
   require every n in 0..layout.count { model.entry(file, layout, n) == features[n].entry }
+  require every n in 0..layout.count { model.tag(file, layout, n) == features[n].tag }
   require every n in 0..layout.count { model.box(file, layout, 0, n) == edges(features[n].bounds) }
   require model.entry(file, layout, layout.count) == file.size
 
   claim model.has_sound_features(file, layout)
     and model.items_in(file, layout) == items_in(features)
+  claim model.has_sound_tags(file, layout)
 
   prove every n in 0..layout.count {
     model.is_sound_feature(file, layout, n) and model.item_at(file, layout, n) == features[n].item()

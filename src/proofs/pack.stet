@@ -128,6 +128,7 @@ spec fn is_stored_up_to(file: [u8], layout: Layout, end: Int, index: Index) -> B
 
 proof fn starts_blank(file: [u8], layout: Layout, index: Index) {
   require model.records_start(layout) <= file.size,
+    layout.has_tags,
     index.features == [],
     every byte in file { byte == 0 }
   claim is_stored_up_to(file, layout, model.records_start(layout), index)
