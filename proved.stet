@@ -48,6 +48,7 @@ pub fn sifted_redraw(chart: Chart, view: Rect, zoom: Zoom, kinds: [Kind]) -> Pro
 
   spec var drawn = List<Item>()
   for feature in chart.sift(view, zoom, kinds) {
+    // What's been drawn and what's still to come are always the whole answer.
     invariant drawn + _rest.remaining() == by_hand
     decreases _rest.remaining().size
 
@@ -136,7 +137,6 @@ pub proof fn damage_is_refused(file: [u8], at: Int, byte: u8) {
       // It would have to be the other version, whose records start somewhere else.
       (layout, other) = (model.stated_layout(file), model.stated_layout(damaged))
       prove model.u64_at(damaged, 24) == model.u64_at(file, 24)
-      prove layout.has_tags != other.has_tags
       format.same_tree(layout, other)
       prove model.entry(damaged, other, 0) == model.entry(file, layout, 0)
     }

@@ -121,7 +121,6 @@ fn store_records(edit records: [u8], records_at: Size, part: Pile) -> List<Index
     filled += record.size
     feature = Indexed.new(part.bounds(at), entry, part.tag(at), record)
     prove feature.item() == items[n]
-    prove records[..filled] == before + record
     prove are_placed(record, records_at + before.size, [feature])
     proof placed_end_to_end(before, record, records_at, done, [feature])
     spec done.push(feature)
@@ -240,11 +239,7 @@ fn store_tags(edit tags: [u8], first: Size, features: [Indexed]) {
   claim has_tags(tags[2 * first..], features)
 
   edit stretch = tags[first * tag_size..][..features.size * tag_size]
-  for n, feature in features {
-    invariant every done in 0..n { model.u16_at(stretch, 2 * done) == features[done].tag }
-
-    stretch.store_le16(n * tag_size, feature.tag)
-  }
+  for n, feature in features { stretch.store_le16(n * tag_size, feature.tag) }
 }
 
 // Stores the boxes of the features from `first` on, and keeps the union of each leaf.
@@ -337,14 +332,11 @@ fn finish(edit file: [u8], layout: Layout, take index: Index) {
   store_header(edit file, layout.count)
 
   proof stays_summed(summed, file, layout, layout.root_level, 1)
-  prove model.has_sound_summaries(file, layout)
   prove file[32..layout.tags_end()] == built[32..layout.tags_end()]
   prove file[layout.entries_start..layout.tags_end()]
     == ended[layout.entries_start..layout.tags_end()]
   prove tags_of(file, layout) == tags_of(before, layout)
-  prove every n in 0..layout.count { model.tag(file, layout, n) == features[n].tag } by {
-    prove model.tag(file, layout, n) == model.u16_at(tags_of(file, layout), 2 * n)
-  }
+  prove every n in 0..layout.count { model.tag(file, layout, n) == features[n].tag }
 
   prove file[layout.records_start()..] == before[layout.records_start()..]
   prove every n in 0..layout.count { model.entry(file, layout, n) == features[n].entry } by {
@@ -373,7 +365,6 @@ fn store_upper_levels(
       and boxes.map(edges) == level_of(lowest, level)
 
     spec before = file
-    proof level_size(layout, lowest, level)
     store_level(edit file[layout.node_at(level, 0)..layout.level_end(level)], boxes)
     proof one_more_level(before, file, layout, lowest, level)
     boxes = unions_of(boxes)
@@ -422,14 +413,8 @@ fn store_summaries(edit file: [u8], layout: Layout) {
   claim file[layout.records_start()..] == (old file)[layout.records_start()..]
 
   for level in 0..layout.root_level + 1 {
-    invariant is_summed_before(file, layout, level, 0)
-    invariant file[..layout.tags_end()] == (old file)[..layout.tags_end()]
-    invariant file[layout.records_start()..] == (old file)[layout.records_start()..]
-
     for node in 0..layout.nodes(level) {
       invariant is_summed_before(file, layout, level, node)
-      invariant file[..layout.tags_end()] == (old file)[..layout.tags_end()]
-      invariant file[layout.records_start()..] == (old file)[layout.records_start()..]
 
       at = layout.summary_at(level, node)
       summary = sieve.node_summary(file, layout, level, node)

@@ -99,6 +99,8 @@ internal inline fn Pile.push(
   spec point_bytes = @bytes[before.size + header_size..]
   @bytes.extend(bytes)
   spec stored = @bytes[before.size..]
+
+  // What has just been written is the feature that was given.
   proof reads_back(header, point_bytes, item)
   proof one_more(before, @offsets, @items, stored, item)
   @offsets = proof_only(@offsets + [before.size])

@@ -49,10 +49,6 @@ pub inline fn feature_summaries(entries: [u8], tags: [u8]) -> [u64; node_slots] 
 
   var summaries = [u64(0); node_slots]
   for slot in 0..node_slots {
-    invariant every done in 0..slot {
-      summaries[done] == model.feature_summary(u64_at(entries, 8 * done), u16_at(tags, 2 * done))
-    }
-
     summaries[slot] =
       feature_summary(entries.load_le64(slot * entry_size), tags.load_le16(slot * tag_size))
   }
@@ -64,12 +60,7 @@ pub inline fn merge(summaries: [u64; node_slots]) -> u64 {
   claim result == merged(summaries, 16)
 
   var bits = u64(0)
-  for n, summary in summaries {
-    invariant bits == merged(summaries, n)
-
-    bits |= summary
-  }
-
+  for summary in summaries { bits |= summary }
   bits
 }
 

@@ -60,12 +60,16 @@ pub simd fn skim(file: [u8], layout: Layout) -> Skimmed {
   var nodes_sum = Sum {}, entries_sum = Sum {}, tags_sum = Sum {}, records_sum = Sum {}
   var lookahead = Lookahead.new(records_start), leaf: Count = 0
   while leaf < layout.count / node_slots {
-    // The leaves so far are sound, and each sum is right as far as it's got.
+    // The leaves so far are sound.
     invariant every done in 0..leaf { is_sound_node(file, layout, 0, done) }
     invariant every index in 0..16 * leaf { is_sound_feature(file, layout, index) }
+
+    // So are their tags and summaries.
     invariant model.has_sound_tags_before(file, layout, 16 * leaf)
     invariant not layout.has_tags
       or every done in 0..leaf { model.is_sound_summary(file, layout, 0, done) }
+
+    // Each sum is right as far as it's got.
     invariant nodes_sum.is_of(nodes) and entries_sum.is_of(entries) and records_sum.is_of(records)
     invariant tags_sum.is_of(tags_and_summaries)
 
@@ -190,10 +194,6 @@ inline fn has_sound_sieve(file: [u8], layout: Layout, leaf: Count, words: [u8]) 
   tags = file[layout.tag_at(leaf * node_slots)..][..node_slots * tag_size]
   faulty = masks.bitmask_x16(slot => not format.is_valid_tag(tags.load_le16(slot * tag_size)))
   summaries = sieve.feature_summaries(words, tags)
-  prove every slot in 0..16 {
-    u64_at(words, 8 * slot) == model.entry(file, layout, 16 * leaf + slot)
-      and model.u16_at(tags, 2 * slot) == model.tag(file, layout, 16 * leaf + slot)
-  }
 
   prove every index in 16 * leaf..16 * leaf + 16 {
     has_bit(faulty, index - 16 * leaf) != model.is_sound_tag(model.tag(file, layout, index))
@@ -275,14 +275,7 @@ inline fn is_bounds_of(box: Rect, line: [u8]) -> Bool {
       high[lane] = max(high[lane], coordinate)
     }
 
-    prove every n in 0..4 {
-      points_in(line)[at / 8 + n] == model.point_at(line, at + 8 * n)
-    }
-
     prove every n in 0..4 { whole.covers(dot(model.point_at(line, at + 8 * n))) }
-    prove every n in 0..4 {
-      across(low, high).covers(dot(model.point_at(line, at + 8 * n)))
-    }
   }
 
   proof model.hull_is_smallest(points_in(line).map(dot), line.size / 8, across(low, high))

@@ -186,10 +186,7 @@ fn check_entries(file: [u8], layout: Layout, first: Count) fails Refusal {
     at = layout.entry_at(index)
     entry = format.load_entry(file, at)
     box = format.load_box(file, layout.box_at(0, index))
-    prove is_sound(file, entry, box) == is_sound_feature(file, layout, index) by {
-      word = model.entry(file, layout, index)
-      prove entry.points_end == entry.start + 8 * model.point_count_in(word)
-    }
+    prove is_sound(file, entry, box) == is_sound_feature(file, layout, index)
 
     if entry.start != expected or not is_sound(file, entry, box) { fail :inconsistent(at) }
     expected = entry.end
@@ -217,8 +214,6 @@ fn check_tags(file: [u8], layout: Layout, first: Count) fails Refusal {
 
   if not layout.has_tags { return }
   for index in first..layout.count {
-    invariant model.has_sound_tags_before(file, layout, index)
-
     at = layout.tag_at(index)
     if not format.is_valid_tag(file.load_le16(at)) { fail :inconsistent(at) }
   }

@@ -129,7 +129,6 @@ proof fn bits_do_the_sifting(chart: Chart, search: Search, zoom: Zoom, kinds: [K
   prove every index in 0..items.size {
     search.wants(items[index].summary()) == items[index].is_shown(zoom, kinds)
   } by {
-    item_has_tag(chart, index)
     sieve.wanted_is_shown(items[index], zoom, kinds)
   }
 
@@ -145,8 +144,6 @@ proof fn one_filter_does_both(items: [Item], search: Search, zoom: Zoom, kinds: 
   if items.size > 0 {
     (rest, last) = (items[..items.size - 1], items[items.size - 1])
     one_filter_does_both(rest, search, zoom, kinds)
-    prove full_scan(items, search.view)
-      == full_scan(rest, search.view) + full_scan([last], search.view)
   }
 }
 

@@ -58,7 +58,6 @@ proof fn leaf_is_sound(file: [u8], layout: Layout, leaf: Int, boxes: [u8], words
   prove every back in 0..17 { offset_in(u64_at(words, 128 - 8 * back)) <= file.size }
   prove every index in 16 * leaf..16 * leaf + 16 { is_sound_feature(file, layout, index) } by {
     slot = index - 16 * leaf
-    prove edges_at(boxes, 4 * slot) == model.box(file, layout, 0, index)
     prove is_sound_entry(u64_at(words, 8 * slot), u64_at(words, 8 * slot + 8))
     prove has_points_in(file, edges_at(boxes, 4 * slot), u64_at(words, 8 * slot))
   }

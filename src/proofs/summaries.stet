@@ -27,21 +27,6 @@ proof fn same_summaries(
   require file[32..end] == before[32..end]
   claim model.summaries_in(file, layout, level, node)
     == model.summaries_in(before, layout, level, node)
-
-  prove every slot in 0..model.summaries_in(file, layout, level, node).size {
-    model.summary(file, layout, level, 16 * node + slot)
-      == model.summary(before, layout, level, 16 * node + slot)
-  } by {
-    index = 16 * node + slot
-    if level == 0 {
-      prove model.entry(file, layout, index) == model.entry(before, layout, index)
-      prove model.tag(file, layout, index) == model.tag(before, layout, index)
-    } else {
-      summaries_are_in_order(layout, level - 1, index, level, node)
-      at = model.summary_start(layout, level - 1, index)
-      prove model.u64_at(file, at) == model.u64_at(before, at)
-    }
-  }
 }
 
 proof fn summaries_are_in_order(layout: Layout, lower: Level, n: Int, level: Level, node: Int) {
@@ -70,8 +55,5 @@ proof fn stays_summed(before: [u8], file: [u8], layout: Layout, level: Level, no
   } by {
     if done < level { summaries_are_in_order(layout, done, n, level, node) }
     same_summaries(before, file, layout, done, n, end)
-    at = model.summary_start(layout, done, n)
-    prove model.u64_at(file, at) == model.u64_at(before, at)
-    prove model.is_sound_summary(before, layout, done, n)
   }
 }
