@@ -100,14 +100,14 @@ pub proof fn no_danger_is_hidden(chart: Chart, view: Rect, zoom: Zoom, kinds: [K
 }
 
 // In a chart that was packed before there were ranges, every feature has 0 to 15 and is no danger.
-pub fn old_features(file: [u8]) -> ProofOnly<List<Item>> {
-  claim if succeeds and model.i32_at(file, 8) == 1 {
-    every item in result {
-      item.first_zoom == 0 and item.last_zoom == 15 and not item.is_danger
-    }
-  }
+pub proof fn old_features_always_show(file: [u8]) {
+  spec layout = model.stated_layout(file)
 
-  redraw(Chart.open(file), Rect.everywhere())
+  require is_chart(file), model.i32_at(file, 8) == 1
+
+  claim every item in model.items_in(file, layout) {
+    item.first_zoom == 0 and item.last_zoom == 15 and not item.is_danger
+  }
 }
 
 // Adding and packing may panic in `within_limit`, so it has to pass every size under 256 TB.
