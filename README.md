@@ -1,50 +1,64 @@
 # seachart
-A Stet package that packs buoys, wrecks and depth contours into a static Hilbert-ordered R-tree, and returns whatever is in view as slices of the file. Opening a chart and querying it allocate nothing.
+A Stet package that packs buoys, wrecks and depth contours into a static Hilbert-ordered R-tree, and returns whatever is in view as slices of the file. It can sift them by zoom level and kind, and never hides a danger. Opening a chart and querying it allocate nothing.
 
 Add it to a program with `stet add PATH/TO/THIS/FOLDER sea/seachart`, which can take two minutes the first time. This example also needs `may edit bay.chart` among the program's limits in its package.stet.
 
 ```stet
 import io
-import sea/seachart { Builder, Chart, Point, Rect }
+import sea/seachart { Builder, Chart, Point, Rect, ZoomRange }
 
 fn main() {
-  // Build the file once.
+  // Build the file once. A feature shows at every zoom level, unless it's given a range.
   var builder = Builder.new()
   builder.add(:buoy, Rect.at(Point { x: 100, y: 90 }), "No 2, red")
-  builder.add(:wreck, Rect { min_x: 400, min_y: 10, max_x: 470, max_y: 40 }, "Marigold")
-  builder.add_contour([Point { x: 0, y: 0 }, Point { x: 80, y: 30 }], "5 m")
+  builder.add_contour([Point { x: 0, y: 0 }, Point { x: 80, y: 30 }], "5 m", ZoomRange.new(0, 7))
+
+  // A danger is never sifted out, whatever its range.
+  close_in = ZoomRange.new(12, 15)
+  builder.add(:wreck, Rect { min_x: 20, min_y: 60, max_x: 30, max_y: 65 }, "Marigold", close_in)
+  builder.add(:wreck, Rect.at(Point { x: 90, y: 40 }), "Kestrel", close_in, is_danger: true)
   io.save("bay.chart", builder.pack())
 
-  // Open it once, and query it on every redraw.
+  // Open it once, and sift it on every redraw.
   file = io.read("bay.chart")
   chart = Chart.open(file)
   view = Rect.spanning(Point { x: 0, y: 0 }, Point { x: 100, y: 100 })
-  for feature in chart.query(view) {
-    Console.print("{feature.kind.name}: {feature.bytes.utf8_lossy()}")
+  for feature in chart.sift(view, zoom: 3, kinds: [:wreck, :contour]) {
+    name = feature.bytes.utf8_lossy()
+    Console.print("{feature.kind.name}: {name}, for levels {feature.range}")
+    if feature.is_danger { Console.print("  Danger!") }
     for point in feature.points() { Console.print("  {point.x}, {point.y}") }
   }
+
+  Console.print("{chart.query(view).count()} features are in view before sifting")
 }
 ```
 
-That prints:
+The buoy is left out by its kind, and Marigold by its range:
 
 ```text
-contour: 5 m
+contour: 5 m, for levels 0 to 7
   0, 0
   80, 30
-buoy: No 2, red
+wreck: Kestrel, for levels 12 to 15
+  Danger!
+4 features are in view before sifting
 ```
 
 demo/main.stet draws a chart as a yacht sails into a bay: `stet build demo/main.stet -o tmp/demo && tmp/demo`.
 
 | Call | What it does |
 |-|-|
-| `builder.add(kind, bounds, bytes)` | Adds a `:buoy`, a `:wreck` or a `:contour`. The bytes can be anything. |
-| `builder.add_contour(points, bytes)` | Adds a line in pieces of up to 32 segments, which share their end points. Each piece is a feature with a copy of the bytes. It fails with `EmptyContour` if there are no points. |
+| `ZoomRange.new(first, last)` | Returns a range of zoom levels, with both ends included. Levels run from 0, an ocean, to 15, a berth. It fails with `BadRange` if the range runs backwards or goes outside those, so nothing can be added with a bad one. |
+| `builder.add(kind, bounds, bytes, range, is_danger)` | Adds a `:buoy`, a `:wreck` or a `:contour`. The bytes can be anything. If the last two are left out, it has the range 0 to 15 and isn't a danger. |
+| `builder.add_contour(points, bytes, range, is_danger)` | Adds a line in pieces of up to 32 segments, which share their end points. Each piece is a feature with the line's range and mark, and a copy of the bytes. It fails with `EmptyContour` if there are no points. |
 | `builder.pack()` | Returns the file, working on all cores if it's large. It uses the builder up, so one that you still need afterward is copied first. src/format.stet describes the format. |
 | `Chart.open(file)` | Checks the whole file, and borrows it. It fails with a `Refusal`: `not_a_chart`, `unknown_version`, `truncated`, `trailing_bytes`, `bad_checksum` or `inconsistent`. |
-| `chart.query(view)` | Iterates over the features whose boxes touch the view, even at a corner, in the file's order. Each has its `kind`, `bounds`, `bytes` and `points()`. |
-| `chart.count()` | Returns the number of features. |
+| `chart.query(view)` | Iterates over the features whose boxes touch the view, even at a corner, in the file's order. Each has its `kind`, `bounds`, `bytes`, `range`, `is_danger` and `points()`. |
+| `chart.sift(view, zoom, kinds)` | Iterates over those of the query's features that are dangers, or are of one of the kinds and have the level in their range. `kinds` may be `Kind.all`, some of them or `[]`. A level outside 0 to 15 panics, so test one from outside with `Zoom.of(level)`. |
+| `chart.count()` | Returns the number of features, whether or not they show. |
+
+A chart that was packed before there were ranges still opens. Its features have the range 0 to 15, and none is a danger. Sifting it gives the right answer, but looks at every feature in view. New charts are version 2 of the format, which an older copy of the package refuses as `unknown_version`.
 
 Coordinates are i32s on a plane, in any unit. Millionths of a degree give about 11 cm. A `Rect` whose minimum is above its maximum panics where it's made, so use `Rect.spanning` for corners that may come in either order.
 
@@ -57,56 +71,63 @@ Coordinates are i32s on a plane, in any unit. Millionths of a degree give about 
 - Opening uses one core, and takes no memory.
 
 ## Speed and size
-A file takes about 25 bytes for each feature, besides its bytes and 8 for each point. A chart borrows the whole file, so that's the memory that a display needs.
+A file takes about 28 bytes for each feature, of which 2.5 are for ranges, marks and sifting. That's besides its bytes and 8 for each point. A chart borrows the whole file, so that's the memory that a display needs.
 
-bench/passage.stet makes up two million features, three in five of them crowded into harbours, which pack into 327 MB. It opens the file 20 times and redraws it 200,000 times, reading every byte and point of every result. On a recent Xeon with four cores:
+bench/passage.stet makes up two million features, three in five of them crowded into harbours, which pack into 332 MB. It opens the file 20 times and redraws it 200,000 times, reading every byte and point of every result. On a recent Xeon with four cores:
 
 | | Time |
 |-|-:|
-| Adding the features | 0.1 s |
-| Packing | 0.12 s, or 0.4 s on one core |
-| Opening | 24 ms |
-| A harbour, with 290 features | 4.7 µs |
-| Open sea, with 40 | 0.8 µs |
-| A coast, with 29,000 | 0.8 ms |
+| Adding the features | 0.12 s |
+| Packing | 0.2 s, or 0.6 s on one core |
+| Opening | 31 ms |
+| A harbour, with 290 features | 5.7 µs |
+| Open sea, with 40 | 0.9 µs |
+| A coast, with 29,000 | 1.0 ms |
 
-Most of a view's time is the caller's own loop over the bytes. Opening and querying use one core. The peak of memory is 485 MB, while packing, since the builder's features are freed as the file is written.
+Most of a view's time is the caller's own loop over the bytes. Opening and querying use one core. The peak of memory is 497 MB, while packing, since the builder's features are freed as the file is written.
 
 A limit on a task's memory, such as a worker's, counts the whole file from the start, beside the features. Allow three times the file's size, and 100 MB and 64 bytes a feature more.
 
 To run it: `stet build bench/passage.stet -o tmp/passage && tmp/passage`.
 
+Each node of the tree says when anything under it shows, so sifting skips what's hidden. bench/sifting.stet views the whole of a chart of two million features, of which a scattered thousand show. That takes about 0.5 ms the first time and 0.15 ms on a redraw, whether the rest are hidden by level, by kind or some by each.
+
 ## What's proved
 From adding to drawing (proved.stet):
-- Whatever is packed opens, and a query of it gets exactly the added features whose boxes share a point with the view. Each comes as often as it was added, with the same kind, box, points and bytes.
+- Whatever is packed opens, and a query of it gets exactly the added features whose boxes share a point with the view. Each comes as often as it was added, with the same kind, box, points, bytes, range and mark.
+- A sifted query of it gets exactly those of them that are dangers, or are of a chosen kind with the level in their range. So every danger that was added and touches the view comes back, at any level and with any kinds.
 
-Querying any file that opens, whoever wrote it:
+Querying any file that opens, old or new, whoever wrote it:
 - A query gives just what a full scan of the file gives, in the file's order. It ends and doesn't panic, and `points()` gives each of a piece's points in order.
-- Opening a chart, querying it and stepping through the results and their points never allocate.
+- A sifted query gives just what sifting that full scan by hand gives, in the same order, and so never hides a danger in view. Given a level from 0 to 15, it ends and doesn't panic.
+- Each feature of an old file has the range 0 to 15, and isn't a danger.
+- Opening a chart, querying or sifting it, and stepping through the results and their points never allocate.
 
 Opening:
-- A file opens exactly when its header and CRC-32C are right and it's sound. In a sound file, no box is inside out, empty slots are zero, and each box above the leaves is the smallest that covers those below it. The records follow one another to the end of the file, each with a known kind and room for its points. Only a contour has points, and then its box is the smallest that has them all. This covers the fast pass as well as the plain checks.
+- A file opens exactly when its header and CRC-32C are right and it's sound. In a sound file, no box is inside out, empty slots are zero, and each box above the leaves is the smallest that covers those below it. The records follow one another to the end of the file, each with a known kind and room for its points. Only a contour has points, and then its box is the smallest that has them all. In a new file, each range runs forwards, each mark is 0 or 1, and what's stored for sifting each node is exactly what follows from the features under it. This covers the fast pass as well as the plain checks.
 - If a file opens, then it doesn't open when it's cut short anywhere, or when any one byte is changed.
 - Opening any bytes at all comes to an end, and doesn't panic.
 
 Packing:
 - The file has each added feature once, sorted by the position that src/hilbert.stet gives its centre. Those with the same position stay in the order that they were added.
-- A contour's pieces have each of its segments and no more, and a view that touches a segment's box touches its piece's. `add_contour` fails only if it's given no points, and then adds nothing.
+- `ZoomRange.new` fails exactly when the range runs backwards or goes outside 0 to 15, and every `ZoomRange` runs forwards within those.
+- A contour's pieces have its range and mark, and each of its segments and no more, and a view that touches a segment's box touches its piece's. `add_contour` fails only if it's given no points, and then adds nothing.
 - Adding and packing come to an end. The only place where they can panic is a check on sizes, which passes any that's under 256 TB.
 
 ### Where the proofs stop
-- The claims are written in the words of src/model.stet, so read that as part of them. Tests tie the format to a file that was worked out by hand.
+- The claims are written in the words of src/model.stet, so read that as part of them. Tests tie the format to a file that was worked out by hand, and the old format to one that the old package packed.
 - They assume that memory doesn't run out, that Stet's own sort, CRC and other library calls keep their claims, and that a parallel loop gives a plain loop's result.
 - Damage to several bytes that leaves a file sound is caught only by the CRC, which can miss it. Someone who changes a chart on purpose can mend the CRC.
-- Some 50 bounds checks are proved never to fail, but still run. `stet add` counts without the claims, so it still reports two guards and one loop. They're a pile's count of its features, and the walk of the tree, and the claims cover both.
+- Some 70 bounds checks are proved never to fail, but still run. `stet add` counts without the claims, so it still reports two guards and one loop. They're a pile's count of its features, and the walk of the tree, and the claims cover both.
 - Because of those checks, a caller that says `must not panic` is rejected. It can put `claim never panics` on its redraw instead.
 
 ## What's only tested
 - That src/hilbert.stet's curve is Hilbert's. It's compared with the textbook method. A wrong curve would slow a query, but not change which features it finds.
 - Which `Refusal` a bad file gets, and the offset that it names. They're compared with the plain checks in tests/plain.tests, on files with each byte changed.
-- That the file is the same byte for byte as the plain packer's, whatever the size of a part. test/passage.sh also checks that the benchmark's file and results are what they were before the package was tuned.
+- That the file is the same byte for byte as the plain packer's, whatever the size of a part. test/passage.sh also checks that the benchmark's file hasn't changed since the format did, and that its results are what they were before the package was tuned.
 - That the fast pass vouches for every full leaf of a sound file. If it gave up early, opening would only be slower.
-- The speed. test/two_million.sh fails if packing takes over 10 s, or the mean harbour view over 0.5 ms.
-- That packing fits the limit on memory that's given above (tests/memory.tests). The peak of 485 MB was only measured.
+- The speed. test/two_million.sh fails if packing takes over 10 s, or the mean harbour view over 0.5 ms. test/sifting.sh fails if the median sifted view takes 1 ms.
+- That a feature that's added with no range or mark gets 0 to 15 and isn't a danger, and that a file is no more than four bytes a feature and 1 KB larger than an old one.
+- That packing fits the limit on memory that's given above (tests/memory.tests). The peak of 497 MB was only measured.
 - That the example above prints what's shown (test/readme.sh).
 - That it also runs in a new program, which doesn't have to prove this package's claims again once it's added (slow/importer.sh, which the gate doesn't run).

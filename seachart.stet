@@ -1,5 +1,6 @@
 // Packs buoys, wrecks and depth contours into a static Hilbert-ordered R-tree, and returns whatever
-// is in view as slices of the file.
+// is in view as slices of the file. `chart.sift` leaves out what doesn't suit the zoom level and
+// the chosen kinds, but never a danger.
 //
 //     var builder = Builder.new()
 //     builder.add(:buoy, Rect.at(Point { x: 100, y: 90 }), "No 2, red")
