@@ -84,6 +84,8 @@ bench/passage.stet makes up two million features, three in five of them crowded 
 | Open sea, with 40 | 0.9 µs |
 | A coast, with 29,000 | 1.0 ms |
 
+Run side by side with the package as it was before sifting, plain queries take the same time, and packing and opening about 5% longer. At worst, for features with no bytes, opening takes a quarter longer.
+
 Most of a view's time is the caller's own loop over the bytes. Opening and querying use one core. The peak of memory is 497 MB, while packing, since the builder's features are freed as the file is written.
 
 A limit on a task's memory, such as a worker's, counts the whole file from the start, beside the features. Allow three times the file's size, and 100 MB and 64 bytes a feature more.
