@@ -58,7 +58,7 @@ demo/main.stet draws a chart as a yacht sails into a bay: `stet build demo/main.
 | `chart.sift(view, zoom, kinds)` | Iterates over those of the query's features that are dangers, or are of one of the kinds and have the level in their range. `kinds` may be `Kind.all`, some of them or `[]`. A level outside 0 to 15 panics, so test one from outside with `Zoom.of(level)`. |
 | `chart.count()` | Returns the number of features, whether or not they show. |
 
-A chart that was packed before there were ranges still opens. Its features have the range 0 to 15, and none is a danger. Sifting it gives the right answer, but looks at every feature in view. New charts are version 2 of the format, which an older copy of the package refuses as `unknown_version`.
+A chart that was packed before there were ranges still opens. Its features have the range 0 to 15, and none is a danger. Sifting it gives the right answer, but looks at every feature in view. New charts are version 2 of the format, which an older copy of the package refuses as `unknown_version`. A program from before there were ranges may need one small edit: a pattern that names every field of a result, as in `Feature { kind, bounds, bytes, point_bytes } = found`, needs `..` at its end, and the compiler says so.
 
 Coordinates are i32s on a plane, in any unit. Millionths of a degree give about 11 cm. A `Rect` whose minimum is above its maximum panics where it's made, so use `Rect.spanning` for corners that may come in either order.
 
