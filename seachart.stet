@@ -1,6 +1,6 @@
 // Packs buoys, wrecks and depth contours into a static Hilbert-ordered R-tree, and returns whatever
 // is in view as slices of the file. `chart.sift` leaves out what doesn't suit the zoom level and
-// the chosen kinds, but never a danger.
+// the chosen kinds, and what's over a budget, but never a danger.
 //
 //     var builder = Builder.new()
 //     builder.add(:buoy, Rect.at(Point { x: 100, y: 90 }), "No 2, red")
@@ -50,6 +50,9 @@ pub type EmptyContour = builder.EmptyContour
 
 // A file that `Chart.open` has checked, ready to `query` or `sift`.
 pub type Chart = chart.Chart
+
+// How many results a display can afford, from 0 up.
+pub type Budget = chart.Budget
 
 // Why `Chart.open` refused a file.
 pub type Refusal = validate.Refusal

@@ -8,7 +8,7 @@ import ./format {
 }
 import ./geometry { Rect }
 import ./model {
-  Item, edges, full_scan, is_chart, is_sound, items_in, points_in, sifted, stated_layout,
+  Item, budgeted, edges, full_scan, is_chart, is_sound, items_in, points_in, sifted, stated_layout,
 }
 import ./points { Points }
 import ./sieve
@@ -74,39 +74,44 @@ pub fn Chart.query(self, view: Rect) -> Query {
   claim never panics
   claim terminates
 
-  @start(Search { view, wanted: none })
+  @start(Search { view, wanted: none }, none)
 }
 
+// How many results a display can afford.
+pub type Budget = Int where it >= 0
+
 // Returns those of the query's features that are dangers, or are of one of the kinds and have the
-// zoom level in their range. They come in the same order.
-pub fn Chart.sift(self, view: Rect, zoom: Zoom, kinds: [Kind]) -> Query {
-  claim result.remaining() == sifted(full_scan(@items(), view), zoom, kinds)
+// zoom level in their range. They come in the same order. Each spends one of the budget, if there
+// is one. Once that's spent only dangers come, so there can be more results than the budget.
+pub fn Chart.sift(self, view: Rect, zoom: Zoom, kinds: [Kind], budget: Budget? = none) -> Query {
+  claim result.remaining() == budgeted(sifted(full_scan(@items(), view), zoom, kinds), budget)
   claim never allocates
   claim never panics
   claim terminates
 
   search = Search { view, wanted: sieve.wanted(zoom, kinds) }
   proof bits_do_the_sifting(self, search, zoom, kinds)
-  @start(search)
+  @start(search, budget)
 }
 
 // What a query is looking for. A sifted one also wants some bits of a summary (sieve.stet).
 type Search { view: Rect, wanted: u64? }
 
-inline fn Chart.start(self, search: Search) -> Query {
-  claim result.remaining() == @items().filter(item => search.finds(item))
+inline fn Chart.start(self, search: Search, budget: Budget?) -> Query {
+  claim result.remaining() == budgeted(@items().filter(item => search.finds(item)), budget)
 
   root_level = @layout.root_level
   var pending = [u16(0); max_levels]
   pending[root_level] = @slots_to_visit(search, root_level, 0)
   proof scan_from_start(self, search, root_level)
   walk = Walk { chart: self, search, level: root_level, node: 0, pending, from: proof_only(0) }
-  Query { file: @file, leaf: walk.leaf(), walk, from: proof_only(0) }
+  Query { file: @file, leaf: walk.leaf(), walk, from: proof_only(0), unspent: budget }
 }
 
 // All that a result needs but its tag is in `file` and `leaf`, which stay in registers in the
-// caller's loop. The results so far are those before the feature numbered `from`.
-pub type Query { file: [u8], leaf: Leaf, walk: Walk, from: ProofOnly<Int> }
+// caller's loop. The results so far are those before the feature numbered `from`. When its
+// budget runs out, it carries on as a search for dangers that has no budget.
+pub type Query { file: [u8], leaf: Leaf, walk: Walk, from: ProofOnly<Int>, unspent: Budget? }
   claim @file == @walk.chart.file
   claim if @walk.level == 0 {
     @leaf.is_at(@walk.chart, @walk.node)
@@ -116,7 +121,10 @@ pub type Query { file: [u8], leaf: Leaf, walk: Walk, from: ProofOnly<Int> }
   }
 
 // The results that are still to come.
-pub spec fn Query.remaining(self) -> [Item] {
+pub spec fn Query.remaining(self) -> [Item] { budgeted(@unvisited(), @unspent) }
+
+// All that the search has yet to find, whatever the budget.
+spec fn Query.unvisited(self) -> [Item] {
   scan_from(
     @walk.chart,
     @walk.search,
@@ -139,6 +147,16 @@ pub Query is Iterator {
     claim never allocates
     claim never panics
     claim terminates
+
+    if @unspent is some(unspent) {
+      if unspent > 0 {
+        @unspent = unspent - 1
+      } else {
+        @unspent = none
+        @walk.keep_to_dangers()
+        @leaf.slots &= @walk.pending[0]
+      }
+    }
 
     if @leaf.slots == 0 {
       proof if @walk.level == 0 { skip_rest(@walk.chart, @walk.search, 0, @walk.node, @from) }
@@ -259,6 +277,16 @@ simd fn Walk.find_leaf(edit self) -> Bool {
   }
 
   true
+}
+
+// Narrows the search to dangers, and drops each pending slot that has none under it.
+simd fn Walk.keep_to_dangers(edit self) {
+  @search.wanted = sieve.dangers_only
+  var node = @node
+  for level in @level..=@chart.layout.root_level {
+    @pending[level] &= @chart.slots_to_visit(@search, level, node)
+    node /= node_slots
+  }
 }
 
 // Returns a bit for each of a node's boxes that may have a result under it.

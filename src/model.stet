@@ -459,6 +459,12 @@ pub spec fn Item.is_shown(self, zoom: Int, kinds: [Kind]) -> Bool {
   @is_danger or (kinds.has(@kind) and @first_zoom <= zoom <= @last_zoom)
 }
 
+// What a budget has to keep of those: as many as it pays for, and then the dangers.
+pub spec fn budgeted(items: [Item], budget: Int?) -> [Item] {
+  paid = min(max(budget else items.size, 0), items.size)
+  items[..paid] + items[paid..].filter(item => item.is_danger)
+}
+
 // Order.
 
 pub spec fn at_position(items: [Item], position: u64) -> [Item] {

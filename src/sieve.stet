@@ -15,11 +15,14 @@ import ./zoom { Zoom }
 const bits_per_kind = 16
 const danger_bit = 48
 
+// All that a query wants once its budget is spent.
+pub const dangers_only = u64(1) << danger_bit
+
 // Returns the bits that a query wants. The one for dangers is always among them.
 pub fn wanted(zoom: Zoom, kinds: [Kind]) -> u64 {
   claim result == bits_for(zoom, kinds)
 
-  var bits = u64(1) << danger_bit
+  var bits = dangers_only
   for n, kind in kinds {
     invariant bits == bits_for(zoom, kinds[..n])
 

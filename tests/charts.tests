@@ -1,7 +1,8 @@
 // Charts that several tests use.
 
 import codec
-import seachart { Builder, Chart, Point, Rect, ZoomRange }
+import random
+import seachart { Builder, Chart, Kind, Point, Rect, ZoomRange }
 import ./plain
 
 // Seven features that show at different levels. Fine is in two pieces.
@@ -49,4 +50,23 @@ pub fn as_old(file: [u8]) -> List<u8> {
   })
 
   plain.pack(features, version: 1)
+}
+
+pub fn any_rect(edit rng: random.Rng, max_side: Int) -> Rect {
+  (x, y) = (rng.between(-60, 40), rng.between(-60, 40))
+  (width, height) = (rng.below(max_side), rng.below(max_side))
+  Rect { min_x: i32(x), min_y: i32(y), max_x: i32(x + width), max_y: i32(y + height) }
+}
+
+// Most features may be alike, so that whole nodes are hidden and the odd ones are easy to lose.
+pub fn any_chart(edit rng: random.Rng, count: Size, odd_share: F64) -> List<u8> {
+  var builder = Builder.new()
+  usual = (Kind.all[rng.below(3)], plain.any_range(edit rng), false)
+  for n in 0..count {
+    odd = (Kind.all[rng.below(3)], plain.any_range(edit rng), rng.chance(0.2))
+    (kind, range, is_danger) = if rng.chance(odd_share) { odd } else { usual }
+    builder.add(kind, any_rect(edit rng, 6), "{n}", range, is_danger)
+  }
+
+  builder.pack()
 }

@@ -85,29 +85,10 @@ test "an old chart is sifted by kind" {
   expect chart.sift(Rect.everywhere(), 0, []).count() == 0
 }
 
-fn any_rect(edit rng: random.Rng, max_side: Int) -> Rect {
-  (x, y) = (rng.between(-60, 40), rng.between(-60, 40))
-  (width, height) = (rng.below(max_side), rng.below(max_side))
-  Rect { min_x: i32(x), min_y: i32(y), max_x: i32(x + width), max_y: i32(y + height) }
-}
-
-// Most features may be alike, so that whole nodes are hidden and the odd ones are easy to lose.
-fn any_chart(edit rng: random.Rng, count: Size, odd_share: F64) -> List<u8> {
-  var builder = Builder.new()
-  usual = (Kind.all[rng.below(3)], plain.any_range(edit rng), false)
-  for n in 0..count {
-    odd = (Kind.all[rng.below(3)], plain.any_range(edit rng), rng.chance(0.2))
-    (kind, range, is_danger) = if rng.chance(odd_share) { odd } else { usual }
-    builder.add(kind, any_rect(edit rng, 6), "{n}", range, is_danger)
-  }
-
-  builder.pack()
-}
-
 fn expect_sifts_as_by_hand(count: Size, odd_share: F64, seed: Int) {
   var rng = random.new(seed)
-  file = any_chart(edit rng, count, odd_share)
-  view = any_rect(edit rng, 60)
+  file = charts.any_chart(edit rng, count, odd_share)
+  view = charts.any_rect(edit rng, 60)
   expect plain.sifts_as_by_hand(Chart.open(file), Rect.everywhere())
   expect plain.sifts_as_by_hand(Chart.open(file), view)
   expect plain.sifts_as_by_hand(Chart.open(charts.as_old(file)), view)

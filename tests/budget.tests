@@ -1,0 +1,149 @@
+// Sifted queries that have a budget, using the package as a caller would.
+
+import random
+import seachart { Budget, Builder, Chart, Feature, Kind, Point, Rect, Zoom, ZoomRange }
+import sim
+import tasks
+import ./charts
+
+const view = Rect { min_x: 0, min_y: 0, max_x: 10, max_y: 10 }
+const spot = Rect.at(Point { x: 5, y: 5 })
+
+// They're all in one place, so they come in this order.
+fn five_features() -> List<u8> {
+  var builder = Builder.new()
+  builder.add(:buoy, spot, "A", ZoomRange.new(12, 15))
+  builder.add(:wreck, spot, "B")
+  builder.add(:buoy, spot, "C")
+  builder.add(:buoy, spot, "D")
+  builder.add(:buoy, spot, "E", ZoomRange.new(12, 15))
+  builder.pack()
+}
+
+// Returns what a display would show.
+fn shown(file: [u8], zoom: Zoom, kinds: [Kind], budget: Budget?, within: Rect = view) -> Text {
+  results = Chart.open(file).sift(within, zoom, kinds, budget)
+  var text = ""
+  for found in results { text.add(found.bytes.utf8_lossy()) }
+  text
+}
+
+test "a budget that's too small gives the first results" {
+  expect shown(five_features(), 12, Kind.all, 3) == "ABC"
+  expect shown(five_features(), 12, Kind.all, 4) == "ABCD"
+}
+
+test "a budget that's large enough gives what no budget does" {
+  expect shown(five_features(), 12, Kind.all, each(5, 1_000_000, Int.max_value())) == "ABCDE"
+  expect shown(five_features(), 12, Kind.all, none) == "ABCDE"
+}
+
+test "a hidden feature spends nothing" {
+  expect shown(five_features(), 3, [:buoy], 2) == "CD"
+  expect shown(five_features(), 3, [:buoy], 1) == "C"
+}
+
+test "a budget may be 0" {
+  beside = Rect { min_x: 6, min_y: 6, max_x: 10, max_y: 10 }
+  expect shown(five_features(), 12, Kind.all, 0) == ""
+  expect shown(five_features(), 12, [], 0) == ""
+  expect shown(five_features(), 12, Kind.all, 0, beside) == ""
+}
+
+fn count_within(budget: Int) -> Int {
+  file = five_features()
+  Chart.open(file).sift(view, 12, Kind.all, budget).count()
+}
+
+test "a budget below 0 panics" {
+  sim.allow_panics(1)
+  expect tasks.isolated(() => count_within(1)) == 1
+  expect tasks.isolated(() => count_within(-1)) fails _
+}
+
+test "each piece of a contour spends one" {
+  var builder = Builder.new()
+  builder.add_contour(List.filled_by(100, x => Point { x: i32(x), y: 0 }), "~")
+  file = builder.pack()
+  chart = Chart.open(file)
+  pieces = chart.sift(Rect.everywhere(), 0, Kind.all).list()
+  expect pieces.size == 4
+  expect chart.sift(Rect.everywhere(), 0, Kind.all, budget: 3).list() == pieces[..3]
+  expect chart.sift(Rect.everywhere(), 0, Kind.all, budget: 4).list() == pieces
+}
+
+test "an old chart takes a budget" {
+  var builder = Builder.new()
+  builder.add(:buoy, spot, "A")
+  builder.add(:wreck, spot, "B")
+  builder.add(:buoy, spot, "C")
+  file = charts.as_old(builder.pack())
+  expect shown(file, 0, Kind.all, 2) == "AB"
+  expect shown(file, 0, [:buoy], 2) == "AC"
+}
+
+test "a danger spends the budget like any result, but still comes once it's spent" {
+  var builder = Builder.new()
+  builder.add(:wreck, spot, "X", is_danger: true)
+  builder.add(:buoy, spot, "a")
+  builder.add(:wreck, spot, "Y", is_danger: true)
+  builder.add(:buoy, spot, "b")
+  builder.add(:wreck, spot, "Z", ZoomRange.new(15, 15), is_danger: true)
+  file = builder.pack()
+  (budget, expected) =
+    each((0, "XYZ"), (1, "XYZ"), (2, "XaYZ"), (3, "XaYZ"), (4, "XaYbZ"), (5, "XaYbZ"))
+
+  expect shown(file, 0, Kind.all, budget) == expected
+  expect shown(file, 0, [], budget) == "XYZ"
+}
+
+test "no budget hides a lone danger, wherever it is in the file" {
+  for place in 0..290 {
+    var builder = Builder.new()
+    for n in 0..290 { builder.add(:wreck, spot, "{n}", is_danger: n == place) }
+    file = builder.pack()
+    for budget in [0, 1, 16, 256, place, place + 1] {
+      results = Chart.open(file).sift(view, 0, Kind.all, budget)
+      expect results.filter(found => found.is_danger).map(found => found.bytes.utf8_lossy())
+        == ["{place}"]
+    }
+  }
+}
+
+fn spent_by_hand(results: [Feature], budget: Budget) -> List<Feature> {
+  var kept = List<Feature>()
+  for found in results {
+    if kept.size < budget or found.is_danger { kept.push(found) }
+  }
+
+  kept
+}
+
+fn expect_spends_as_by_hand(edit rng: random.Rng, chart: Chart, within: Rect) {
+  for _ in 0..8 {
+    (zoom, kinds) = (rng.below(16), Kind.all.filter(_ => rng.chance(0.8)))
+    all = chart.sift(within, zoom, kinds).list()
+    for budget in [0, 16, 256, rng.below(all.size + 1), max(all.size - 1, 0), all.size] {
+      results = chart.sift(within, zoom, kinds, budget)
+      expect results.list() == spent_by_hand(all, budget)
+    }
+  }
+}
+
+fn expect_any_chart_spends_as_by_hand(count: Size, odd_share: F64, seed: Int) {
+  var rng = random.new(seed)
+  file = charts.any_chart(edit rng, count, odd_share)
+  for within in [Rect.everywhere(), charts.any_rect(edit rng, 60)] {
+    expect_spends_as_by_hand(edit rng, Chart.open(file), within)
+    expect_spends_as_by_hand(edit rng, Chart.open(charts.as_old(file)), within)
+  }
+}
+
+test "in any chart, old or new, a budget is spent as by hand" (count: u8, odd_bits: u8, seed: Int) {
+  expect_any_chart_spends_as_by_hand(2 * Int(count), 1.0 / F64(1 << (odd_bits % 8)), seed)
+}
+
+test "so it is if the last nodes are full, nearly full or nearly empty" {
+  count = each(0, 1, 15, 16, 17, 255, 256, 257, 4095, 4096, 4097, 4096 + 257)
+  expect_any_chart_spends_as_by_hand(count, each(0.02, 1.0), count)
+}
