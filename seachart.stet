@@ -57,7 +57,7 @@ pub type Budget = chart.Budget
 // Why `Chart.open` refused a file.
 pub type Refusal = validate.Refusal
 
-// An iterator over the features in a view.
+// An iterator over the features in a view, which can tell whether its budget `left_anything_out()`.
 pub type Query = chart.Query
 
 // One result of a query, with its `kind`, `bounds`, `bytes`, `range`, `is_danger` and `points()`.

@@ -105,13 +105,30 @@ inline fn Chart.start(self, search: Search, budget: Budget?) -> Query {
   pending[root_level] = @slots_to_visit(search, root_level, 0)
   proof scan_from_start(self, search, root_level)
   walk = Walk { chart: self, search, level: root_level, node: 0, pending, from: proof_only(0) }
-  Query { file: @file, leaf: walk.leaf(), walk, from: proof_only(0), unspent: budget }
+  Query {
+    file: @file,
+    leaf: walk.leaf(),
+    walk,
+    from: proof_only(0),
+    search,
+    budget,
+    unspent: budget,
+  }
 }
 
 // All that a result needs but its tag is in `file` and `leaf`, which stay in registers in the
 // caller's loop. The results so far are those before the feature numbered `from`. When its
-// budget runs out, it carries on as a search for dangers that has no budget.
-pub type Query { file: [u8], leaf: Leaf, walk: Walk, from: ProofOnly<Int>, unspent: Budget? }
+// budget runs out, the walk carries on as a search for dangers, and `unspent` becomes none.
+// `search` and `budget` stay as they were given.
+pub type Query {
+  file: [u8],
+  leaf: Leaf,
+  walk: Walk,
+  from: ProofOnly<Int>,
+  search: Search,
+  budget: Budget?,
+  unspent: Budget?,
+}
   claim @file == @walk.chart.file
   claim if @walk.level == 0 {
     @leaf.is_at(@walk.chart, @walk.node)
@@ -131,6 +148,18 @@ spec fn Query.unvisited(self) -> [Item] {
     @walk.level,
     if @walk.level == 0 { @from } else { @walk.from },
   )
+}
+
+// Returns whether the same query with no budget would give more. A loop doesn't advance a query
+// that has a name, so this searches again from the start, as far as the first result that's left
+// out. The answer is the same before, during and after the results.
+pub fn Query.left_anything_out(self) -> Bool {
+  budget = @budget else return false
+  for n, feature in @walk.chart.start(@search, none) {
+    if n >= budget and not feature.is_danger { return true }
+  }
+
+  false
 }
 
 // A leaf's boxes, the file from its first entry on, and a bit for each result that's still to come.

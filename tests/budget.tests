@@ -20,17 +20,17 @@ fn five_features() -> List<u8> {
   builder.pack()
 }
 
-// Returns what a display would show.
+// Returns what a display would show, with a + for "Zoom in for more".
 fn shown(file: [u8], zoom: Zoom, kinds: [Kind], budget: Budget?, within: Rect = view) -> Text {
   results = Chart.open(file).sift(within, zoom, kinds, budget)
   var text = ""
   for found in results { text.add(found.bytes.utf8_lossy()) }
-  text
+  if results.left_anything_out() { text + "+" } else { text }
 }
 
 test "a budget that's too small gives the first results" {
-  expect shown(five_features(), 12, Kind.all, 3) == "ABC"
-  expect shown(five_features(), 12, Kind.all, 4) == "ABCD"
+  expect shown(five_features(), 12, Kind.all, 3) == "ABC+"
+  expect shown(five_features(), 12, Kind.all, 4) == "ABCD+"
 }
 
 test "a budget that's large enough gives what no budget does" {
@@ -40,14 +40,29 @@ test "a budget that's large enough gives what no budget does" {
 
 test "a hidden feature spends nothing" {
   expect shown(five_features(), 3, [:buoy], 2) == "CD"
-  expect shown(five_features(), 3, [:buoy], 1) == "C"
+  expect shown(five_features(), 3, [:buoy], 1) == "C+"
 }
 
 test "a budget may be 0" {
   beside = Rect { min_x: 6, min_y: 6, max_x: 10, max_y: 10 }
-  expect shown(five_features(), 12, Kind.all, 0) == ""
+  expect shown(five_features(), 12, Kind.all, 0) == "+"
   expect shown(five_features(), 12, [], 0) == ""
   expect shown(five_features(), 12, Kind.all, 0, beside) == ""
+}
+
+test "a query tells the same before, during and after its results" {
+  file = five_features()
+  budget = each(0..=6)
+  var results = Chart.open(file).sift(view, 12, Kind.all, budget)
+  for n in 0..8 {
+    expect results.left_anything_out() == (budget < 5)
+    expect (results.next() is not none) == (n < min(budget, 5))
+  }
+}
+
+test "a plain query leaves nothing out" {
+  file = five_features()
+  expect not Chart.open(file).query(view).left_anything_out()
 }
 
 fn count_within(budget: Int) -> Int {
@@ -70,6 +85,8 @@ test "each piece of a contour spends one" {
   expect pieces.size == 4
   expect chart.sift(Rect.everywhere(), 0, Kind.all, budget: 3).list() == pieces[..3]
   expect chart.sift(Rect.everywhere(), 0, Kind.all, budget: 4).list() == pieces
+  expect shown(file, 0, Kind.all, 3, Rect.everywhere()) == "~~~+"
+  expect shown(file, 0, Kind.all, 4, Rect.everywhere()) == "~~~~"
 }
 
 test "an old chart takes a budget" {
@@ -78,7 +95,7 @@ test "an old chart takes a budget" {
   builder.add(:wreck, spot, "B")
   builder.add(:buoy, spot, "C")
   file = charts.as_old(builder.pack())
-  expect shown(file, 0, Kind.all, 2) == "AB"
+  expect shown(file, 0, Kind.all, 2) == "AB+"
   expect shown(file, 0, [:buoy], 2) == "AC"
 }
 
@@ -91,7 +108,7 @@ test "a danger spends the budget like any result, but still comes once it's spen
   builder.add(:wreck, spot, "Z", ZoomRange.new(15, 15), is_danger: true)
   file = builder.pack()
   (budget, expected) =
-    each((0, "XYZ"), (1, "XYZ"), (2, "XaYZ"), (3, "XaYZ"), (4, "XaYbZ"), (5, "XaYbZ"))
+    each((0, "XYZ+"), (1, "XYZ+"), (2, "XaYZ+"), (3, "XaYZ+"), (4, "XaYbZ"), (5, "XaYbZ"))
 
   expect shown(file, 0, Kind.all, budget) == expected
   expect shown(file, 0, [], budget) == "XYZ"
@@ -126,6 +143,7 @@ fn expect_spends_as_by_hand(edit rng: random.Rng, chart: Chart, within: Rect) {
     for budget in [0, 16, 256, rng.below(all.size + 1), max(all.size - 1, 0), all.size] {
       results = chart.sift(within, zoom, kinds, budget)
       expect results.list() == spent_by_hand(all, budget)
+      expect results.left_anything_out() == (results.count() < all.size)
     }
   }
 }
