@@ -258,13 +258,14 @@ pub spec fn summary_start(layout: Layout, level: Level, node: Int) -> Int {
   tags_start(layout) + 2 * layout.count + 8 * (layout.level_starts[level] / 256 + node)
 }
 
-// The summary of what's under a box. In a file with no tags, anything may be under a node.
+// The summary of what's under a box. In a file with no tags, anything but a danger may be under a
+// node.
 pub spec fn summary(file: [u8], layout: Layout, level: Level, index: Int) -> u64 {
   if level == 0 {
     return feature_summary(entry(file, layout, index), tag(file, layout, index))
   }
 
-  if not layout.has_tags { return u64.max_value() }
+  if not layout.has_tags { return (1 << 48) - 1 }
   u64_at(file, summary_start(layout, level - 1, index))
 }
 

@@ -67,7 +67,8 @@ pub inline fn merge(summaries: [u64; node_slots]) -> u64 {
   bits
 }
 
-// Returns the summary of what's under a box. In a file with no tags, anything may be under a node.
+// Returns the summary of what's under a box. In a file with no tags, anything but a danger may
+// be under a node.
 fn summary(file: [u8], layout: Layout, level: Level, index: Count) -> u64 {
   proved require layout.records_start() <= file.size and level <= layout.root_level
   proved require index < layout.boxes(level)
@@ -79,7 +80,7 @@ fn summary(file: [u8], layout: Layout, level: Level, index: Count) -> u64 {
   } else if layout.has_tags {
     file.load_le64(layout.summary_at(level - 1, index))
   } else {
-    u64.max_value()
+    dangers_only - 1
   }
 }
 

@@ -1,0 +1,85 @@
+// Times views of a whole chart of two million buoys with a budget of 1,000, on a new chart, an old
+// one and one with scattered dangers. Exits with 1 if an answer is wrong, or if a view takes a
+// millisecond.
+
+import random
+import seachart { Builder, Chart, Kind, Point, Rect }
+import /src/format { Layout }
+
+const feature_count = 2_000_000
+const budget = 1000
+const sea_width = 10_000_000
+
+data Missed { what: Text }
+
+Missed is Shown {
+  fn text(self) -> Text { @what }
+}
+
+// A buoy's bytes are its id. The ids have nothing to do with the places, so dangers are scattered.
+fn make_up(danger_count: Size) -> List<u8> {
+  var builder = Builder.new(), rng = random.new(1)
+  for id in 0..feature_count {
+    place = Point { x: i32(rng.below(sea_width)), y: i32(rng.below(sea_width)) }
+    builder.add(:buoy, Rect.at(place), u32(id).le_bytes(), is_danger: id < danger_count)
+  }
+
+  builder.pack()
+}
+
+// Returns the file as it would have been packed before there were ranges, with no tags or
+// summaries.
+fn as_old(file: [u8]) -> List<u8> {
+  layout = Layout.new(feature_count)
+  var older = file[..layout.entries_end()] + file[layout.records_start()..]
+  for index in 0..=feature_count {
+    at = layout.entry_at(index)
+    older.store_le64(at, older.load_le64(at) - u64(file.size - older.size))
+  }
+
+  older.store_le32(format.version_at, format.untagged_version)
+  older.store_le64(format.file_size_at, u64(older.size))
+  older.store_le32(format.checksum_at, format.checksum(older))
+  older
+}
+
+// Returns the time that a view takes, including a read of each result's bytes, and asking whether
+// anything was left out.
+fn time_view(chart: Chart, expected: [u32]) -> Duration {
+  var ids = List<u32>()
+  ids.reserve(expected.size)
+  start = Clock.monotonic()
+  results = chart.sift(Rect.everywhere(), 0, Kind.all, budget)
+  for found in results { ids.push(found.bytes.load_le32(0)) }
+  has_more = results.left_anything_out()
+  time = Clock.monotonic() - start
+  if ids != expected { fail Missed { what: "the wrong features show" } }
+  if not has_more {
+    fail Missed { what: "it doesn't tell that something was left out" }
+  }
+
+  time
+}
+
+fn time_chart(name: Str, file: [u8]) {
+  chart = Chart.open(file)
+  var expected = List<u32>()
+  for n, found in chart.query(Rect.everywhere()) {
+    if n < budget or found.is_danger { expected.push(found.bytes.load_le32(0)) }
+  }
+
+  // The median isn't thrown by a busy machine.
+  times = List.filled_by(101, _ => time_view(chart, expected))
+  median = times.sorted()[times.size / 2]
+  Console.print(
+    "{name}: {expected.size} results, {times[0].micros()} us at first, then {median.micros()} us"
+  )
+  if median >= 1ms { fail Missed { what: "a view with a budget is too slow" } }
+}
+
+fn main() {
+  file = make_up(danger_count: 0)
+  time_chart("new", file)
+  time_chart("with dangers", make_up(danger_count: 1000))
+  time_chart("old", as_old(file))
+}
