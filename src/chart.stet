@@ -2,6 +2,7 @@
 
 part proofs/chart
 
+import hint
 import masks
 import ./format {
   Count, Kind, Layout, Level, column_size, entry_size, max_levels, node_size, node_slots,
@@ -177,16 +178,7 @@ pub Query is Iterator {
     claim never panics
     claim terminates
 
-    if @unspent is some(unspent) {
-      if unspent > 0 {
-        @unspent = unspent - 1
-      } else {
-        @unspent = none
-        @walk.keep_to_dangers()
-        @leaf.slots &= @walk.pending[0]
-      }
-    }
-
+    @spend()
     if @leaf.slots == 0 {
       proof if @walk.level == 0 { skip_rest(@walk.chart, @walk.search, 0, @walk.node, @from) }
       prove @walk.remaining() == (old self).remaining()
@@ -221,6 +213,21 @@ pub Query is Iterator {
       range: ZoomRange.between(format.first_zoom(tag), format.last_zoom(tag)),
       is_danger: format.danger_number(tag) != 0,
     }
+  }
+}
+
+// Pays for the next result. If there's nothing left to pay with, only dangers come from here on.
+inline fn Query.spend(edit self) {
+  unspent = @unspent else return
+
+  // This keeps the rest out of the loop of a query that has no budget.
+  hint.cold_path()
+  if unspent > 0 {
+    @unspent = unspent - 1
+  } else {
+    @unspent = none
+    @walk.keep_to_dangers()
+    @leaf.slots &= @walk.pending[0]
   }
 }
 
