@@ -1,6 +1,6 @@
 // Reads a chart file in place.
 
-part proofs/chart
+part proofs/budget, proofs/chart
 
 import hint
 import masks
@@ -9,7 +9,8 @@ import ./format {
 }
 import ./geometry { Rect }
 import ./model {
-  Item, budgeted, edges, full_scan, is_chart, is_sound, items_in, points_in, sifted, stated_layout,
+  Item, budgeted, dangers, edges, full_scan, is_chart, is_sound, items_in, points_in, sifted,
+  stated_layout,
 }
 import ./points { Points }
 import ./sieve
@@ -70,7 +71,7 @@ pub fn Feature.points(self) -> Points {
 // Returns the features whose boxes touch the view, each once and in the file's order. They're found
 // as you loop over them.
 pub fn Chart.query(self, view: Rect) -> Query {
-  claim result.remaining() == full_scan(@items(), view)
+  claim result.remaining() == full_scan(@items(), view) and not result.is_cut_short()
   claim never allocates
   claim never panics
   claim terminates
@@ -85,7 +86,10 @@ pub type Budget = Int where it >= 0
 // zoom level in their range. They come in the same order. Each spends one of the budget, if there
 // is one. Once that's spent only dangers come, so there can be more results than the budget.
 pub fn Chart.sift(self, view: Rect, zoom: Zoom, kinds: [Kind], budget: Budget? = none) -> Query {
-  claim result.remaining() == budgeted(sifted(full_scan(@items(), view), zoom, kinds), budget)
+  spec by_hand = sifted(full_scan(@items(), view), zoom, kinds)
+
+  claim result.remaining() == budgeted(by_hand, budget)
+  claim result.is_cut_short() == (result.remaining().size < by_hand.size)
   claim never allocates
   claim never panics
   claim terminates
@@ -99,7 +103,11 @@ pub fn Chart.sift(self, view: Rect, zoom: Zoom, kinds: [Kind], budget: Budget? =
 type Search { view: Rect, wanted: u64? }
 
 inline fn Chart.start(self, search: Search, budget: Budget?) -> Query {
-  claim result.remaining() == budgeted(@items().filter(item => search.finds(item)), budget)
+  spec found = @items().filter(item => search.finds(item))
+
+  proved require search.wants_dangers()
+  claim result.remaining() == budgeted(found, budget)
+  claim result.is_cut_short() == (result.remaining().size < found.size)
 
   root_level = @layout.root_level
   var pending = [u16(0); max_levels]
@@ -131,9 +139,11 @@ pub type Query {
   unspent: Budget?,
 }
   claim @file == @walk.chart.file
+  claim @search.wants_dangers() and (@unspent is none or @walk.search == @search)
   claim if @walk.level == 0 {
     @leaf.is_at(@walk.chart, @walk.node)
       and are_pending(@walk.chart, @walk.search, 0, @walk.node, @from, @leaf.slots)
+      and (@leaf.slots == 0 or @walk.from <= @from)
   } else {
     @leaf.slots == 0
   }
@@ -151,12 +161,29 @@ spec fn Query.unvisited(self) -> [Item] {
   )
 }
 
+// Whether the budget gives fewer results in all than no budget would.
+pub spec fn Query.is_cut_short(self) -> Bool {
+  found = @walk.chart.items().filter(item => @search.finds(item))
+  budgeted(found, @budget).size < found.size
+}
+
 // Returns whether the same query with no budget would give more. A loop doesn't advance a query
 // that has a name, so this searches again from the start, as far as the first result that's left
 // out. The answer is the same before, during and after the results.
 pub fn Query.left_anything_out(self) -> Bool {
+  claim result == @is_cut_short()
+  claim never allocates
+  claim never panics
+  claim terminates
+
   budget = @budget else return false
+  spec found = @walk.chart.items().filter(item => @search.finds(item))
+  proof cut_short_by_a_non_danger(found, budget)
   for n, feature in @walk.chart.start(@search, none) {
+    invariant n <= found.size and _rest.remaining() == found[n..]
+    invariant every passed in budget..n { found[passed].is_danger }
+    decreases _rest.remaining().size
+
     if n >= budget and not feature.is_danger { return true }
   }
 
@@ -174,14 +201,17 @@ pub Query is Iterator {
       (old self).remaining() == [] and @remaining() == []
     }
 
+    claim @is_cut_short() == (old self).is_cut_short()
     claim never allocates
     claim never panics
     claim terminates
 
     @spend()
+    proof first_is_paid_for(@unvisited(), @unspent)
+    spec to_come = @unvisited()
     if @leaf.slots == 0 {
       proof if @walk.level == 0 { skip_rest(@walk.chart, @walk.search, 0, @walk.node, @from) }
-      prove @walk.remaining() == (old self).remaining()
+      prove @walk.remaining() == to_come
       if not @walk.find_leaf() {
         @from = proof_only(16 * @walk.node + 16)
         return none
@@ -218,6 +248,9 @@ pub Query is Iterator {
 
 // Pays for the next result. If there's nothing left to pay with, only dangers come from here on.
 inline fn Query.spend(edit self) {
+  claim (old self).remaining() == budgeted(@unvisited(), one_more(@unspent))
+  claim @walk.chart == old @walk.chart and @search == old @search and @budget == old @budget
+
   unspent = @unspent else return
 
   // This keeps the rest out of the loop of a query that has no budget.
@@ -227,7 +260,28 @@ inline fn Query.spend(edit self) {
   } else {
     @unspent = none
     @walk.keep_to_dangers()
+    spec slots = @leaf.slots
     @leaf.slots &= @walk.pending[0]
+    proof if @walk.level == 0 and slots != 0 {
+      narrowed_slots(
+        @walk.chart,
+        @search,
+        0,
+        @walk.node,
+        @from,
+        slots,
+        @walk.from,
+        @walk.pending[0],
+      )
+    }
+
+    proof if @walk.level == 0 { narrowing_finds_less(@walk.chart, @search, 0) }
+    proof scan_for_dangers(
+      @walk.chart,
+      @search,
+      @walk.level,
+      if @walk.level == 0 { @from } else { @walk.from },
+    )
   }
 }
 
@@ -317,12 +371,47 @@ simd fn Walk.find_leaf(edit self) -> Bool {
 
 // Narrows the search to dangers, and drops each pending slot that has none under it.
 simd fn Walk.keep_to_dangers(edit self) {
-  @search.wanted = sieve.dangers_only
-  var node = @node
-  for level in @level..=@chart.layout.root_level {
-    @pending[level] &= @chart.slots_to_visit(@search, level, node)
+  proved require @search.wants_dangers()
+  claim @search == (old @search).for_dangers()
+  claim @chart == old @chart and @level == old @level and @node == old @node and @from == old @from
+  claim terminates
+
+  search = Search { view: @search.view, wanted: sieve.dangers_only }
+  var node: Count = @node, pending = @pending
+  for level in @level..@chart.layout.root_level + 1 {
+    invariant node == ancestor(@node, level - @level)
+    invariant level > @chart.layout.root_level or @chart.layout.has_node(level, node)
+    invariant every other in 0..max_levels {
+      @level <= other < level or pending[other] == @pending[other]
+    }
+
+    invariant level == @level or are_pending(@chart, search, @level, @node, @from, pending[@level])
+    invariant every above in @level + 1..level {
+      is_past(@chart, search, above, ancestor(@node, above - @level - 1), pending[above])
+    }
+
+    slots = @chart.slots_to_visit(search, level, node)
+    proof ancestor_of_ancestor(@node, level - @level)
+    proof if level == @level {
+      narrowed_slots(@chart, @search, level, node, @from, pending[level], 16 * node, slots)
+    } else {
+      ancestor_of_ancestor(@node, level - @level - 1)
+      narrowed_past(
+        @chart,
+        @search,
+        level,
+        ancestor(@node, level - @level - 1),
+        pending[level],
+        slots,
+      )
+    }
+
+    pending[level] &= slots
     node /= node_slots
   }
+
+  @search = search
+  @pending = pending
 }
 
 // Returns a bit for each of a node's boxes that may have a result under it.

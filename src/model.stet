@@ -316,7 +316,8 @@ proof fn merged_has_each(summaries: [u64], count: Int, n: Int, bits: u64) {
 
 // This is why a query may skip all that's under a box whose summary has none of its bits.
 pub proof fn parent_has_bits(file: [u8], layout: Layout, level: Level, index: Int, bits: u64) {
-  require has_sound_summaries(file, layout), level < layout.root_level
+  require has_sound_summaries(file, layout), has_sound_features(file, layout)
+  require level < layout.root_level
   require 0 <= index < layout.level_boxes[level], summary(file, layout, level, index) & bits != 0
   claim summary(file, layout, level + 1, index / 16) & bits != 0
 
@@ -324,6 +325,11 @@ pub proof fn parent_has_bits(file: [u8], layout: Layout, level: Level, index: In
     summaries = summaries_in(file, layout, level, index / 16)
     prove is_sound_summary(file, layout, level, index / 16)
     merged_has_each(summaries, summaries.size, index % 16, bits)
+  } else if level == 0 {
+    prove is_sound_feature(file, layout, index)
+    end = offset_in(entry(file, layout, index + 1))
+    unfold is_sound_record(file, box(file, layout, 0, index), entry(file, layout, index), end)
+    unfold summary_of(kind_in(entry(file, layout, index)), 0, 15, false)
   }
 }
 
@@ -462,9 +468,12 @@ pub spec fn Item.is_shown(self, zoom: Int, kinds: [Kind]) -> Bool {
 
 // What a budget has to keep of those: as many as it pays for, and then the dangers.
 pub spec fn budgeted(items: [Item], budget: Int?) -> [Item] {
-  paid = min(max(budget else items.size, 0), items.size)
-  items[..paid] + items[paid..].filter(item => item.is_danger)
+  limit = budget else return items
+  paid = min(max(limit, 0), items.size)
+  items[..paid] + dangers(items[paid..])
 }
+
+pub spec fn dangers(items: [Item]) -> [Item] { items.filter(item => item.is_danger) }
 
 // Order.
 

@@ -30,6 +30,14 @@ pub proof fn wanted_is_shown(item: model.Item, zoom: Zoom, kinds: [Kind]) {
   )
 }
 
+// A feature's summary has the bit for dangers exactly when it's one.
+pub proof fn danger_is_wanted(item: model.Item) {
+  require 0 <= item.first_zoom <= item.last_zoom <= 15
+  claim (item.summary() & dangers_only != 0) == item.is_danger
+
+  wanted_is_shown(item, 0, [])
+}
+
 proof fn bits_meet(
   kind: Int,
   first: Zoom,

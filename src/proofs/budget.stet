@@ -1,0 +1,117 @@
+// Why a query that counts down its budget, and then narrows to dangers, keeps what it should.
+
+part of chart
+
+// A budget only ever narrows a search, since each one wants dangers.
+spec fn Search.wants_dangers(self) -> Bool {
+  if @wanted is some(bits) { bits & sieve.dangers_only != 0 } else { true }
+}
+
+spec fn Search.for_dangers(self) -> Search { Search { view: @view, wanted: sieve.dangers_only } }
+
+spec fn one_more(budget: Int?) -> Int? {
+  if budget is some(limit) { limit + 1 } else { none }
+}
+
+proof fn first_is_paid_for(items: [Item], unspent: Int?) {
+  require (unspent else 0) >= 0
+  claim budgeted(items, one_more(unspent))
+    == if items.size == 0 { [] } else { [items[0]] + budgeted(items[1..], unspent) }
+}
+
+proof fn cut_short_by_a_non_danger(items: [Item], budget: Int) {
+  require budget >= 0
+  claim (budgeted(items, budget).size < items.size)
+    == any n in budget..items.size { not items[n].is_danger }
+}
+
+proof fn ancestor_of_ancestor(node: Int, levels_up: Int) {
+  require levels_up >= 0
+  decreases levels_up
+  claim ancestor(node, levels_up + 1) == ancestor(node, levels_up) / 16
+
+  if levels_up > 0 { ancestor_of_ancestor(node / 16, levels_up - 1) }
+}
+
+proof fn narrowing_finds_less(chart: Chart, search: Search, level: Level) {
+  require search.wants_dangers()
+  claim every index: Int {
+    if is_worth_visiting(chart, search.for_dangers(), level, index) {
+      is_worth_visiting(chart, search, level, index)
+    }
+  }
+}
+
+// The slots that are pending for both searches are just those that are pending for dangers.
+proof fn narrowed_slots(
+  chart: Chart,
+  search: Search,
+  level: Level,
+  node: Int,
+  from: Int,
+  slots: u16,
+  earlier: Int,
+  danger_slots: u16,
+) {
+  require search.wants_dangers(), are_pending(chart, search, level, node, from, slots)
+  require earlier <= from,
+    are_pending(chart, search.for_dangers(), level, node, earlier, danger_slots)
+  claim are_pending(chart, search.for_dangers(), level, node, from, slots & danger_slots)
+
+  narrowing_finds_less(chart, search, level)
+}
+
+proof fn narrowed_past(
+  chart: Chart,
+  search: Search,
+  level: Level,
+  index: Int,
+  slots: u16,
+  danger_slots: u16,
+) {
+  spec node = index / 16
+
+  require search.wants_dangers(), index >= 0, is_past(chart, search, level, index, slots)
+  require are_pending(chart, search.for_dangers(), level, node, 16 * node, danger_slots)
+
+  claim is_past(chart, search.for_dangers(), level, index, slots & danger_slots)
+
+  unfold is_past(chart, search, level, index, slots)
+  narrowed_slots(chart, search, level, node, index + 1, slots, 16 * node, danger_slots)
+  unfold is_past(chart, search.for_dangers(), level, index, slots & danger_slots)
+}
+
+// The narrowed search finds just the dangers of those that the whole one would.
+proof fn scan_for_dangers(chart: Chart, search: Search, level: Level, from: Int) {
+  require search.wants_dangers()
+  decreases level
+  claim scan_from(chart, search.for_dangers(), level, from)
+    == dangers(scan_from(chart, search, level, from))
+
+  if level > 0 {
+    scan_for_dangers(chart, search, level - 1, 16 * from)
+  } else {
+    items = chart.items()
+    prove every index in 0..items.size {
+      search.for_dangers().finds(items[index])
+        == (search.finds(items[index]) and items[index].is_danger)
+    } by {
+      item_has_tag(chart, index)
+      sieve.danger_is_wanted(items[index])
+    }
+
+    filter_for_dangers(items[min(max(from, 0), chart.layout.count)..], search)
+  }
+}
+
+proof fn filter_for_dangers(items: [Item], search: Search) {
+  require every item in items {
+    search.for_dangers().finds(item) == (search.finds(item) and item.is_danger)
+  }
+
+  decreases items.size
+  claim items.filter(item => search.for_dangers().finds(item))
+    == dangers(items.filter(item => search.finds(item)))
+
+  if items.size > 0 { filter_for_dangers(items[..items.size - 1], search) }
+}
