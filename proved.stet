@@ -2,10 +2,10 @@
 
 import crc
 import ./src/builder { Builder, pieces }
-import ./src/chart { Chart }
+import ./src/chart { Budget, Chart }
 import ./src/format { Kind }
 import ./src/geometry { Point, Rect }
-import ./src/model { Item, dot, full_scan, is_chart, sifted }
+import ./src/model { Item, budgeted, dot, full_scan, is_chart, is_thinned, sifted }
 import ./src/zoom { Zoom, ZoomRange }
 
 // Of a file and a shorter start of it, at most one opens.
@@ -58,6 +58,54 @@ pub fn sifted_redraw(chart: Chart, view: Rect, zoom: Zoom, kinds: [Kind]) -> Pro
   proof_only(drawn)
 }
 
+// With a budget, the loop gets the results that it pays for and then the dangers. The display is
+// then told that something was left out exactly when it didn't get all that no budget would give.
+pub fn budgeted_redraw(
+  chart: Chart,
+  view: Rect,
+  zoom: Zoom,
+  kinds: [Kind],
+  budget: Budget?,
+) -> (ProofOnly<List<Item>>, Bool) {
+  spec by_hand = sifted(full_scan(chart.items(), view), zoom, kinds)
+
+  claim result.0 == budgeted(by_hand, budget)
+  claim result.1 == (result.0 != by_hand)
+  claim never allocates
+  claim never panics
+  claim terminates
+
+  results = chart.sift(view, zoom, kinds, budget)
+  spec var drawn = List<Item>()
+  for feature in results {
+    invariant drawn + _rest.remaining() == budgeted(by_hand, budget)
+    decreases _rest.remaining().size
+
+    spec drawn.push(feature.item())
+  }
+
+  (proof_only(drawn), results.left_anything_out())
+}
+
+// A budget never adds a result, repeats one or changes their order. It gives all that it can pay
+// for, and nothing beyond that but dangers. One that's large enough changes nothing.
+pub proof fn a_budget_only_leaves_out(
+  chart: Chart,
+  view: Rect,
+  zoom: Zoom,
+  kinds: [Kind],
+  budget: Budget,
+) {
+  spec all = chart.sift(view, zoom, kinds).remaining()
+  spec kept = chart.sift(view, zoom, kinds, budget).remaining()
+
+  claim is_thinned(kept, all)
+  claim kept.size >= min(budget, all.size) and every n in budget..kept.size { kept[n].is_danger }
+  claim if budget >= all.size { kept == all }
+
+  model.a_budget_thins(sifted(full_scan(chart.items(), view), zoom, kinds), budget)
+}
+
 // What's packed opens, and a query of it gets just the features that were added and touch the view.
 // Each comes as often as it was added, with the same kind, box, points, bytes, range and mark.
 pub fn pack_and_redraw(take builder: Builder, view: Rect) -> ProofOnly<List<Item>> {
@@ -90,11 +138,18 @@ pub fn pack_and_sift(
   sifted_redraw(chart, view, zoom, kinds)
 }
 
-// In any file that opens, no level and no choice of kinds hides a danger that has a point in view.
-pub proof fn no_danger_is_hidden(chart: Chart, view: Rect, zoom: Zoom, kinds: [Kind]) {
+// In any file that opens, no level, no choice of kinds and no budget hides a danger that has a
+// point in view.
+pub proof fn no_danger_is_hidden(
+  chart: Chart,
+  view: Rect,
+  zoom: Zoom,
+  kinds: [Kind],
+  budget: Budget?,
+) {
   claim every item in chart.items() {
     if item.is_danger and item.bounds.touches(view) {
-      chart.sift(view, zoom, kinds).remaining().has(item)
+      chart.sift(view, zoom, kinds, budget).remaining().has(item)
     }
   }
 }

@@ -475,6 +475,28 @@ pub spec fn budgeted(items: [Item], budget: Int?) -> [Item] {
 
 pub spec fn dangers(items: [Item]) -> [Item] { items.filter(item => item.is_danger) }
 
+// `kept` is what's left of `all` when some are struck out, so it has no others and the same order.
+pub spec fn is_thinned(kept: [Item], all: [Item]) -> Bool {
+  decreases all.size
+
+  if kept.size == 0 { return true }
+  if all.size == 0 { return false }
+  is_thinned(kept, all[1..]) or (kept[0] == all[0] and is_thinned(kept[1..], all[1..]))
+}
+
+pub proof fn a_budget_thins(items: [Item], budget: Int) {
+  require budget >= 0
+  decreases items.size
+  claim is_thinned(budgeted(items, budget), items)
+
+  if items.size > 0 {
+    rest = budgeted(items[1..], max(budget - 1, 0))
+    a_budget_thins(items[1..], max(budget - 1, 0))
+    prove budgeted(items, budget)
+      == if budget > 0 or items[0].is_danger { [items[0]] + rest } else { rest }
+  }
+}
+
 // Order.
 
 pub spec fn at_position(items: [Item], position: u64) -> [Item] {
