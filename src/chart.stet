@@ -381,10 +381,6 @@ simd fn Walk.keep_to_dangers(edit self) {
   for level in @level..@chart.layout.root_level + 1 {
     invariant node == ancestor(@node, level - @level)
     invariant level > @chart.layout.root_level or @chart.layout.has_node(level, node)
-    invariant every other in 0..max_levels {
-      @level <= other < level or pending[other] == @pending[other]
-    }
-
     invariant level == @level or are_pending(@chart, search, @level, @node, @from, pending[@level])
     invariant every above in @level + 1..level {
       is_past(@chart, search, above, ancestor(@node, above - @level - 1), pending[above])
@@ -395,7 +391,6 @@ simd fn Walk.keep_to_dangers(edit self) {
     proof if level == @level {
       narrowed_slots(@chart, @search, level, node, @from, pending[level], 16 * node, slots)
     } else {
-      ancestor_of_ancestor(@node, level - @level - 1)
       narrowed_past(
         @chart,
         @search,

@@ -489,12 +489,7 @@ pub proof fn a_budget_thins(items: [Item], budget: Int) {
   decreases items.size
   claim is_thinned(budgeted(items, budget), items)
 
-  if items.size > 0 {
-    rest = budgeted(items[1..], max(budget - 1, 0))
-    a_budget_thins(items[1..], max(budget - 1, 0))
-    prove budgeted(items, budget)
-      == if budget > 0 or items[0].is_danger { [items[0]] + rest } else { rest }
-  }
+  if items.size > 0 { a_budget_thins(items[1..], max(budget - 1, 0)) }
 }
 
 // Order.

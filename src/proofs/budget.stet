@@ -57,8 +57,6 @@ proof fn narrowed_slots(
   require earlier <= from,
     are_pending(chart, search.for_dangers(), level, node, earlier, danger_slots)
   claim are_pending(chart, search.for_dangers(), level, node, from, slots & danger_slots)
-
-  narrowing_finds_less(chart, search, level)
 }
 
 proof fn narrowed_past(
@@ -76,9 +74,7 @@ proof fn narrowed_past(
 
   claim is_past(chart, search.for_dangers(), level, index, slots & danger_slots)
 
-  unfold is_past(chart, search, level, index, slots)
   narrowed_slots(chart, search, level, node, index + 1, slots, 16 * node, danger_slots)
-  unfold is_past(chart, search.for_dangers(), level, index, slots & danger_slots)
 }
 
 // The narrowed search finds just the dangers of those that the whole one would.
@@ -96,7 +92,6 @@ proof fn scan_for_dangers(chart: Chart, search: Search, level: Level, from: Int)
       search.for_dangers().finds(items[index])
         == (search.finds(items[index]) and items[index].is_danger)
     } by {
-      item_has_tag(chart, index)
       sieve.danger_is_wanted(items[index])
     }
 

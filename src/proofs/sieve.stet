@@ -34,8 +34,6 @@ pub proof fn wanted_is_shown(item: model.Item, zoom: Zoom, kinds: [Kind]) {
 pub proof fn danger_is_wanted(item: model.Item) {
   require 0 <= item.first_zoom <= item.last_zoom <= 15
   claim (item.summary() & dangers_only != 0) == item.is_danger
-
-  wanted_is_shown(item, 0, [])
 }
 
 proof fn bits_meet(
