@@ -1,8 +1,8 @@
 # Notes
 
 ## Open questions
-- **May a budget hide a danger?** The ticket for budgets says that once one is spent, "what's left is sifted out", and doesn't mention dangers. But a danger must never be sifted out (rule 8), so that rule wins: the dangers that are left still come. A display can therefore get more results than its budget, and a view with many thousands of dangers takes over a millisecond. The alternative is a hard limit, under which a reef can vanish because a thousand buoys come before it in the file.
-- **Does an old chart have to be fast when the chosen kinds are rare in it?** The ticket asks for under a millisecond on an old chart. But an old file doesn't say which kinds are under a node, so a query has to look at each hidden feature that it passes before the budget is spent. To skip those takes memory or a new file, and the ticket rules out both. Packing the chart again cures it.
+- **May a budget hide a danger?** The ticket for budgets says that once one is spent, "what's left is sifted out", and doesn't mention dangers. But a danger must never be sifted out (rule 8), so that rule wins: the dangers that are left still come. A display can therefore get more results than its budget, and a view with a few thousand dangers takes over a millisecond. The alternative is a hard limit, under which a reef can vanish because a thousand buoys come before it in the file.
+- **Does an old chart have to be fast when the chosen kinds are rare in it?** The ticket asks for under a millisecond on an old chart. But an old file doesn't say which kinds are under a node, so a query has to look at each hidden feature that it passes before the budget is spent. A view of 1,000 wrecks among two million others takes 23 ms, if the display also asks what was left out. To skip those takes memory or a new file, and the ticket rules out both. Packing the chart again cures it.
 
 ## Rules that must always hold
 1. The plain query shows me every feature whose box touches my view, even at one corner.

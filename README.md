@@ -1,11 +1,11 @@
 # seachart
-A Stet package that packs buoys, wrecks and depth contours into a static Hilbert-ordered R-tree, and returns whatever is in view as slices of the file. It can sift them by zoom level and kind, and never hides a danger. Opening a chart and querying it allocate nothing.
+A Stet package that packs buoys, wrecks and depth contours into a static Hilbert-ordered R-tree, and returns whatever is in view as slices of the file. It can sift them by zoom level, by kind and to a budget, and never hides a danger. Opening a chart and querying it allocate nothing.
 
 Add it to a program with `stet add PATH/TO/THIS/FOLDER sea/seachart`, which can take two minutes the first time. This example also needs `may edit bay.chart` among the program's limits in its package.stet.
 
 ```stet
 import io
-import sea/seachart { Builder, Chart, Point, Rect, ZoomRange }
+import sea/seachart { Builder, Chart, Kind, Point, Rect, ZoomRange }
 
 fn main() {
   // Build the file once. A feature shows at every zoom level, unless it's given a range.
@@ -30,11 +30,16 @@ fn main() {
     for point in feature.points() { Console.print("  {point.x}, {point.y}") }
   }
 
+  // Give it a budget if there may be more than the display has time to draw.
+  results = chart.sift(view, zoom: 12, kinds: Kind.all, budget: 1)
+  for feature in results { Console.print("On a budget: {feature.bytes.utf8_lossy()}") }
+  if results.left_anything_out() { Console.print("Zoom in for more") }
+
   Console.print("{chart.query(view).count()} features are in view before sifting")
 }
 ```
 
-The buoy is left out by its kind, and Marigold by its range:
+The buoy is left out by its kind, and Marigold by its range. Then a budget pays for one result, and the danger still comes:
 
 ```text
 contour: 5 m, for levels 0 to 7
@@ -42,6 +47,9 @@ contour: 5 m, for levels 0 to 7
   80, 30
 wreck: Kestrel, for levels 12 to 15
   Danger!
+On a budget: Marigold
+On a budget: Kestrel
+Zoom in for more
 4 features are in view before sifting
 ```
 
@@ -56,9 +64,11 @@ demo/main.stet draws a chart as a yacht sails into a bay: `stet build demo/main.
 | `Chart.open(file)` | Checks the whole file, and borrows it. It fails with a `Refusal`: `not_a_chart`, `unknown_version`, `truncated`, `trailing_bytes`, `bad_checksum` or `inconsistent`. |
 | `chart.query(view)` | Iterates over the features whose boxes touch the view, even at a corner, in the file's order. Each has its `kind`, `bounds`, `bytes`, `range`, `is_danger` and `points()`. |
 | `chart.sift(view, zoom, kinds)` | Iterates over those of the query's features that are dangers, or are of one of the kinds and have the level in their range. `kinds` may be `Kind.all`, some of them or `[]`. A level outside 0 to 15 panics, so test one from outside with `Zoom.of(level)`. |
+| `chart.sift(view, zoom, kinds, budget)` | The same, but each result spends one of the budget, and so does each piece of a contour. Once it's spent, only dangers come, so **there can be more results than the budget**. A budget below 0 panics, so test one from outside with `Budget.of(n)`. |
+| `results.left_anything_out()` | Returns whether the same query with no budget would give more. It searches again as far as the first result that's left out, so ask once a redraw. The answer is the same before, during and after the results. |
 | `chart.count()` | Returns the number of features, whether or not they show. |
 
-A chart that was packed before there were ranges still opens. Its features have the range 0 to 15, and none is a danger. Sifting it gives the right answer, but looks at every feature in view. New charts are version 2 of the format, which an older copy of the package refuses as `unknown_version`. A program from before there were ranges may need one small edit: a pattern that names every field of a result, as in `Feature { kind, bounds, bytes, point_bytes } = found`, needs `..` at its end, and the compiler says so.
+A chart that was packed before there were ranges still opens. Its features have the range 0 to 15, and none is a danger. Sifting it gives the right answer, but looks at every feature in view, until any budget is spent. New charts are version 2 of the format, which an older copy of the package refuses as `unknown_version`. A program from before there were ranges may need one small edit: a pattern that names every field of a result, as in `Feature { kind, bounds, bytes, point_bytes } = found`, needs `..` at its end, and the compiler says so.
 
 Coordinates are i32s on a plane, in any unit. Millionths of a degree give about 11 cm. A `Rect` whose minimum is above its maximum panics where it's made, so use `Rect.spanning` for corners that may come in either order.
 
@@ -69,6 +79,7 @@ Coordinates are i32s on a plane, in any unit. Millionths of a degree give about 
 - Each piece has its own copy of a contour's bytes, which suits a short label. A line of 100,000 points with 800 KB of bytes makes a file of 2.5 GB.
 - The checksum is a CRC, which catches accidents. Someone who changes a chart on purpose can make it suit, and the chart opens if it's still sound.
 - Opening uses one core, and takes no memory.
+- A budget keeps the first results in the file's order, so they lie together in one part of the view.
 
 ## Speed and size
 A file takes about 28 bytes for each feature, of which 2.5 are for ranges, marks and sifting. That's besides its bytes and 8 for each point. A chart borrows the whole file, so that's the memory that a display needs.
@@ -94,16 +105,24 @@ To run it: `stet build bench/passage.stet -o tmp/passage && tmp/passage`.
 
 Each node of the tree says when anything under it shows, so sifting skips what's hidden. bench/sifting.stet views the whole of a chart of two million features, of which a scattered thousand show. That takes about 0.5 ms the first time and 0.15 ms on a redraw, whether the rest are hidden by level, by kind or some by each.
 
+bench/budget.stet views the whole of two million buoys with a budget of 1,000, and asks whether anything was left out. That takes 10 to 40 µs, on a new chart or an old one, and 0.1 to 0.8 ms if a scattered thousand dangers come too. The long passage, which has no budget, takes the same time as before there were budgets.
+
+Two kinds of view take over a millisecond despite a budget. Every danger still has to be found, so one with 5,000 takes 3 ms. And an old chart can't skip hidden kinds, so 1,000 wrecks among two million others take 23 ms, including the question. Packing it again cures that.
+
 ## What's proved
 From adding to drawing (proved.stet):
 - Whatever is packed opens, and a query of it gets exactly the added features whose boxes share a point with the view. Each comes as often as it was added, with the same kind, box, points, bytes, range and mark.
-- A sifted query of it gets exactly those of them that are dangers, or are of a chosen kind with the level in their range. So every danger that was added and touches the view comes back, at any level and with any kinds.
+- A sifted query of it with no budget gets exactly those of them that are dangers, or are of a chosen kind with the level in their range. So every danger that was added and touches the view comes back, at any level and with any kinds.
 
 Querying any file that opens, old or new, whoever wrote it:
 - A query gives just what a full scan of the file gives, in the file's order. It ends and doesn't panic, and `points()` gives each of a piece's points in order.
-- A sifted query gives just what sifting that full scan by hand gives, in the same order, and so never hides a danger in view. Given a level from 0 to 15, it ends and doesn't panic.
+- A sifted query with no budget gives just what sifting that full scan by hand gives, in the same order.
+- With a budget, it gives as many of those as the budget pays for, from the first on, and then just the dangers among the rest. So a budget never adds a result, repeats one or changes their order, and one that's large enough changes nothing.
+- `left_anything_out()` is true exactly when the query gives less than it would with no budget, whenever it's asked.
+- No level, no choice of kinds and no budget hides a danger in view.
+- Given a level from 0 to 15 and any budget from 0 up, a sifted query ends and doesn't panic. The same goes for asking what it left out.
 - Each feature of an old file has the range 0 to 15, and isn't a danger.
-- Opening a chart, querying or sifting it, and stepping through the results and their points never allocate.
+- Opening a chart, querying or sifting it, asking what was left out, and stepping through the results and their points never allocate.
 
 Opening:
 - A file opens exactly when its header and CRC-32C are right and it's sound. In a sound file, no box is inside out, empty slots are zero, and each box above the leaves is the smallest that covers those below it. The records follow one another to the end of the file, each with a known kind and room for its points. Only a contour has points, and then its box is the smallest that has them all. In a new file, each range runs forwards, each mark is 0 or 1, and what's stored for sifting each node is exactly what follows from the features under it. This covers the fast pass as well as the plain checks.
@@ -128,7 +147,8 @@ Packing:
 - Which `Refusal` a bad file gets, and the offset that it names. They're compared with the plain checks in tests/plain.tests, on files with each byte changed.
 - That the file is the same byte for byte as the plain packer's, whatever the size of a part. test/passage.sh also checks that the benchmark's file hasn't changed since the format did, and that its results are what they were before the package was tuned.
 - That the fast pass vouches for every full leaf of a sound file. If it gave up early, opening would only be slower.
-- The speed. test/two_million.sh fails if packing takes over 10 s, or the mean harbour view over 0.5 ms. test/sifting.sh fails if the median sifted view takes 1 ms.
+- The speed. test/two_million.sh fails if packing takes over 10 s, or the mean harbour view over 0.5 ms. test/sifting.sh and test/budget.sh fail if the median sifted view takes 1 ms.
+- That a budget below 0 panics.
 - That a feature that's added with no range or mark gets 0 to 15 and isn't a danger, and that a file is no more than four bytes a feature and 1 KB larger than an old one.
 - That packing fits the limit on memory that's given above (tests/memory.tests). The peak of 497 MB was only measured.
 - That the example above prints what's shown (test/readme.sh).
