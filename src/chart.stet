@@ -2,7 +2,6 @@
 
 part proofs/budget, proofs/chart
 
-import hint
 import masks
 import ./format {
   Count, Kind, Layout, Level, column_size, entry_size, max_levels, node_size, node_slots,
@@ -252,9 +251,6 @@ inline fn Query.spend(edit self) {
   claim @walk.chart == old @walk.chart and @search == old @search and @budget == old @budget
 
   unspent = @unspent else return
-
-  // This keeps the rest out of the loop of a query that has no budget.
-  hint.cold_path()
   if unspent > 0 {
     @unspent = unspent - 1
   } else {
