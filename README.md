@@ -105,7 +105,7 @@ To run it: `stet build bench/passage.stet -o tmp/passage && tmp/passage`.
 
 Each node of the tree says when anything under it shows, so sifting skips what's hidden. bench/sifting.stet views the whole of a chart of two million features, of which a scattered thousand show. That takes about 0.5 ms the first time and 0.15 ms on a redraw, whether the rest are hidden by level, by kind or some by each.
 
-bench/budget.stet views the whole of two million buoys with a budget of 1,000, and asks whether anything was left out. That takes 10 to 40 µs, on a new chart or an old one, and 0.1 to 0.8 ms if a scattered thousand dangers come too. The long passage, which has no budget, takes the same time as before there were budgets.
+bench/budget.stet views the whole of two million buoys with a budget of 1,000, and asks whether anything was left out. That takes 10 to 40 µs, on a new chart or an old one, and 0.1 to 0.8 ms if a scattered thousand dangers come too. The long passage, which has no budget, redraws within 2% of its time before there were budgets.
 
 Two kinds of view take over a millisecond despite a budget. Every danger still has to be found, so one with 5,000 takes 3 ms. And an old chart can't skip hidden kinds, so 1,000 wrecks among two million others take 23 ms, including the question. Packing it again cures that.
 
