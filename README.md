@@ -139,7 +139,7 @@ Packing:
 - The claims are written in the words of src/model.stet, so read that as part of them. Tests tie the format to a file that was worked out by hand, and the old format to one that the old package packed.
 - They assume that memory doesn't run out, that Stet's own sort, CRC and other library calls keep their claims, and that a parallel loop gives a plain loop's result.
 - Damage to several bytes that leaves a file sound is caught only by the CRC, which can miss it. Someone who changes a chart on purpose can mend the CRC.
-- Some 70 bounds checks are proved never to fail, but still run. `stet add` counts without the claims, so it still reports three guards and one loop, such as a pile's count of its features and the walk of the tree. The claims above, that each call ends and doesn't panic, cover all the code that adding, packing, opening and querying run.
+- Some 70 bounds checks are proved never to fail, but still run. `stet add` counts without the claims, so it still reports three guards and two loops, such as a pile's count of its features and the walk of the tree. The claims above, that each call ends and doesn't panic, cover all the code that adding, packing, opening and querying run.
 - Because of those checks, a caller that says `must not panic` is rejected. It can put `claim never panics` on its redraw instead.
 
 ## What's only tested
