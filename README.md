@@ -111,36 +111,42 @@ Two kinds of view take over a millisecond despite a budget. Every danger still h
 
 ## What's proved
 From adding to drawing (proved.stet):
-- Whatever is packed opens, and a query of it gets exactly the added features whose boxes share a point with the view. Each comes as often as it was added, with the same kind, box, points, bytes, range and mark.
+- Whatever is packed opens, and a query of it gets exactly the added features whose boxes share a point with the view. Each comes as often as it was added, with the same kind, box, points, bytes, range and danger mark.
 - A sifted query of it with no budget gets exactly those of them that are dangers, or are of a chosen kind with the level in their range. So every danger that was added and touches the view comes back, at any level and with any kinds.
 
 Querying any file that opens, old or new, whoever wrote it:
 - A query gives just what a full scan of the file gives, in the file's order. It ends and doesn't panic, and `points()` gives each of a piece's points in order.
 - A sifted query with no budget gives just what sifting that full scan by hand gives, in the same order.
-- With a budget, it gives as many of those as the budget pays for, from the first on, and then just the dangers among the rest. So a budget never adds a result, repeats one or changes their order, and one that's large enough changes nothing.
+- With a budget of n, it gives the first n of those, and then just the dangers among the rest. So a budget never adds a result, repeats one or changes their order, and one that's large enough changes nothing.
 - `left_anything_out()` is true exactly when the query gives less than it would with no budget, whenever it's asked.
-- No level, no choice of kinds and no budget hides a danger in view.
+- No level, no choice of kinds and no budget hides a danger in view. Only a feature that was added with `is_danger: true` is a danger, so any other wreck can be hidden.
 - Given a level from 0 to 15 and any budget from 0 up, a sifted query ends and doesn't panic. The same goes for asking what it left out.
-- Each feature of an old file has the range 0 to 15, and isn't a danger.
+- Each feature of an old file has the range 0 to 15, and isn't a danger. So a budget can hide anything in an old chart.
 - Opening a chart, querying or sifting it, asking what was left out, and stepping through the results and their points never allocate.
 
 Opening:
-- A file opens exactly when its header and CRC-32C are right and it's sound. In a sound file, no box is inside out, empty slots are zero, and each box above the leaves is the smallest that covers those below it. The records follow one another to the end of the file, each with a known kind and room for its points. Only a contour has points, and then its box is the smallest that has them all. In a new file, each range runs forwards, each mark is 0 or 1, and what's stored for sifting each node is exactly what follows from the features under it. This covers the fast pass as well as the plain checks.
+- A file opens exactly when its header and CRC-32C are right and it's sound. In a sound file:
+  - No box is inside out, the tree's empty slots are zero, and each box above the leaves is the smallest that covers those below it.
+  - The features' records follow one another to the end of the file, each with a known kind and room for its points.
+  - Only a contour has points, and then its box is the smallest that has them all.
+  - Unless it's an old file, each range runs forwards, each danger mark is 0 or 1, and each node says exactly which kinds, levels and dangers are under it.
 - If a file opens, then it doesn't open when it's cut short anywhere, or when any one byte is changed.
 - Opening any bytes at all comes to an end, and doesn't panic.
 
 Packing:
 - The file has each added feature once, sorted by the position that src/hilbert.stet gives its centre. Those with the same position stay in the order that they were added.
 - `ZoomRange.new` fails exactly when the range runs backwards or goes outside 0 to 15, and every `ZoomRange` runs forwards within those.
-- A contour's pieces have its range and mark, and each of its segments and no more, and a view that touches a segment's box touches its piece's. `add_contour` fails only if it's given no points, and then adds nothing.
-- Adding and packing come to an end. The only place where they can panic is a check on sizes, which passes any that's under 256 TB.
+- Between them, a contour's pieces have each of its segments once, and each piece has its bytes, range and danger mark. A view that touches a segment gets its piece, unless that's sifted out.
+- `add_contour` fails only if it's given no points, and then adds nothing.
+- Adding and packing come to an end. The only place where they can panic is a check on sizes, which passes any that's under 256 TB. That the sizes it's given are no larger than the chart is only tested.
 
 ### Where the proofs stop
 - The claims are written in the words of src/model.stet, so read that as part of them. Tests tie the format to a file that was worked out by hand, and the old format to one that the old package packed.
 - They assume that memory doesn't run out, that Stet's own sort, CRC and other library calls keep their claims, and that a parallel loop gives a plain loop's result.
+- That nothing allocates is checked on this package's own build. To have it checked in yours, put `claim never allocates` on your redraw. A JavaScript build doesn't check it.
 - Damage to several bytes that leaves a file sound is caught only by the CRC, which can miss it. Someone who changes a chart on purpose can mend the CRC.
-- Some 70 bounds checks are proved never to fail, but still run. `stet add` counts without the claims, so it still reports three guards and two loops, such as a pile's count of its features and the walk of the tree. The claims above, that each call ends and doesn't panic, cover all the code that adding, packing, opening and querying run.
-- Because of those checks, a caller that says `must not panic` is rejected. It can put `claim never panics` on its redraw instead.
+- Some 70 bounds checks are proved never to fail, but still run. `stet add` doesn't use the proofs, so it warns of three checks that could panic and two loops that may not end. The proofs above rule those out for adding, packing, opening and querying.
+- Because of those checks, a caller that says `must not panic` is rejected. It can put `claim never panics` on its redraw instead, which takes about a minute to prove the first time.
 
 ## What's only tested
 - That src/hilbert.stet's curve is Hilbert's. It's compared with the textbook method. A wrong curve would slow a query, but not change which features it finds.
