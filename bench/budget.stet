@@ -1,5 +1,5 @@
 // Times views of a whole chart of two million buoys with a budget of 1,000, on a new chart, an old
-// one and one with scattered dangers. Exits with 1 if an answer is wrong, or if a view takes a
+// one and two with scattered dangers. Exits with 1 if an answer is wrong, or if a view takes a
 // millisecond.
 
 import random
@@ -17,11 +17,11 @@ Missed is Shown {
 }
 
 // A buoy's bytes are its id. The ids have nothing to do with the places, so dangers are scattered.
-fn make_up(danger_count: Size) -> List<u8> {
+fn make_up(is_danger: fn(Int) -> Bool) -> List<u8> {
   var builder = Builder.new(), rng = random.new(1)
   for id in 0..feature_count {
     place = Point { x: i32(rng.below(sea_width)), y: i32(rng.below(sea_width)) }
-    builder.add(:buoy, Rect.at(place), u32(id).le_bytes(), is_danger: id < danger_count)
+    builder.add(:buoy, Rect.at(place), u32(id).le_bytes(), is_danger: is_danger(id))
   }
 
   builder.pack()
@@ -63,9 +63,12 @@ fn time_view(chart: Chart, expected: [u32]) -> Duration {
 
 fn time_chart(name: Str, file: [u8]) {
   chart = Chart.open(file)
-  var expected = List<u32>()
-  for n, found in chart.query(Rect.everywhere()) {
-    if n < budget or found.is_danger { expected.push(found.bytes.load_le32(0)) }
+  all = chart.query(Rect.everywhere())
+  for_others = budget - all.filter(found => found.is_danger).size
+  var expected = List<u32>(), others = 0
+  for found in all {
+    if not found.is_danger { others += 1 }
+    if found.is_danger or others <= for_others { expected.push(found.bytes.load_le32(0)) }
   }
 
   // The median isn't thrown by a busy machine.
@@ -78,8 +81,9 @@ fn time_chart(name: Str, file: [u8]) {
 }
 
 fn main() {
-  file = make_up(danger_count: 0)
+  file = make_up(_ => false)
   time_chart("new", file)
-  time_chart("with dangers", make_up(danger_count: 1000))
+  time_chart("with 800 dangers", make_up(id => id % 2500 == 0))
+  time_chart("with 1,000 dangers", make_up(id => id < 1000))
   time_chart("old", as_old(file))
 }

@@ -114,6 +114,61 @@ test "a danger spends the budget like any result, but still comes once it's spen
   expect shown(file, 0, [], budget) == "XYZ"
 }
 
+// C, E and F are dangers, and F is outside the usual view.
+fn buoys_and_dangers() -> List<u8> {
+  var builder = Builder.new()
+  builder.add(:buoy, spot, "A")
+  builder.add(:buoy, spot, "B")
+  builder.add(:wreck, spot, "C", ZoomRange.new(12, 15), is_danger: true)
+  builder.add(:buoy, spot, "D")
+  builder.add(:wreck, spot, "E", is_danger: true)
+  builder.add(:wreck, Rect.at(Point { x: 50, y: 50 }), "F", is_danger: true)
+  builder.pack()
+}
+
+test "dangers spend the budget first, and the rest goes to the first of the others" {
+  (budget, expected) = each((3, "ACE+"), (4, "ABCE+"), (5, "ABCDE"))
+  expect shown(buoys_and_dangers(), 12, Kind.all, budget) == expected
+}
+
+test "if the dangers leave nothing, only they come" {
+  expect shown(buoys_and_dangers(), 12, Kind.all, each(0, 1, 2)) == "CE+"
+  expect shown(buoys_and_dangers(), 12, [], 1) == "CE"
+}
+
+test "a danger spends the budget whatever its kind and range" {
+  expect shown(buoys_and_dangers(), 3, [:buoy], 3) == "ACE+"
+}
+
+test "so does one that only touches the view's corner" {
+  wider = Rect { min_x: 0, min_y: 0, max_x: 50, max_y: 50 }
+  expect shown(buoys_and_dangers(), 12, Kind.all, 4, wider) == "ACEF+"
+}
+
+test "so does each piece of a contour that's a danger" {
+  var builder = Builder.new()
+  builder.add_contour(List.filled_by(100, x => Point { x: i32(x), y: 0 }), "~", is_danger: true)
+  for name in ["A", "B", "C"] { builder.add(:buoy, Rect.at(Point { x: 0, y: 0 }), name) }
+  (budget, expected) = each((4, "~~~~+"), (5, "A~~~~+"), (7, "ABC~~~~"))
+  expect shown(builder.pack(), 0, Kind.all, budget, Rect.everywhere()) == expected
+}
+
+test "800 dangers among 7,000 buoys leave 200 of a budget of 1,000" {
+  var builder = Builder.new(), rng = random.new(1)
+  for n in 0..7000 {
+    place = Point { x: i32(rng.below(10_000)), y: i32(rng.below(10_000)) }
+    builder.add(:buoy, Rect.at(place), "{n}", is_danger: n < 800)
+  }
+
+  file = builder.pack()
+  chart = Chart.open(file)
+  results = chart.sift(Rect.everywhere(), 0, Kind.all, 1000)
+  expect results.count() == 1000
+  expect results.filter(found => not found.is_danger)
+    == chart.query(Rect.everywhere()).filter(found => not found.is_danger)[..200]
+  expect results.left_anything_out()
+}
+
 test "no budget hides a lone danger, wherever it is in the file" {
   for place in 0..290 {
     var builder = Builder.new()
