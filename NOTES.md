@@ -16,7 +16,7 @@
 9. In any file that opens, a sifted query with no budget, or one that's large enough, gives exactly what I'd get by sifting a full scan by hand, in the same order. That's each feature that touches my view and either is a danger, or is of a chosen kind with the level in its range.
 10. Hidden features cost next to nothing. A view of two million that shows a scattered thousand takes under a millisecond, unless the chart was packed before there were ranges.
 11. A chart that was packed before there were ranges still opens. Its features show at levels 0 to 15, and none is a danger.
-12. A budget only leaves results out. It never adds one, repeats one or changes their order. Each result spends one of it, and once it's spent, only dangers come.
+12. A budget only leaves results out. It never adds one, repeats one or changes their order. I get more results than my budget only when they're all dangers.
 13. I'm told that something was left out exactly when the same query with no budget would have given more.
 14. What a budget leaves out costs next to nothing. A view of two million with a budget of 1,000 takes under a millisecond, on an old chart or a new one, apart from the two cases in the open questions.
 

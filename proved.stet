@@ -106,6 +106,19 @@ pub proof fn a_budget_only_leaves_out(
   model.a_budget_thins(sifted(full_scan(chart.items(), view), zoom, kinds), budget)
 }
 
+// A display gets more results than its budget only when they're all dangers.
+pub proof fn only_dangers_exceed_a_budget(
+  chart: Chart,
+  view: Rect,
+  zoom: Zoom,
+  kinds: [Kind],
+  budget: Budget,
+) {
+  spec kept = chart.sift(view, zoom, kinds, budget).remaining()
+
+  claim kept.size <= budget or every item in kept { item.is_danger }
+}
+
 // What's packed opens, and a query of it gets just the features that were added and touch the view.
 // Each comes as often as it was added, with the same kind, box, points, bytes, range and mark.
 pub fn pack_and_redraw(take builder: Builder, view: Rect) -> ProofOnly<List<Item>> {
