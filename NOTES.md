@@ -16,7 +16,7 @@
 9. In any file that opens, a sifted query with no budget, or one that's large enough, gives exactly what I'd get by sifting a full scan by hand, in the same order. That's each feature that touches my view and either is a danger, or is of a chosen kind with the level in its range.
 10. Hidden features cost next to nothing. A view of two million that shows a scattered thousand takes under a millisecond, unless the chart was packed before there were ranges.
 11. A chart that was packed before there were ranges still opens. Its features show at levels 0 to 15, and none is a danger.
-12. A budget only leaves results out. It never adds one, repeats one or changes their order. I get more results than my budget only when they're all dangers.
+12. A budget only leaves results out. It never adds one, repeats one or changes their order. Every danger in view spends one of it, and whatever remains goes to the first of the others. I get more results than my budget only when they're all dangers.
 13. I'm told that something was left out exactly when the same query with no budget would have given more.
 14. What a budget leaves out costs next to nothing. A view of two million with a budget of 1,000 takes under a millisecond, on an old chart or a new one, apart from the two cases in the open questions.
 
@@ -27,5 +27,4 @@
 - A chart has to be under 256 TB, since an entry has 48 bits for an offset. Adding or packing panics past that.
 - Ranges, marks and sifting may add no more than four bytes a feature, and 1 KB, to a file.
 - Naming a kind twice in a sifted query is the same as naming it once.
-- A danger that comes before the budget is spent spends one of it, like any other result.
 - A budget may run out partway along a contour, and leave out some of its pieces.

@@ -31,7 +31,7 @@ fn main() {
   }
 
   // Give it a budget if there may be more than the display has time to draw.
-  results = chart.sift(view, zoom: 12, kinds: Kind.all, budget: 1)
+  results = chart.sift(view, zoom: 12, kinds: Kind.all, budget: 2)
   for feature in results { Console.print("On a budget: {feature.bytes.utf8_lossy()}") }
   if results.left_anything_out() { Console.print("Zoom in for more") }
 
@@ -39,7 +39,7 @@ fn main() {
 }
 ```
 
-The buoy is left out by its kind, and Marigold by its range. Then a budget pays for one result, and the danger still comes:
+The buoy is left out by its kind, and Marigold by its range. Then a budget of two pays for the danger, and for the first of the others:
 
 ```text
 contour: 5 m, for levels 0 to 7
@@ -64,7 +64,7 @@ demo/main.stet draws a chart as a yacht sails into a bay: `stet build demo/main.
 | `Chart.open(file)` | Checks the whole file, and borrows it. It fails with a `Refusal`: `not_a_chart`, `unknown_version`, `truncated`, `trailing_bytes`, `bad_checksum` or `inconsistent`. |
 | `chart.query(view)` | Iterates over the features whose boxes touch the view, even at a corner, in the file's order. Each has its `kind`, `bounds`, `bytes`, `range`, `is_danger` and `points()`. |
 | `chart.sift(view, zoom, kinds)` | Iterates over those of the query's features that are dangers, or are of one of the kinds and have the level in their range. `kinds` may be `Kind.all`, some of them or `[]`. A level outside 0 to 15 panics, so test one from outside with `Zoom.of(level)`. |
-| `chart.sift(view, zoom, kinds, budget)` | The same, but each result spends one of the budget, and so does each piece of a contour. Once it's spent, only dangers come, so **there can be more results than the budget**. A budget below 0 panics, so test one from outside with `Budget.of(n)`. |
+| `chart.sift(view, zoom, kinds, budget)` | The same, but each result spends one of the budget, and so does each piece of a contour. Every danger in view comes, wherever it lies in the order, and whatever remains goes to the first of the others. So **dangers alone can exceed the budget**, and then nothing else comes. A budget below 0 panics, so test one from outside with `Budget.of(n)`. |
 | `results.left_anything_out()` | Returns whether the same query with no budget would give more. It searches again as far as the first result that's left out, so ask once a redraw. The answer is the same before, during and after the results. |
 | `chart.count()` | Returns the number of features, whether or not they show. |
 
@@ -117,7 +117,8 @@ From adding to drawing (proved.stet):
 Querying any file that opens, old or new, whoever wrote it:
 - A query gives just what a full scan of the file gives, in the file's order. It ends and doesn't panic, and `points()` gives each of a piece's points in order.
 - A sifted query with no budget gives just what sifting that full scan by hand gives, in the same order.
-- With a budget of n, it gives the first n of those, and then just the dangers among the rest. So a budget never adds a result, repeats one or changes their order, and one that's large enough changes nothing.
+- With a budget of n, it gives all the dangers among those, and the first of the others until it has n in all. So a budget never adds a result, repeats one or changes their order, and one that's large enough changes nothing.
+- There are more results than the budget only when they're all dangers.
 - `left_anything_out()` is true exactly when the query gives less than it would with no budget, whenever it's asked.
 - No level, no choice of kinds and no budget hides a danger in view. Only a feature that was added with `is_danger: true` is a danger, so any other wreck can be hidden.
 - Given a level from 0 to 15 and any budget from 0 up, a sifted query ends and doesn't panic. The same goes for asking what it left out.

@@ -58,7 +58,7 @@ pub fn sifted_redraw(chart: Chart, view: Rect, zoom: Zoom, kinds: [Kind]) -> Pro
   proof_only(drawn)
 }
 
-// With a budget, the loop gets the results that it pays for and then the dangers. The display is
+// With a budget, the loop gets the dangers and the others that the rest pays for. The display is
 // then told that something was left out exactly when it didn't get all that no budget would give.
 pub fn budgeted_redraw(
   chart: Chart,
@@ -84,11 +84,12 @@ pub fn budgeted_redraw(
     spec drawn.push(feature.item())
   }
 
+  proof if budget is some(limit) { model.a_budget_thins(by_hand, limit) }
   (proof_only(drawn), results.left_anything_out())
 }
 
-// A budget never adds a result, repeats one or changes their order. It gives all that it can pay
-// for, and nothing beyond that but dangers. One that's large enough changes nothing.
+// A budget never adds a result, repeats one or changes their order. It gives as many as it can pay
+// for, or as there are dangers if that's more. One that's large enough changes nothing.
 pub proof fn a_budget_only_leaves_out(
   chart: Chart,
   view: Rect,
@@ -100,7 +101,7 @@ pub proof fn a_budget_only_leaves_out(
   spec kept = chart.sift(view, zoom, kinds, budget).remaining()
 
   claim is_thinned(kept, all)
-  claim kept.size >= min(budget, all.size) and every n in budget..kept.size { kept[n].is_danger }
+  claim kept.size == max(min(budget, all.size), model.dangers(all).size)
   claim if budget >= all.size { kept == all }
 
   model.a_budget_thins(sifted(full_scan(chart.items(), view), zoom, kinds), budget)
@@ -117,6 +118,8 @@ pub proof fn only_dangers_exceed_a_budget(
   spec kept = chart.sift(view, zoom, kinds, budget).remaining()
 
   claim kept.size <= budget or every item in kept { item.is_danger }
+
+  model.a_budget_thins(sifted(full_scan(chart.items(), view), zoom, kinds), budget)
 }
 
 // What's packed opens, and a query of it gets just the features that were added and touch the view.
@@ -164,6 +167,10 @@ pub proof fn no_danger_is_hidden(
     if item.is_danger and item.bounds.touches(view) {
       chart.sift(view, zoom, kinds, budget).remaining().has(item)
     }
+  }
+
+  if budget is some(limit) {
+    model.a_budget_thins(sifted(full_scan(chart.items(), view), zoom, kinds), limit)
   }
 }
 

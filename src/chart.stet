@@ -9,7 +9,7 @@ import ./format {
 import ./geometry { Rect }
 import ./model {
   Item, budgeted, dangers, edges, full_scan, is_chart, is_sound, items_in, points_in, sifted,
-  stated_layout,
+  stated_layout, with_first_others,
 }
 import ./points { Points }
 import ./sieve
@@ -75,15 +75,15 @@ pub fn Chart.query(self, view: Rect) -> Query {
   claim never panics
   claim terminates
 
-  @start(Search { view, wanted: none }, none)
+  @start(Search { view, wanted: none })
 }
 
 // How many results a display can afford.
 pub type Budget = Int where it >= 0
 
 // Returns those of the query's features that are dangers, or are of one of the kinds and have the
-// zoom level in their range. They come in the same order. Each spends one of the budget, if there
-// is one. Once that's spent only dangers come, so there can be more results than the budget.
+// zoom level in their range. They come in the same order. If there's a budget, every danger comes
+// and spends one of it, and whatever remains goes to the first of the others.
 pub fn Chart.sift(self, view: Rect, zoom: Zoom, kinds: [Kind], budget: Budget? = none) -> Query {
   spec by_hand = sifted(full_scan(@items(), view), zoom, kinds)
 
@@ -95,18 +95,46 @@ pub fn Chart.sift(self, view: Rect, zoom: Zoom, kinds: [Kind], budget: Budget? =
 
   search = Search { view, wanted: sieve.wanted(zoom, kinds) }
   proof bits_do_the_sifting(self, search, zoom, kinds)
-  @start(search, budget)
+  var results = @start(search)
+  if budget is some(limit) {
+    ration = @left_after_dangers(search, limit)
+    results.ration = ration
+    results.allow_others(ration)
+  }
+
+  results
+}
+
+// Returns what remains of a budget once each danger in view has spent one, or 0 if nothing does.
+fn Chart.left_after_dangers(self, search: Search, budget: Budget) -> Budget {
+  spec all = dangers(@items().filter(item => search.finds(item)))
+
+  proved require search.wants_dangers()
+  claim result == max(budget - all.size, 0)
+
+  // They're counted a leaf at a time, since none has to be read.
+  var walk = @start(search.for_dangers()).walk, left = budget - walk.count_in_leaf()
+  proof scan_for_dangers(self, search, 0, 0)
+  while left > 0 and walk.find_leaf() {
+    invariant left - walk.remaining().size == budget - all.size
+    decreases left
+
+    left -= walk.count_in_leaf()
+  }
+
+  max(left, 0)
 }
 
 // What a query is looking for. A sifted one also wants some bits of a summary (sieve.stet).
 type Search { view: Rect, wanted: u64? }
 
-inline fn Chart.start(self, search: Search, budget: Budget?) -> Query {
-  spec found = @items().filter(item => search.finds(item))
+inline fn Search.for_dangers(self) -> Search { Search { view: @view, wanted: sieve.dangers_only } }
 
+inline fn Chart.start(self, search: Search) -> Query {
   proved require search.wants_dangers()
-  claim result.remaining() == budgeted(found, budget)
-  claim result.is_cut_short() == (result.remaining().size < found.size)
+  claim result.unvisited() == @items().filter(item => search.finds(item))
+  claim result.walk.chart == self and result.search == search and result.walk.search == search
+  claim result.ration is none and result.unspent is none
 
   root_level = @layout.root_level
   var pending = [u16(0); max_levels]
@@ -119,26 +147,29 @@ inline fn Chart.start(self, search: Search, budget: Budget?) -> Query {
     walk,
     from: proof_only(0),
     search,
-    budget,
-    unspent: budget,
+    ration: none,
+    unspent: none,
   }
 }
 
 // All that a result needs but its tag is in `file` and `leaf`, which stay in registers in the
-// caller's loop. The results so far are those before the feature numbered `from`. When its
-// budget runs out, the walk carries on as a search for dangers, and `unspent` becomes none.
-// `search` and `budget` stay as they were given.
+// caller's loop. The results so far are those before the feature numbered `from`.
+//
+// A budget pays for the dangers at the start, and `ration` is what that leaves for other results.
+// `unspent` counts it down. When it runs out, the walk carries on as a search for dangers, and
+// `unspent` becomes none. `search` and `ration` stay as they were at the start.
 pub type Query {
   file: [u8],
   leaf: Leaf,
   walk: Walk,
   from: ProofOnly<Int>,
   search: Search,
-  budget: Budget?,
+  ration: Budget?,
   unspent: Budget?,
 }
   claim @file == @walk.chart.file
-  claim @search.wants_dangers() and (@unspent is none or @walk.search == @search)
+  claim @search.wants_dangers()
+  claim if @unspent is some(unspent) { unspent > 0 and @walk.search == @search }
   claim if @walk.level == 0 {
     @leaf.is_at(@walk.chart, @walk.node)
       and are_pending(@walk.chart, @walk.search, 0, @walk.node, @from, @leaf.slots)
@@ -148,7 +179,7 @@ pub type Query {
   }
 
 // The results that are still to come.
-pub spec fn Query.remaining(self) -> [Item] { budgeted(@unvisited(), @unspent) }
+pub spec fn Query.remaining(self) -> [Item] { rationed(@unvisited(), @unspent) }
 
 // All that the search has yet to find, whatever the budget.
 spec fn Query.unvisited(self) -> [Item] {
@@ -163,7 +194,7 @@ spec fn Query.unvisited(self) -> [Item] {
 // Whether the budget gives fewer results in all than no budget would.
 pub spec fn Query.is_cut_short(self) -> Bool {
   found = @walk.chart.items().filter(item => @search.finds(item))
-  budgeted(found, @budget).size < found.size
+  rationed(found, @ration).size < found.size
 }
 
 // Returns whether the same query with no budget would give more. A loop doesn't advance a query
@@ -175,15 +206,14 @@ pub fn Query.left_anything_out(self) -> Bool {
   claim never panics
   claim terminates
 
-  budget = @budget else return false
-  spec found = @walk.chart.items().filter(item => @search.finds(item))
-  proof cut_short_by_a_non_danger(found, budget)
-  for n, feature in @walk.chart.start(@search, none) {
-    invariant n <= found.size and _rest.remaining() == found[n..]
-    invariant every passed in budget..n { found[passed].is_danger }
+  var left: Budget = @ration else return false
+  for feature in @walk.chart.start(@search) {
+    invariant @is_cut_short() == (rationed(_rest.remaining(), left).size < _rest.remaining().size)
     decreases _rest.remaining().size
 
-    if n >= budget and not feature.is_danger { return true }
+    if feature.is_danger { continue }
+    if left == 0 { return true }
+    left -= 1
   }
 
   false
@@ -205,8 +235,6 @@ pub Query is Iterator {
     claim never panics
     claim terminates
 
-    @spend()
-    proof first_is_paid_for(@unvisited(), @unspent)
     spec to_come = @unvisited()
     if @leaf.slots == 0 {
       proof if @walk.level == 0 { skip_rest(@walk.chart, @walk.search, 0, @walk.node, @from) }
@@ -228,10 +256,18 @@ pub Query is Iterator {
     proof leaf_has_item(@walk.chart, @walk.node, @leaf, slot)
     proof item_has_tag(@walk.chart, index)
     @from = proof_only(index + 1)
+    prove to_come == [@walk.chart.items()[index]] + @unvisited()
+
+    // This reads the tag for itself, so that a query with no budget doesn't have to.
+    if @unspent is some(unspent) and format.danger_number(@walk.tag(slot)) == 0 {
+      @allow_others(unspent - 1)
+    }
+
+    prove (old self).remaining() == [@walk.chart.items()[index]] + @remaining()
     entry = format.load_entry(@leaf.entries[slot * entry_size..][..2 * entry_size], 0)
 
     // This can't panic, so it costs nothing if the caller reads neither the range nor the mark.
-    tag = format.load_tag(@walk.chart.tags, @walk.node * node_slots + slot)
+    tag = @walk.tag(slot)
     prove tag == model.tag(@file, @walk.chart.layout, index)
 
     Feature {
@@ -245,15 +281,16 @@ pub Query is Iterator {
   }
 }
 
-// Pays for the next result. If there's nothing left to pay with, only dangers come from here on.
-inline fn Query.spend(edit self) {
-  claim (old self).remaining() == budgeted(@unvisited(), one_more(@unspent))
-  claim @walk.chart == old @walk.chart and @search == old @search and @budget == old @budget
+// Lets this many more results come that aren't dangers. If it's 0, only dangers come from here on.
+inline fn Query.allow_others(edit self, count: Budget) {
+  proved require @walk.search == @search
+  claim @remaining() == rationed((old self).unvisited(), count)
+  claim @walk.chart == old @walk.chart and @search == old @search and @ration == old @ration
 
-  unspent = @unspent else return
-  if unspent > 0 {
-    @unspent = unspent - 1
+  if count > 0 {
+    @unspent = count
   } else {
+    proof model.only_others_are_left_out(@unvisited(), 0)
     @unspent = none
     @walk.keep_to_dangers()
     spec slots = @leaf.slots
@@ -311,6 +348,23 @@ inline fn Walk.leaf(self) -> Leaf {
     entries: @chart.file[@chart.layout.entry_at(@node * node_slots)..],
     slots: @pending[0],
   }
+}
+
+// Returns the number of results in the leaf that the walk is at.
+inline fn Walk.count_in_leaf(self) -> Size {
+  claim result + @remaining().size == scan_from(@chart, @search, @level, @from).size
+  claim (result > 0) == (@pending[0] != 0)
+
+  proof if @level == 0 {
+    one_result_a_slot(@chart, @search, @node, @from, @pending[0])
+  }
+
+  @pending[0].count_ones()
+}
+
+// Returns the tag of a feature in the leaf that the walk is at.
+inline fn Walk.tag(self, slot: format.Slot) -> u16 {
+  format.load_tag(@chart.tags, @node * node_slots + slot)
 }
 
 // Moves on to the next leaf that has a result. Returns false if there are no more.
@@ -372,7 +426,7 @@ simd fn Walk.keep_to_dangers(edit self) {
   claim @chart == old @chart and @level == old @level and @node == old @node and @from == old @from
   claim terminates
 
-  search = Search { view: @search.view, wanted: sieve.dangers_only }
+  search = @search.for_dangers()
   var node: Count = @node, pending = @pending
   for level in @level..@chart.layout.root_level + 1 {
     invariant node == ancestor(@node, level - @level)

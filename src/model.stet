@@ -466,11 +466,21 @@ pub spec fn Item.is_shown(self, zoom: Int, kinds: [Kind]) -> Bool {
   @is_danger or (kinds.has(@kind) and @first_zoom <= zoom <= @last_zoom)
 }
 
-// What a budget has to keep of those: as many as it pays for, and then the dangers.
+// What a budget has to keep of those. Each danger spends one, and the others get what remains.
 pub spec fn budgeted(items: [Item], budget: Int?) -> [Item] {
   limit = budget else return items
-  paid = min(max(limit, 0), items.size)
-  items[..paid] + dangers(items[paid..])
+  with_first_others(items, max(limit - dangers(items).size, 0))
+}
+
+// All the dangers and the first `count` of the others, in the order that they had.
+pub spec fn with_first_others(items: [Item], count: Int) -> [Item] {
+  decreases items.size
+  claim result.size == min(dangers(items).size + max(count, 0), items.size)
+
+  if items.size == 0 { return [] }
+  (first, rest) = (items[0], items[1..])
+  if first.is_danger { return [first] + with_first_others(rest, count) }
+  if count > 0 { [first] + with_first_others(rest, count - 1) } else { with_first_others(rest, 0) }
 }
 
 pub spec fn dangers(items: [Item]) -> [Item] { items.filter(item => item.is_danger) }
@@ -484,12 +494,29 @@ pub spec fn is_thinned(kept: [Item], all: [Item]) -> Bool {
   is_thinned(kept, all[1..]) or (kept[0] == all[0] and is_thinned(kept[1..], all[1..]))
 }
 
-pub proof fn a_budget_thins(items: [Item], budget: Int) {
-  require budget >= 0
-  decreases items.size
-  claim is_thinned(budgeted(items, budget), items)
+pub proof fn only_others_are_left_out(items: [Item], count: Int) {
+  spec kept = with_first_others(items, count)
 
-  if items.size > 0 { a_budget_thins(items[1..], max(budget - 1, 0)) }
+  require count >= 0
+  decreases items.size
+
+  claim is_thinned(kept, items) and dangers(kept) == dangers(items)
+  claim if count == 0 { kept == dangers(items) }
+  claim if kept.size == items.size { kept == items }
+
+  if items.size > 0 {
+    only_others_are_left_out(items[1..], if items[0].is_danger { count } else { max(count - 1, 0) })
+  }
+}
+
+pub proof fn a_budget_thins(items: [Item], budget: Int) {
+  spec kept = budgeted(items, budget)
+
+  claim is_thinned(kept, items) and dangers(kept) == dangers(items)
+  claim kept.size <= budget or kept == dangers(items)
+  claim if kept.size == items.size { kept == items }
+
+  only_others_are_left_out(items, max(budget - dangers(items).size, 0))
 }
 
 // Order.

@@ -15,7 +15,7 @@ import ./zoom { Zoom }
 const bits_per_kind = 16
 const danger_bit = 48
 
-// All that a query wants once its budget is spent.
+// All that a query wants when it counts the dangers, and once its budget is spent.
 pub const dangers_only = u64(1) << danger_bit
 
 // Returns the bits that a query wants. The one for dangers is always among them.

@@ -99,7 +99,7 @@ test "an old chart takes a budget" {
   expect shown(file, 0, [:buoy], 2) == "AC"
 }
 
-test "a danger spends the budget like any result, but still comes once it's spent" {
+test "a danger spends the budget wherever it lies, and comes even if that's overspent" {
   var builder = Builder.new()
   builder.add(:wreck, spot, "X", is_danger: true)
   builder.add(:buoy, spot, "a")
@@ -108,7 +108,7 @@ test "a danger spends the budget like any result, but still comes once it's spen
   builder.add(:wreck, spot, "Z", ZoomRange.new(15, 15), is_danger: true)
   file = builder.pack()
   (budget, expected) =
-    each((0, "XYZ+"), (1, "XYZ+"), (2, "XaYZ+"), (3, "XaYZ+"), (4, "XaYbZ"), (5, "XaYbZ"))
+    each((0, "XYZ+"), (1, "XYZ+"), (2, "XYZ+"), (3, "XYZ+"), (4, "XaYZ+"), (5, "XaYbZ"))
 
   expect shown(file, 0, Kind.all, budget) == expected
   expect shown(file, 0, [], budget) == "XYZ"
@@ -182,10 +182,11 @@ test "no budget hides a lone danger, wherever it is in the file" {
   }
 }
 
+// Strikes out the last result that isn't a danger, until the rest fit or they're all dangers.
 fn spent_by_hand(results: [Feature], budget: Budget) -> List<Feature> {
-  var kept = List<Feature>()
-  for found in results {
-    if kept.size < budget or found.is_danger { kept.push(found) }
+  var kept = copy results
+  for n in reverse 0..results.size {
+    if kept.size > budget and not results[n].is_danger { _ = kept.remove(n) }
   }
 
   kept

@@ -1,4 +1,5 @@
-// Why a query that counts down its budget, and then narrows to dangers, keeps what it should.
+// Why a query keeps what it should, if it counts the dangers, spends what they leave of its budget
+// and then narrows to them.
 
 part of chart
 
@@ -7,22 +8,27 @@ spec fn Search.wants_dangers(self) -> Bool {
   if @wanted is some(bits) { bits & sieve.dangers_only != 0 } else { true }
 }
 
-spec fn Search.for_dangers(self) -> Search { Search { view: @view, wanted: sieve.dangers_only } }
-
-spec fn one_more(budget: Int?) -> Int? {
-  if budget is some(limit) { limit + 1 } else { none }
+// What a query gives of all that it finds. With no ration, that's everything.
+spec fn rationed(items: [Item], ration: Int?) -> [Item] {
+  if ration is some(count) { with_first_others(items, count) } else { items }
 }
 
-proof fn first_is_paid_for(items: [Item], unspent: Int?) {
-  require (unspent else 0) >= 0
-  claim budgeted(items, one_more(unspent))
-    == if items.size == 0 { [] } else { [items[0]] + budgeted(items[1..], unspent) }
-}
+// A leaf has a result for each of its pending slots.
+proof fn one_result_a_slot(chart: Chart, search: Search, node: Int, from: Int, slots: u16) {
+  require chart.layout.has_node(0, node), are_pending(chart, search, 0, node, from, slots)
+  decreases slots
+  claim scan_from(chart, search, 0, from).size
+    == slots.count_ones() + scan_from(chart, search, 0, 16 * node + 16).size
 
-proof fn cut_short_by_a_non_danger(items: [Item], budget: Int) {
-  require budget >= 0
-  claim (budgeted(items, budget).size < items.size)
-    == any n in budget..items.size { not items[n].is_danger }
+  if slots == 0 {
+    skip_rest(chart, search, 0, node, from)
+  } else {
+    (slot, rest) = (masks.first_set_bit(slots), slots & (slots - 1))
+    prove slots.count_ones() == rest.count_ones() + 1 by bits
+    skip_to_slot(chart, search, 0, node, from, slots, slot)
+    scan_finds(chart, search, 16 * node + slot)
+    one_result_a_slot(chart, search, node, 16 * node + slot + 1, rest)
+  }
 }
 
 proof fn ancestor_of_ancestor(node: Int, levels_up: Int) {
