@@ -19,6 +19,7 @@
 12. A budget only leaves results out. It never adds one, repeats one or changes their order. Every danger in view spends one of it, and whatever remains goes to the first of the others. I get more results than my budget only when they're all dangers.
 13. I'm told that something was left out exactly when the same query with no budget would have given more.
 14. What a budget leaves out costs next to nothing. A view of two million with a budget of 1,000 takes under a millisecond, on an old chart or a new one, apart from the two cases in the open questions.
+15. A budget below 0 is never taken for no budget.
 
 ## Other rules
 - The same features, added in the same order, give the same file, on any number of cores. Features with the same centre stay in the order that they were added.

@@ -1,5 +1,6 @@
 #!/bin/sh
-# Builds displays that get a budget of -1 from outside, and checks that none takes it for no budget.
+# Builds displays that get a number from outside, and hand it to a sifted query in different ways.
+# A budget below 0 must never be taken for no budget.
 set -e
 mkdir -p tmp/outside
 cd tmp/outside
@@ -22,7 +23,32 @@ END
   stet build display.stet --dev -o display > build.out 2>&1
 }
 
-if build '0, Kind.all, budget: seachart.Budget.of(n)'; then
-  echo "an untested Budget.of(n) builds, and $(./display -1)"
-  exit 1
-fi
+fail() { echo "$1"; exit 1; }
+
+# Checks how many results the display gets when n is 3, and when it's below 0.
+gives() {
+  build "$1" || fail "$(cat build.out)"
+  test "$(./display 3)" = "3 gives $2" || fail "with $1, 3 doesn't give $2"
+  for n in -1 -1000 -9223372036854775808; do
+    if ./display $n > run.out 2> run.err; then
+      test "$(cat run.out)" = "$n gives $3" || fail "with $1, $(cat run.out)"
+    else
+      test "$3" = "a panic" && grep -q 'not a valid Budget' run.err || fail "with $1, $(cat run.err)"
+    fi
+  done
+}
+
+is_refused() {
+  if build "$1"; then fail "it builds with $1, and $(./display -1)"; fi
+  grep -q 'type-mismatch.*may be none' build.out || fail "$(cat build.out)"
+}
+
+gives '0, Kind.all' 5 5
+gives '0, Kind.all, n' 3 'a panic'
+gives '0, Kind.all, budget: seachart.Budget.of(n) else 0' 3 0
+
+# Any test of a number gives none if it fails, so `sift` mustn't take a number that may be absent.
+is_refused 'seachart.Zoom.of(n), Kind.all'
+is_refused '0, Kind.all, budget: seachart.Budget.of(n)'
+is_refused '0, Kind.all, Size.of(n)'
+is_refused '0, Kind.all, u32.of(n)'
