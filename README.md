@@ -64,11 +64,13 @@ demo/main.stet draws a chart as a yacht sails into a bay: `stet build demo/main.
 | `Chart.open(file)` | Checks the whole file, and borrows it. It fails with a `Refusal`: `not_a_chart`, `unknown_version`, `truncated`, `trailing_bytes`, `bad_checksum` or `inconsistent`. |
 | `chart.query(view)` | Iterates over the features whose boxes touch the view, even at a corner, in the file's order. Each has its `kind`, `bounds`, `bytes`, `range`, `is_danger` and `points()`. |
 | `chart.sift(view, zoom, kinds)` | Iterates over those of the query's features that are dangers, or are of one of the kinds and have the level in their range. `kinds` may be `Kind.all`, some of them or `[]`. A level outside 0 to 15 panics, so test one from outside with `Zoom.of(level)`. |
-| `chart.sift(view, zoom, kinds, budget)` | The same, but each result spends one of the budget, and so does each piece of a contour. Every danger in view comes, wherever it lies in the order, and whatever remains goes to the first of the others. So **dangers alone can exceed the budget**, and then nothing else comes. A budget below 0 panics, so test one from outside with `Budget.of(n)`. |
+| `chart.sift(view, zoom, kinds, budget)` | The same, but each result spends one of the budget, and so does each piece of a contour. Every danger in view comes, wherever it lies in the order, and whatever remains goes to the first of the others. So **dangers alone can exceed the budget**, and then nothing else comes. A budget below 0 panics, so test one from outside with `Budget.of(n)`. That returns none below 0, which `sift` doesn't take, so say what should happen then: `Budget.of(n) else 0` gives just the dangers. |
 | `results.left_anything_out()` | Returns whether the same query with no budget would give more. It searches again as far as the first result that's left out, so ask once a redraw. The answer is the same before, during and after the results. |
 | `chart.count()` | Returns the number of features, whether or not they show. |
 
 A chart that was packed before there were ranges still opens. Its features have the range 0 to 15, and none is a danger. Sifting it gives the right answer, but looks at every feature in view, until any budget is spent. New charts are version 2 of the format, which an older copy of the package refuses as `unknown_version`. A program from before there were ranges may need one small edit: a pattern that names every field of a result, as in `Feature { kind, bounds, bytes, point_bytes } = found`, needs `..` at its end, and the compiler says so.
+
+A program that passes `sift` a budget that may be absent, such as a `Budget?` or `none`, needs a small edit too, and doesn't build without it. Where none means that there's no budget, leave the argument out, or write `budget else Int.max_value()`. Where it comes from `Budget.of(n)`, write `else 0`.
 
 Coordinates are i32s on a plane, in any unit. Millionths of a degree give about 11 cm. A `Rect` whose minimum is above its maximum panics where it's made, so use `Rect.spanning` for corners that may come in either order.
 

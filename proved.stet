@@ -65,7 +65,7 @@ pub fn budgeted_redraw(
   view: Rect,
   zoom: Zoom,
   kinds: [Kind],
-  budget: Budget?,
+  budget: Budget,
 ) -> (ProofOnly<List<Item>>, Bool) {
   spec by_hand = sifted(full_scan(chart.items(), view), zoom, kinds)
 
@@ -84,7 +84,7 @@ pub fn budgeted_redraw(
     spec drawn.push(feature.item())
   }
 
-  proof if budget is some(limit) { model.a_budget_thins(by_hand, limit) }
+  proof model.a_budget_thins(by_hand, budget)
   (proof_only(drawn), results.left_anything_out())
 }
 
@@ -161,7 +161,7 @@ pub proof fn no_danger_is_hidden(
   view: Rect,
   zoom: Zoom,
   kinds: [Kind],
-  budget: Budget?,
+  budget: Budget,
 ) {
   claim every item in chart.items() {
     if item.is_danger and item.bounds.touches(view) {
@@ -169,9 +169,7 @@ pub proof fn no_danger_is_hidden(
     }
   }
 
-  if budget is some(limit) {
-    model.a_budget_thins(sifted(full_scan(chart.items(), view), zoom, kinds), limit)
-  }
+  model.a_budget_thins(sifted(full_scan(chart.items(), view), zoom, kinds), budget)
 }
 
 // In a chart that was packed before there were ranges, every feature has 0 to 15 and is no danger.

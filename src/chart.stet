@@ -81,13 +81,23 @@ pub fn Chart.query(self, view: Rect) -> Query {
 // How many results a display can afford.
 pub type Budget = Int where it >= 0
 
+// More than any chart has. It's a number and not none, since that's what `Budget.of(-1)` returns.
+const no_budget = Int.max_value()
+
 // Returns those of the query's features that are dangers, or are of one of the kinds and have the
 // zoom level in their range. They come in the same order. If there's a budget, every danger comes
 // and spends one of it, and whatever remains goes to the first of the others.
-pub fn Chart.sift(self, view: Rect, zoom: Zoom, kinds: [Kind], budget: Budget? = none) -> Query {
+pub fn Chart.sift(
+  self,
+  view: Rect,
+  zoom: Zoom,
+  kinds: [Kind],
+  budget: Budget = no_budget,
+) -> Query {
   spec by_hand = sifted(full_scan(@items(), view), zoom, kinds)
 
   claim result.remaining() == budgeted(by_hand, budget)
+  claim if budget >= @items().size { result.remaining() == by_hand }
   claim result.is_cut_short() == (result.remaining().size < by_hand.size)
   claim never allocates
   claim never panics
@@ -95,9 +105,12 @@ pub fn Chart.sift(self, view: Rect, zoom: Zoom, kinds: [Kind], budget: Budget? =
 
   search = Search { view, wanted: sieve.wanted(zoom, kinds) }
   proof bits_do_the_sifting(self, search, zoom, kinds)
+  proof model.a_budget_thins(by_hand, budget)
   var results = @start(search)
-  if budget is some(limit) {
-    ration = @left_after_dangers(search, limit)
+
+  // A budget that covers the whole chart can't run out.
+  if budget < @count() {
+    ration = @left_after_dangers(search, budget)
     results.ration = ration
     results.allow_others(ration)
   }

@@ -467,9 +467,8 @@ pub spec fn Item.is_shown(self, zoom: Int, kinds: [Kind]) -> Bool {
 }
 
 // What a budget has to keep of those. Each danger spends one, and the others get what remains.
-pub spec fn budgeted(items: [Item], budget: Int?) -> [Item] {
-  limit = budget else return items
-  with_first_others(items, max(limit - dangers(items).size, 0))
+pub spec fn budgeted(items: [Item], budget: Int) -> [Item] {
+  with_first_others(items, max(budget - dangers(items).size, 0))
 }
 
 // All the dangers and the first `count` of the others, in the order that they had.

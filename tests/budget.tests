@@ -21,7 +21,7 @@ fn five_features() -> List<u8> {
 }
 
 // Returns what a display would show, with a + for "Zoom in for more".
-fn shown(file: [u8], zoom: Zoom, kinds: [Kind], budget: Budget?, within: Rect = view) -> Text {
+fn shown(file: [u8], zoom: Zoom, kinds: [Kind], budget: Budget, within: Rect = view) -> Text {
   results = Chart.open(file).sift(within, zoom, kinds, budget)
   var text = ""
   for found in results { text.add(found.bytes.utf8_lossy()) }
@@ -35,7 +35,11 @@ test "a budget that's too small gives the first results" {
 
 test "a budget that's large enough gives what no budget does" {
   expect shown(five_features(), 12, Kind.all, each(5, 1_000_000, Int.max_value())) == "ABCDE"
-  expect shown(five_features(), 12, Kind.all, none) == "ABCDE"
+
+  file = five_features()
+  results = Chart.open(file).sift(view, 12, Kind.all)
+  expect results.map(found => found.bytes.utf8_lossy()).join("") == "ABCDE"
+  expect not results.left_anything_out()
 }
 
 test "a hidden feature spends nothing" {
