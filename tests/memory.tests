@@ -26,7 +26,7 @@ fn pack_within(limit: Int, features: [(Point, Int)]) -> Size {
   bytes = List.filled(features.map(feature => feature.1).max() else 0, u8(7))
   tasks.isolated(limits: tasks.Limits { memory: limit }, () => {
     var builder = Builder.new()
-    for (place, size) in features { builder.add(:buoy, Rect.at(place), bytes[..size]) }
+    for (place, size) in features { builder.add(:wreck, Rect.at(place), bytes[..size]) }
     builder.pack().size
   })
 }
@@ -34,6 +34,23 @@ fn pack_within(limit: Int, features: [(Point, Int)]) -> Size {
 test "a chart of 11 MB packs in 64 MB" {
   features = List.filled_by(11_000, n => (Point { x: i32(n), y: 0 }, 1000))
   expect pack_within(64 << 20, features) == 11_304_080
+}
+
+test "very large wrecks pack in the memory that the README allows" {
+  set_time_limit(120s)
+  (count, large_every, large_size, limit, file_size) = each(
+    (50, 1, 17_000_000, 2_654_866_380, 850_001_860),
+    (100, 1, 11_200_000, 3_464_873_456, 1_120_003_152),
+    (100_000, 2000, 17_000_000, 2_678_535_068, 855_759_156),
+  )
+
+  var rng = random.new(1)
+  features = List.filled_by(count, n => {
+    place = Point { x: i32(rng.below(1_000_000)), y: i32(rng.below(1_000_000)) }
+    (place, if n % large_every == 0 { large_size } else { 30 })
+  })
+
+  expect pack_within(limit, features) == file_size
 }
 
 test "any chart packs in three times its size, and 100 MB and 64 bytes a feature more" {
