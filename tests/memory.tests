@@ -21,14 +21,23 @@ fn Spread.feature(self, edit rng: random.Rng, n: Int, mean_size: Size) -> (Point
   }
 }
 
-// Returns the size of the file. The test fails if adding or packing goes over the limit.
-fn pack_within(limit: Int, features: [(Point, Int)]) -> Size {
+// The memory that the README says to allow.
+fn allowance(file_size: Size, count: Size) -> Int { 3 * file_size + (100 << 20) + 64 * count }
+
+// Adds the features, and returns what `finish` makes of the builder. The test fails if either goes
+// over the limit.
+fn add_within(limit: Int, features: [(Point, Int)], finish: fn(take Builder) -> Size) -> Size {
   bytes = List.filled(features.map(feature => feature.1).max() else 0, u8(7))
   tasks.isolated(limits: tasks.Limits { memory: limit }, () => {
     var builder = Builder.new()
     for (place, size) in features { builder.add(:wreck, Rect.at(place), bytes[..size]) }
-    builder.pack().size
+    finish(builder)
   })
+}
+
+// Returns the size of the file.
+fn pack_within(limit: Int, features: [(Point, Int)]) -> Size {
+  add_within(limit, features, (take builder) => builder.pack().size)
 }
 
 test "a chart of 11 MB packs in 64 MB" {
@@ -68,5 +77,33 @@ test "any chart packs in three times its size, and 100 MB and 64 bytes a feature
   var rng = random.new(count)
   features = List.filled_by(count, n => spread.feature(edit rng, n, mean_size))
   size = Layout.new(count).records_start() + count * mean_size
-  expect pack_within(3 * size + (100 << 20) + 64 * count, features) == size
+  expect pack_within(allowance(size, count), features) == size
+}
+
+// Returns 400 MB or so of features. Some are within a factor of two below `largest`, and the rest
+// are of any smaller size.
+fn any_features(edit rng: random.Rng, largest: Size) -> List<(Point, Int)> {
+  (spread, large_share) = (Spread.all[rng.below(Spread.all.size)], rng.float())
+  var features = List<(Point, Int)>(), total = 0
+  while total < 400_000_000 {
+    most = if rng.chance(large_share) { largest } else { largest >> rng.below(30) }
+    feature = spread.feature(edit rng, features.size, rng.between(most / 2, most))
+    features.push(feature)
+    total += feature.1
+  }
+
+  features
+}
+
+test "features of any size fit the allowance, and adding them takes little more than the file" {
+  set_time_limit(120s)
+  size_bits = each(14..=29)
+  var rng = random.new(size_bits)
+  features = any_features(edit rng, 1 << size_bits)
+  size = Layout.new(features.size).records_start() + features.sum(feature => feature.1)
+
+  // Packing needs most of the other two thirds. A builder that took more than its share could still
+  // fit the allowance here, but not on a larger chart.
+  _ = add_within(size + size / 10 + (100 << 20), features, (take _) => 0)
+  expect pack_within(allowance(size, features.size), features) == size
 }
