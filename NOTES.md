@@ -20,6 +20,7 @@
 13. I'm told that something was left out exactly when the same query with no budget would have given more.
 14. What a budget leaves out costs next to nothing. A view of two million with a budget of 1,000 takes under a millisecond, on an old chart or a new one, apart from the two cases in the open questions.
 15. A budget below 0 is never taken for no budget.
+16. Any chart packs in the memory that the README allows, whatever the size of its features.
 
 ## Other rules
 - The same features, added in the same order, give the same file, on any number of cores. Features with the same centre stay in the order that they were added.

@@ -101,7 +101,7 @@ Run side by side with the package as it was before sifting, plain queries take t
 
 Most of a view's time is the caller's own loop over the bytes. Opening and querying use one core. The peak of memory is 497 MB, while packing, since the builder's features are freed as the file is written.
 
-A limit on a task's memory, such as a worker's, counts the whole file from the start, beside the features. Allow three times the file's size, and 100 MB and 64 bytes a feature more.
+A limit on a task's memory, such as a worker's, counts the whole file from the start, beside the features. Allow three times the file's size, and 100 MB and 64 bytes a feature more, for features of any size.
 
 To run it: `stet build bench/passage.stet -o tmp/passage && tmp/passage`.
 

@@ -84,7 +84,7 @@ inline fn Builder.push(
   }
 
   if @pile.count % features_per_sample == 0 { @sample.push(hilbert.position(bounds.centre())) }
-  @pile.push(kind, bounds, line, bytes, range, is_danger)
+  @pile.push(kind, bounds, line, bytes, range, is_danger, closing_size: @part_size)
 }
 
 // Adds a contour line, in pieces of up to 32 segments. Each piece starts at the point where the one

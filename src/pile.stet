@@ -38,7 +38,7 @@ pub fn Pile.new() -> Pile {
 // one for itself.
 const returned_block_size = 32 << 20
 
-// A pile of this size nearly fills such a block, and has room for the feature that takes it over.
+// A pile of this size nearly fills such a block, and seldom has to grow for its last feature.
 pub const full_size = returned_block_size - (2 << 20)
 
 // Returns an empty pile with room for this many bytes. Spare room counts against a caller's limit
@@ -76,6 +76,7 @@ pub fn total_size(piles: [Pile]) -> Count {
   total
 }
 
+// Adds a feature. One that brings the pile to `closing_size` is taken to be its last.
 internal inline fn Pile.push(
   edit self,
   kind: Kind,
@@ -84,6 +85,7 @@ internal inline fn Pile.push(
   bytes: [u8],
   range: ZoomRange,
   is_danger: Bool,
+  closing_size: Size,
 ) {
   spec item = Item { kind, bounds: edges(bounds), line, bytes }.tagged(range, is_danger)
 
@@ -94,6 +96,9 @@ internal inline fn Pile.push(
   size = within_limit(line.size * point_size + bytes.size)
   header = header_of(kind, bounds, u8(line.size), size, format.tag(range, is_danger))
   spec before = @bytes
+
+  // A list doubles when it runs out of room, and a full pile would never use the rest.
+  if @size() + header_size + size >= closing_size { @bytes.reserve_exact(header_size + size) }
   @bytes.extend(header)
   points.put_points(edit @bytes, line)
   spec point_bytes = @bytes[before.size + header_size..]
