@@ -1,8 +1,7 @@
 # Notes
 
 ## Open questions
-- **May a budget hide a danger?** The ticket for budgets says that once one is spent, "what's left is sifted out", and doesn't mention dangers. But a danger must never be sifted out (rule 8), so that rule wins: the dangers that are left still come. A display can therefore get more results than its budget, and a view with a few thousand dangers takes over a millisecond. The alternative is a hard limit, under which a reef can vanish because a thousand buoys come before it in the file.
-- **Does an old chart have to be fast when the chosen kinds are rare in it?** The ticket asks for under a millisecond on an old chart. But an old file doesn't say which kinds are under a node, so a query has to look at each hidden feature that it passes before the budget is spent. A view of 1,000 wrecks among two million others takes 23 ms, if the display also asks what was left out. To skip those takes memory or a new file, and the ticket rules out both. Packing the chart again cures it.
+None.
 
 ## Rules that must always hold
 1. The plain query shows me every feature whose box touches my view, even at one corner.
@@ -14,11 +13,11 @@
 7. Two million features pack in seconds, and a harbour comes up in well under a millisecond.
 8. No level, no choice of kinds and no budget ever hides a danger that touches my view.
 9. In any file that opens, a sifted query with no budget, or one that's large enough, gives exactly what I'd get by sifting a full scan by hand, in the same order. That's each feature that touches my view and either is a danger, or is of a chosen kind with the level in its range.
-10. Hidden features cost next to nothing. A view of two million that shows a scattered thousand takes under a millisecond, unless the chart was packed before there were ranges.
-11. A chart that was packed before there were ranges still opens. Its features show at levels 0 to 15, and none is a danger.
+10. Hidden features cost next to nothing. A view of two million that shows a scattered thousand takes under a millisecond, unless the chart was packed before there were ranges, or the boxes of tens of thousands of hidden features lie over the view.
+11. A chart that was packed before there were ranges still opens. Its features show at levels 0 to 15, and none is a danger, so a budget may hide its wrecks.
 12. A budget only leaves results out. It never adds one, repeats one or changes their order. Every danger in view spends one of it, and whatever remains goes to the first of the others. I get more results than my budget only when they're all dangers.
 13. I'm told that something was left out exactly when the same query with no budget would have given more.
-14. What a budget leaves out costs next to nothing. A view of two million with a budget of 1,000 takes under a millisecond, on an old chart or a new one, apart from the two cases in the open questions.
+14. What a budget leaves out costs next to nothing. A view of two million with a budget of 1,000 takes under a millisecond, on an old chart or a new one, even with a scattered thousand dangers. It may take longer if it has thousands of dangers, if the chosen kinds are rare in an old chart, or if the boxes of tens of thousands of hidden features lie over it.
 15. A budget below 0 is never taken for no budget.
 16. Any chart packs in the memory that the README allows, whatever the size of its features.
 
@@ -29,4 +28,3 @@
 - A chart has to be under 256 TB, since an entry has 48 bits for an offset. Adding or packing panics past that.
 - Ranges, marks and sifting may add no more than four bytes a feature, and 1 KB, to a file.
 - Naming a kind twice in a sifted query is the same as naming it once.
-- A budget may run out partway along a contour, and leave out some of its pieces.

@@ -81,7 +81,9 @@ Coordinates are i32s on a plane, in any unit. Millionths of a degree give about 
 - Each piece has its own copy of a contour's bytes, which suits a short label. A line of 100,000 points with 800 KB of bytes makes a file of 2.5 GB.
 - The checksum is a CRC, which catches accidents. Someone who changes a chart on purpose can make it suit, and the chart opens if it's still sound.
 - Opening uses one core, and takes no memory.
-- A budget keeps the first results in the file's order, so they lie together in one part of the view.
+- **A budget may empty the middle of the view.** Besides the dangers, it keeps the first results in the file's order, which lie together. So the water around the boat can look clear when it isn't.
+- **A budget may leave a hole in a contour that looks like a channel,** since it can leave out any of the pieces. Marking a contour as a danger keeps it whole.
+- Hidden features may slow a view when tens of thousands of their boxes lie over it. A harbour under 25,000 hidden contours takes about 1 to 2 ms.
 
 ## Speed and size
 A file takes about 28 bytes for each feature, of which 2.5 are for ranges, marks and sifting. That's besides its bytes and 8 for each point. A chart borrows the whole file, so that's the memory that a display needs.
@@ -105,11 +107,11 @@ A limit on a task's memory, such as a worker's, counts the whole file from the s
 
 To run it: `stet build bench/passage.stet -o tmp/passage && tmp/passage`.
 
-Each node of the tree says when anything under it shows, so sifting skips what's hidden. bench/sifting.stet views the whole of a chart of two million features, of which a scattered thousand show. That takes about 0.5 ms the first time and 0.15 ms on a redraw, whether the rest are hidden by level, by kind or some by each.
+Each node of the tree says when anything under it shows, so sifting skips what's hidden. bench/sifting.stet views the whole of a chart of two million features, of which a scattered thousand show. That takes about 0.5 ms the first time and 0.15 ms on a redraw, whether the rest are hidden by level, by kind or some by each. It can take longer if the boxes of tens of thousands of hidden features lie over the view.
 
-bench/budget.stet views the whole of two million buoys with a budget of 1,000, and asks whether anything was left out. That takes 10 to 40 µs, on a new chart or an old one, and 0.1 to 0.8 ms if a scattered thousand dangers come too. The long passage, which has no budget, redraws within 2% of its time before there were budgets.
+bench/budget.stet views the whole of two million buoys with a budget of 1,000, and asks whether anything was left out. That takes 10 to 40 µs, on a new chart or an old one, if there are no dangers. Dangers are found twice, once to count them and once to give them, so a scattered thousand take 0.4 to 1.1 ms the first time and 0.15 to 0.4 ms on a redraw. The long passage, which has no budget, redraws within 2% of its time before there were budgets.
 
-Two kinds of view take over a millisecond despite a budget. Every danger still has to be found, so one with 5,000 takes 3 ms. And an old chart can't skip hidden kinds, so 1,000 wrecks among two million others take 23 ms, including the question. Packing it again cures that.
+Besides one that's under so many hidden boxes, two kinds of view can take over a millisecond despite a budget. Every danger still has to be found, so one with 5,000 takes 0.7 to 4 ms. And an old chart can't skip hidden kinds, so 1,000 wrecks among two million others take 23 ms, including the question. Packing it again cures that.
 
 ## What's proved
 From adding to drawing (proved.stet):
@@ -157,8 +159,8 @@ Packing:
 - That the file is the same byte for byte as the plain packer's, whatever the size of a part. test/passage.sh also checks that the benchmark's file hasn't changed since the format did, and that its results are what they were before the package was tuned.
 - That the fast pass vouches for every full leaf of a sound file. If it gave up early, opening would only be slower.
 - The speed. test/two_million.sh fails if packing takes over 10 s, or the mean harbour view over 0.5 ms. test/sifting.sh and test/budget.sh fail if the median sifted view takes 1 ms.
-- That a budget below 0 panics.
+- That a budget below 0 panics, and that one that may be absent doesn't build (test/budget_from_outside.sh).
 - That a feature that's added with no range or mark gets 0 to 15 and isn't a danger, and that a file is no more than four bytes a feature and 1 KB larger than an old one.
-- That packing fits the limit on memory that's given above (tests/memory.tests). The peak of 497 MB was only measured.
+- That packing fits the limit on memory that's given above, with features from no bytes to hundreds of megabytes (tests/memory.tests). The peak of 497 MB was only measured.
 - That the example above prints what's shown (test/readme.sh).
 - That it also runs in a new program, which doesn't have to prove this package's claims again once it's added (slow/importer.sh, which the gate doesn't run).
