@@ -24,7 +24,6 @@ proof fn one_result_a_slot(chart: Chart, search: Search, node: Int, from: Int, s
     skip_rest(chart, search, 0, node, from)
   } else {
     (slot, rest) = (masks.first_set_bit(slots), slots & (slots - 1))
-    prove slots.count_ones() == rest.count_ones() + 1 by bits
     skip_to_slot(chart, search, 0, node, from, slots, slot)
     scan_finds(chart, search, 16 * node + slot)
     one_result_a_slot(chart, search, node, 16 * node + slot + 1, rest)
