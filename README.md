@@ -150,7 +150,7 @@ Packing:
 - They assume that memory doesn't run out, that Stet's own sort, CRC and other library calls keep their claims, and that a parallel loop gives a plain loop's result.
 - That nothing allocates is checked on this package's own build. To have it checked in yours, put `claim never allocates` on your redraw. A JavaScript build doesn't check it.
 - Damage to several bytes that leaves a file sound is caught only by the CRC, which can miss it. Someone who changes a chart on purpose can mend the CRC.
-- Some 70 bounds checks are proved never to fail, but still run. `stet add` doesn't use the proofs, so it warns of three checks that could panic and two loops that may not end. The proofs above rule those out for adding, packing, opening and querying.
+- Some 70 bounds checks are proved never to fail, but still run. `stet add` doesn't use the proofs, so it warns of three checks that could panic and three loops that may not end. The proofs above rule those out for adding, packing, opening and querying.
 - Because of those checks, a caller that says `must not panic` is rejected. It can put `claim never panics` on its redraw instead, which takes about a minute to prove the first time.
 
 ## What's only tested
