@@ -64,6 +64,26 @@ test "a query tells the same before, during and after its results" {
   }
 }
 
+test "a query that's copied partway carries on in each copy" {
+  var builder = Builder.new()
+  for n in 0..40 {
+    builder.add(:buoy, spot, "{n}", is_danger: n == 17 or n == 39)
+  }
+
+  file = builder.pack()
+  results = Chart.open(file).sift(view, 0, Kind.all, 5)
+  expect results.map(found => found.bytes.utf8_lossy()) == ["0", "1", "2", "17", "39"]
+
+  var original = copy results
+  for name in ["0", "1"] { expect (try original.next()).bytes == name.bytes }
+
+  var copied = copy original
+  for name in ["2", "17", "39"] { expect (try copied.next()).bytes == name.bytes }
+  for name in ["2", "17", "39"] { expect (try original.next()).bytes == name.bytes }
+  expect copied.next() is none and original.next() is none
+  expect copied.left_anything_out() and original.left_anything_out()
+}
+
 test "a plain query leaves nothing out" {
   file = five_features()
   expect not Chart.open(file).query(view).left_anything_out()
@@ -149,12 +169,27 @@ test "so does one that only touches the view's corner" {
   expect shown(buoys_and_dangers(), 12, Kind.all, 4, wider) == "ACEF+"
 }
 
-test "so does each piece of a contour that's a danger" {
+// The contour is a danger, in four pieces.
+fn contour_and_buoys() -> List<u8> {
   var builder = Builder.new()
   builder.add_contour(List.filled_by(100, x => Point { x: i32(x), y: 0 }), "~", is_danger: true)
   for name in ["A", "B", "C"] { builder.add(:buoy, Rect.at(Point { x: 0, y: 0 }), name) }
+  builder.pack()
+}
+
+test "so does each piece of a contour that's a danger" {
   (budget, expected) = each((4, "~~~~+"), (5, "A~~~~+"), (7, "ABC~~~~"))
-  expect shown(builder.pack(), 0, Kind.all, budget, Rect.everywhere()) == expected
+  expect shown(contour_and_buoys(), 0, Kind.all, budget, Rect.everywhere()) == expected
+}
+
+test "only the pieces in view spend a budget" {
+  file = contour_and_buoys()
+  pieces = Chart.open(file).query(Rect.everywhere()).filter(found => found.kind == :contour)
+  (east, expected, piece_count) = each((31, "ABC~", 1), (32, "AB~~+", 2))
+  within = Rect { min_x: 0, min_y: 0, max_x: i32(east), max_y: 0 }
+  expect shown(file, 0, Kind.all, 4, within) == expected
+  expect Chart.open(file).sift(within, 0, Kind.all, 4).filter(found => found.kind == :contour)
+    == pieces.sorted_by(piece => piece.bounds.min_x)[..piece_count]
 }
 
 test "800 dangers among 7,000 buoys leave 200 of a budget of 1,000" {

@@ -52,6 +52,7 @@ test "a contour of one point is kept, and one of none is refused" {
   point = Point { x: -4, y: 9 }
   var builder = Builder.new()
   expect builder.add_contour([], "") fails EmptyContour {}
+  expect "{EmptyContour {}}" == "a contour needs at least one point"
   builder.add_contour([point], "")
   file = builder.pack()
   expect Chart.open(file).query(Rect.everywhere()).map(piece => piece.points().list()) == [[point]]

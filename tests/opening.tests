@@ -1,8 +1,9 @@
-// Compares opening with the plain checks, down to the offset that a refusal names.
+// Which files open, and what a refusal says. Opening is compared with the plain checks, down to the
+// offset that a refusal names.
 
 import crc
 import random
-import seachart { Builder, Chart, Point, Rect, Refusal }
+import seachart { Builder, Chart, Kind, Point, Query, Rect, Refusal }
 import ./charts
 import ./plain
 import /src/format { Layout }
@@ -38,6 +39,66 @@ fn any_chart(edit rng: random.Rng, count: Size, is_old: Bool) -> List<u8> {
 
   file = builder.pack()
   if is_old { charts.as_old(file) } else { file }
+}
+
+const spot = Rect.at(Point { x: 5, y: 5 })
+
+fn one_buoy() -> List<u8> {
+  var builder = Builder.new()
+  builder.add(:buoy, spot, "A")
+  builder.pack()
+}
+
+test "a chart that's stored as a feature of another opens where it lies" {
+  var builder = Builder.new()
+  builder.add(:buoy, spot, "x")
+  builder.add(:wreck, spot, one_buoy())
+  file = builder.pack()
+  expect one_buoy().size == 315 and file.size == 640
+
+  wrecks = Chart.open(file).sift(Rect.everywhere(), 0, [:wreck]).list()
+  expect wrecks.size == 1
+  inner = Chart.open(wrecks[0].bytes)
+  expect inner.query(Rect.everywhere()).map(found => found.bytes.utf8_lossy()) == ["A"]
+}
+
+fn words_of_refusal(file: [u8]) -> Text {
+  if refusal(file) is some(reason) { "{reason}" } else { "it opens" }
+}
+
+test "each refusal prints its own words" {
+  file = one_buoy()
+  expect words_of_refusal("GIF89a") == "this isn't a chart file"
+  expect words_of_refusal(file[..314]) == "the chart file is cut short"
+  expect words_of_refusal([]) == "the chart file is cut short"
+  expect words_of_refusal(file + file) == "there's more data after the end of the chart"
+  expect words_of_refusal(file[..314] + ['B']) == "the chart file is damaged: its checksum is wrong"
+  expect words_of_refusal(file[..8] + [3] + file[9..])
+    == "the chart's format is version 3, which isn't supported"
+}
+
+fn names_and_boxes(results: Query) -> List<(Text, Rect)> {
+  results.map(found => (found.bytes.utf8_lossy(), found.bounds))
+}
+
+test "a sound file that's out of Hilbert order opens, and is read in its own order" {
+  (a, b) = (Rect.at(Point { x: 0, y: 0 }), Rect.at(Point { x: -1, y: -1 }))
+  var builder = Builder.new()
+  builder.add(:buoy, a, "A")
+  builder.add(:buoy, b, "B")
+  var file = builder.pack()
+  expect names_and_boxes(Chart.open(file).query(Rect.everywhere())) == [("B", b), ("A", a)]
+
+  layout = Layout.new(2)
+  format.store_box(edit file, layout.box_at(0, 0), a)
+  format.store_box(edit file, layout.box_at(0, 1), b)
+  file.swap(layout.records_start(), layout.records_start() + 1)
+  swapped = sealed(file)
+  chart = Chart.open(swapped)
+  expect names_and_boxes(chart.query(Rect.everywhere())) == [("A", a), ("B", b)]
+
+  results = chart.sift(Rect.everywhere(), 0, Kind.all, budget: 1)
+  expect names_and_boxes(results) == [("A", a)] and results.left_anything_out()
 }
 
 test "the fast pass vouches for every full leaf of a sound file" {

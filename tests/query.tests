@@ -99,6 +99,18 @@ test "features at the limits of the plane match a full scan" {
   expect_full_scans(features, Set.of(boxes).keys())
 }
 
+test "coordinates don't wrap at 180 degrees" {
+  var builder = Builder.new()
+  builder.add(:buoy, Rect.at(Point { x: 0, y: 0 }), "Greenwich")
+  builder.add(:wreck, Rect.at(Point { x: 179_950_000, y: 0 }), "Reef", is_danger: true)
+  file = builder.pack()
+  chart = Chart.open(file)
+  (far_x, name) = each((-179_900_000, "Greenwich"), (180_100_000, "Reef"))
+  view = Rect.spanning(Point { x: 179_900_000, y: 0 }, Point { x: i32(far_x), y: 0 })
+  expect chart.query(view).map(found => found.bytes.utf8_lossy()) == [name]
+  expect chart.sift(view, 0, Kind.all).list() == chart.query(view).list()
+}
+
 test "identical features are each returned" {
   buoy = Supplied { kind: :buoy, bounds: Rect.at(Point { x: 3, y: 4 }), bytes: [7] }
   expect_full_scans(List.filled(300, buoy), [buoy.bounds])
