@@ -1,11 +1,6 @@
 // Reads a chart file in place.
 
-part proofs/budget, proofs/chart
-
-import masks
-import ./format {
-  Count, Kind, Layout, Level, column_size, entry_size, max_levels, node_size, node_slots,
-}
+import ./format { Kind, Layout, entry_size }
 import ./geometry { Rect }
 import ./model {
   Item, budgeted, dangers, edges, full_scan, is_chart, is_sound, items_in, points_in, sifted,
@@ -14,10 +9,18 @@ import ./model {
 import ./points { Points }
 import ./sieve
 import ./validate { Refusal, validate }
+import ./walk {
+  Leaf, Search, Walk, are_pending, bits_do_the_sifting, item_has_tag, leaf_has_item, narrowed_slots,
+  narrowing_finds_less, scan_finds, scan_for_dangers, scan_from, skip_rest, skip_to_slot,
+}
 import ./zoom { Zoom, ZoomRange }
 
 // An open chart. It borrows the file's bytes, and has none of its own.
-pub type Chart { file: [u8], layout: Layout, tags: [u8] }
+pub type Chart {
+  internal readonly file: [u8],
+  internal readonly layout: Layout,
+  internal readonly tags: [u8],
+}
   claim is_sound(@file, @layout) and @tags == @file[@layout.tag_at(0)..@layout.tags_end()]
 
 // Checks the whole file, so that no query has to.
@@ -126,7 +129,7 @@ fn Chart.left_after_dangers(self, search: Search, budget: Budget) -> Budget {
   claim result == max(budget - all.size, 0)
 
   // They're counted a leaf at a time, since none has to be read.
-  var walk = @start(search.for_dangers()).walk, left = budget - walk.count_in_leaf()
+  var walk = Walk.new(self, search.for_dangers()), left = budget - walk.count_in_leaf()
   proof scan_for_dangers(self, search, 0, 0)
   while left > 0 and walk.find_leaf() {
     invariant left - walk.remaining().size == budget - all.size
@@ -138,22 +141,13 @@ fn Chart.left_after_dangers(self, search: Search, budget: Budget) -> Budget {
   max(left, 0)
 }
 
-// What a query is looking for. A sifted one also wants some bits of a summary (sieve.stet).
-type Search { view: Rect, wanted: u64? }
-
-inline fn Search.for_dangers(self) -> Search { Search { view: @view, wanted: sieve.dangers_only } }
-
 inline fn Chart.start(self, search: Search) -> Query {
   proved require search.wants_dangers()
   claim result.unvisited() == @items().filter(item => search.finds(item))
   claim result.walk.chart == self and result.search == search and result.walk.search == search
   claim result.ration is none and result.unspent is none
 
-  root_level = @layout.root_level
-  var pending = [u16(0); max_levels]
-  pending[root_level] = @slots_to_visit(search, root_level, 0)
-  proof scan_from_start(self, search, root_level)
-  walk = Walk { chart: self, search, level: root_level, node: 0, pending, from: proof_only(0) }
+  walk = Walk.new(self, search)
   Query {
     file: @file,
     leaf: walk.leaf(),
@@ -194,6 +188,11 @@ pub type Query {
 // The results that are still to come.
 pub spec fn Query.remaining(self) -> [Item] { rationed(@unvisited(), @unspent) }
 
+// What a query gives of all that it finds. With no ration, that's everything.
+spec fn rationed(items: [Item], ration: Int?) -> [Item] {
+  if ration is some(count) { with_first_others(items, count) } else { items }
+}
+
 // All that the search has yet to find, whatever the budget.
 spec fn Query.unvisited(self) -> [Item] {
   scan_from(
@@ -231,9 +230,6 @@ pub fn Query.left_anything_out(self) -> Bool {
 
   false
 }
-
-// A leaf's boxes, the file from its first entry on, and a bit for each result that's still to come.
-type Leaf { boxes: [u8], entries: [u8], slots: u16 } where boxes.size == node_size
 
 pub Query is Iterator {
   inline fn next(edit self) -> Feature? {
@@ -329,183 +325,4 @@ inline fn Query.allow_others(edit self, count: Budget) {
       if @walk.level == 0 { @from } else { @walk.from },
     )
   }
-}
-
-// A depth-first walk of the tree, which is at one node of one level. It needs no stack of nodes,
-// since a node's parent is its number divided by 16. For that node and each one above it, `pending`
-// has a bit for each slot that suits the search and hasn't been visited. On its own level, it has
-// visited the boxes before the one numbered `from`.
-type Walk {
-  chart: read Chart,
-  search: Search,
-  level: Level,
-  node: Count,
-  pending: [u16; max_levels],
-  from: ProofOnly<Int>,
-}
-  claim is_walk(@chart, @search, @level, @node, @from, @pending)
-
-// The results that are under the boxes still to visit, leaving out the leaf that the walk is at.
-spec fn Walk.remaining(self) -> [Item] {
-  scan_from(@chart, @search, @level, if @level == 0 { 16 * @node + 16 } else { @from })
-}
-
-// Returns the leaf that the walk is at. If it's still at a higher node, the leaf has no results.
-inline fn Walk.leaf(self) -> Leaf {
-  proved require @level == 0 or @node == 0
-  claim result.is_at(@chart, @node) and result.slots == @pending[0]
-
-  start = @chart.layout.node_at(0, @node)
-  Leaf {
-    boxes: @chart.file[start..start + node_size],
-    entries: @chart.file[@chart.layout.entry_at(@node * node_slots)..],
-    slots: @pending[0],
-  }
-}
-
-// Returns the number of results in the leaf that the walk is at.
-inline fn Walk.count_in_leaf(self) -> Size {
-  claim result + @remaining().size == scan_from(@chart, @search, @level, @from).size
-  claim (result > 0) == (@pending[0] != 0)
-
-  proof if @level == 0 {
-    one_result_a_slot(@chart, @search, @node, @from, @pending[0])
-  }
-
-  @pending[0].count_ones()
-}
-
-// Returns the tag of a feature in the leaf that the walk is at.
-inline fn Walk.tag(self, slot: format.Slot) -> u16 {
-  format.load_tag(@chart.tags, @node * node_slots + slot)
-}
-
-// Moves on to the next leaf that has a result. Returns false if there are no more.
-simd fn Walk.find_leaf(edit self) -> Bool {
-  claim terminates
-  claim @chart == old @chart and @search == old @search
-  claim if result {
-    @level == 0
-      and @from == 16 * @node
-      and @pending[0] != 0
-      and scan_from(@chart, @search, 0, @from) == (old self).remaining()
-  } else {
-    @level == @chart.layout.root_level and @remaining() == [] and (old self).remaining() == []
-  }
-
-  spec to_come = @remaining()
-  @pending[0] = 0
-  @from = proof_only(if @level == 0 { 16 * @node + 16 } else { @from })
-  while @pending[0] == 0 {
-    invariant is_walk(@chart, @search, @level, @node, @from, @pending)
-    invariant scan_from(@chart, @search, @level, @from) == to_come
-    invariant @pending[0] == 0 or (@level == 0 and @from == 16 * @node)
-    decreases (as_number(@pending), max_levels - @level)
-
-    if @pending[@level] != 0 {
-      spec (parent, slots) = (@node, @pending[@level])
-      slot = format.take_slot(edit @pending[@level])
-      proof skip_to_slot(@chart, @search, @level, parent, @from, slots, slot)
-      @node = @node * node_slots + slot
-      @level -= 1
-      @from = proof_only(16 * @node)
-      @pending[@level] = @chart.slots_to_visit(@search, @level, @node)
-      prove every level in @level + 1..=@chart.layout.root_level {
-        ancestor(@node, level - @level) == ancestor(parent, level - @level - 1)
-      }
-    } else if @level < @chart.layout.root_level {
-      proof skip_rest(@chart, @search, @level, @node, @from)
-      prove every level in @level + 1..=@chart.layout.root_level {
-        ancestor(@node, level - @level) == ancestor(@node / 16, level - @level - 1)
-      }
-
-      @from = proof_only(@node + 1)
-      @node /= node_slots
-      @level += 1
-    } else {
-      proof skip_rest(@chart, @search, @level, @node, @from)
-      proof scan_from_end(@chart, @search, @level, 16)
-      return false
-    }
-  }
-
-  true
-}
-
-// Narrows the search to dangers, and drops each pending slot that has none under it.
-simd fn Walk.keep_to_dangers(edit self) {
-  proved require @search.wants_dangers()
-  claim @search == (old @search).for_dangers()
-  claim @chart == old @chart and @level == old @level and @node == old @node and @from == old @from
-  claim terminates
-
-  search = @search.for_dangers()
-  var node: Count = @node, pending = @pending
-  for level in @level..@chart.layout.root_level + 1 {
-    invariant node == ancestor(@node, level - @level)
-    invariant level > @chart.layout.root_level or @chart.layout.has_node(level, node)
-    invariant level == @level or are_pending(@chart, search, @level, @node, @from, pending[@level])
-    invariant every above in @level + 1..level {
-      is_past(@chart, search, above, ancestor(@node, above - @level - 1), pending[above])
-    }
-
-    slots = @chart.slots_to_visit(search, level, node)
-    proof ancestor_of_ancestor(@node, level - @level)
-    proof if level == @level {
-      narrowed_slots(@chart, @search, level, node, @from, pending[level], 16 * node, slots)
-    } else {
-      narrowed_past(
-        @chart,
-        @search,
-        level,
-        ancestor(@node, level - @level - 1),
-        pending[level],
-        slots,
-      )
-    }
-
-    pending[level] &= slots
-    node /= node_slots
-  }
-
-  @search = search
-  @pending = pending
-}
-
-// Returns a bit for each of a node's boxes that may have a result under it.
-inline fn Chart.slots_to_visit(self, search: Search, level: Level, node: Count) -> u16 {
-  proved require @layout.has_node(level, node)
-  claim are_pending(self, search, level, node, 16 * node, result)
-
-  touching = @slots_touching(search.view, level, node)
-  wanted = search.wanted else return touching
-  touching & sieve.slots_wanted(@file, @layout, level, node, wanted)
-}
-
-// Returns a bit for each of a node's boxes that touches the view.
-inline fn Chart.slots_touching(self, view: Rect, level: Level, node: Count) -> u16 {
-  proved require @layout.has_node(level, node)
-
-  // The vector code agrees with the plain test, and never reports an empty slot.
-  claim every slot in 0..16 {
-    has_bit(result, slot) == is_in_view(self, view, level, 16 * node + slot)
-  }
-
-  claim every slot in 0..node_slots {
-    if format.load_box(@file, @layout.node_at(level, node) + 4 * slot) is some(box) {
-      has_bit(result, slot) == (slot < @layout.slots_used(level, node) and box.touches(view))
-    }
-  }
-
-  start = @layout.node_at(level, node)
-  boxes = @file[start..start + node_size]
-  touching = masks.bitmask_x16(slot => {
-    (i32.wrap(boxes.load_le32(4 * slot)) <= view.max_x)
-      & (i32.wrap(boxes.load_le32(4 * slot + column_size)) <= view.max_y)
-      & (i32.wrap(boxes.load_le32(4 * slot + 2 * column_size)) >= view.min_x)
-      & (i32.wrap(boxes.load_le32(4 * slot + 3 * column_size)) >= view.min_y)
-  })
-
-  // Empty slots have to be left out by count. Whatever they held would touch a large enough view.
-  touching & u16((1 << @layout.slots_used(level, node)) - 1)
 }

@@ -1,16 +1,10 @@
-// Why a query keeps what it should, if it counts the dangers, spends what they leave of its budget
-// and then narrows to them.
+// Why a walk can count the dangers in view, and can narrow to them partway.
 
-part of chart
+part of walk
 
 // A budget only ever narrows a search, since each one wants dangers.
-spec fn Search.wants_dangers(self) -> Bool {
+internal spec fn Search.wants_dangers(self) -> Bool {
   if @wanted is some(bits) { bits & sieve.dangers_only != 0 } else { true }
-}
-
-// What a query gives of all that it finds. With no ration, that's everything.
-spec fn rationed(items: [Item], ration: Int?) -> [Item] {
-  if ration is some(count) { with_first_others(items, count) } else { items }
 }
 
 // A leaf has a result for each of its pending slots.
@@ -38,7 +32,7 @@ proof fn ancestor_of_ancestor(node: Int, levels_up: Int) {
   if levels_up > 0 { ancestor_of_ancestor(node / 16, levels_up - 1) }
 }
 
-proof fn narrowing_finds_less(chart: Chart, search: Search, level: Level) {
+internal proof fn narrowing_finds_less(chart: Chart, search: Search, level: Level) {
   require search.wants_dangers()
   claim every index: Int {
     if is_worth_visiting(chart, search.for_dangers(), level, index) {
@@ -48,7 +42,7 @@ proof fn narrowing_finds_less(chart: Chart, search: Search, level: Level) {
 }
 
 // The slots that are pending for both searches are just those that are pending for dangers.
-proof fn narrowed_slots(
+internal proof fn narrowed_slots(
   chart: Chart,
   search: Search,
   level: Level,
@@ -83,7 +77,7 @@ proof fn narrowed_past(
 }
 
 // The narrowed search finds just the dangers of those that the whole one would.
-proof fn scan_for_dangers(chart: Chart, search: Search, level: Level, from: Int) {
+internal proof fn scan_for_dangers(chart: Chart, search: Search, level: Level, from: Int) {
   require search.wants_dangers()
   decreases level
   claim scan_from(chart, search.for_dangers(), level, from)

@@ -1,6 +1,6 @@
 // Why a walk of the tree finds what a full scan would.
 
-part of chart
+part of walk
 
 // Whether a level has this box, and it touches the view.
 spec fn is_in_view(chart: Chart, view: Rect, level: Level, index: Int) -> Bool {
@@ -13,7 +13,7 @@ spec fn Search.wants(self, summary: u64) -> Bool {
   if @wanted is some(bits) { summary & bits != 0 } else { true }
 }
 
-spec fn Search.finds(self, item: Item) -> Bool {
+internal spec fn Search.finds(self, item: Item) -> Bool {
   item.bounds.touches(@view) and @wants(item.summary())
 }
 
@@ -23,7 +23,7 @@ spec fn is_worth_visiting(chart: Chart, search: Search, level: Level, index: Int
 }
 
 // A full scan of the features that are under a level's boxes, from one of them on.
-spec fn scan_from(chart: Chart, search: Search, level: Level, from: Int) -> [Item] {
+internal spec fn scan_from(chart: Chart, search: Search, level: Level, from: Int) -> [Item] {
   decreases level
 
   if level > 0 { return scan_from(chart, search, level - 1, 16 * from) }
@@ -31,7 +31,7 @@ spec fn scan_from(chart: Chart, search: Search, level: Level, from: Int) -> [Ite
 }
 
 // The bits are those of a node's boxes that are worth visiting, from one of them on.
-spec fn are_pending(
+internal spec fn are_pending(
   chart: Chart,
   search: Search,
   level: Level,
@@ -82,7 +82,7 @@ spec fn as_number(pending: [u16; max_levels]) -> Int {
   number
 }
 
-spec fn Leaf.is_at(self, chart: Chart, node: Int) -> Bool {
+internal spec fn Leaf.is_at(self, chart: Chart, node: Int) -> Bool {
   boxes_start = 32 + 256 * node
   entries_start = chart.layout.entries_start + 128 * node
   node >= 0
@@ -105,7 +105,7 @@ proof fn scan_from_end(chart: Chart, search: Search, level: Level, from: Int) {
 }
 
 // A feature's range, mark and summary are what its tag says.
-proof fn item_has_tag(chart: Chart, index: Int) {
+internal proof fn item_has_tag(chart: Chart, index: Int) {
   spec item = chart.items()[index]
   spec tag = model.tag(chart.file, chart.layout, index)
 
@@ -120,7 +120,7 @@ proof fn item_has_tag(chart: Chart, index: Int) {
 }
 
 // Searching for the bits is the same as sifting a full scan by hand.
-proof fn bits_do_the_sifting(chart: Chart, search: Search, zoom: Zoom, kinds: [Kind]) {
+internal proof fn bits_do_the_sifting(chart: Chart, search: Search, zoom: Zoom, kinds: [Kind]) {
   require search.wanted == sieve.bits_for(zoom, kinds)
   claim chart.items().filter(item => search.finds(item))
     == sifted(full_scan(chart.items(), search.view), zoom, kinds)
@@ -147,7 +147,7 @@ proof fn one_filter_does_both(items: [Item], search: Search, zoom: Zoom, kinds: 
   }
 }
 
-proof fn scan_finds(chart: Chart, search: Search, index: Int) {
+internal proof fn scan_finds(chart: Chart, search: Search, index: Int) {
   require index >= 0, is_worth_visiting(chart, search, 0, index)
   claim scan_from(chart, search, 0, index)
     == [chart.items()[index]] + scan_from(chart, search, 0, index + 1)
@@ -191,7 +191,7 @@ proof fn skip(chart: Chart, search: Search, level: Level, from: Int, to: Int) {
   }
 }
 
-proof fn skip_to_slot(
+internal proof fn skip_to_slot(
   chart: Chart,
   search: Search,
   level: Level,
@@ -208,7 +208,7 @@ proof fn skip_to_slot(
   skip(chart, search, level, from, 16 * node + slot)
 }
 
-proof fn skip_rest(chart: Chart, search: Search, level: Level, node: Int, from: Int) {
+internal proof fn skip_rest(chart: Chart, search: Search, level: Level, node: Int, from: Int) {
   require chart.layout.has_node(level, node), are_pending(chart, search, level, node, from, 0)
   claim scan_from(chart, search, level, from) == scan_from(chart, search, level, 16 * node + 16)
 
@@ -216,7 +216,7 @@ proof fn skip_rest(chart: Chart, search: Search, level: Level, node: Int, from: 
 }
 
 // A leaf's own slices have a feature's box and entries, and those are sound.
-proof fn leaf_has_item(chart: Chart, node: Int, leaf: Leaf, slot: Int) {
+internal proof fn leaf_has_item(chart: Chart, node: Int, leaf: Leaf, slot: Int) {
   spec index = 16 * node + slot
   spec entry = model.entry(chart.file, chart.layout, index)
   spec next = model.entry(chart.file, chart.layout, index + 1)
