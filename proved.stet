@@ -1,8 +1,9 @@
 // Laws about several calls. This file is only here for its proofs, and callers can't import it.
 
 import crc
+import ./src/budget { Budget }
 import ./src/builder { Builder, pieces }
-import ./src/chart { Budget, Chart }
+import ./src/chart { Chart }
 import ./src/format { Kind }
 import ./src/geometry { Point, Rect }
 import ./src/model { Item, budgeted, dot, full_scan, is_chart, is_thinned, sifted }

@@ -15,12 +15,15 @@ pub module
 must only panic explicitly
 must terminate
 
+import ./src/budget
 import ./src/builder
 import ./src/chart
+import ./src/feature
 import ./src/format
 import ./src/geometry
 import ./src/model
 import ./src/points
+import ./src/query
 import ./src/validate
 import ./src/zoom
 
@@ -52,16 +55,16 @@ pub type EmptyContour = builder.EmptyContour
 pub type Chart = chart.Chart
 
 // How many results a display can afford, from 0 up.
-pub type Budget = chart.Budget
+pub type Budget = budget.Budget
 
 // Why `Chart.open` refused a file.
 pub type Refusal = validate.Refusal
 
 // An iterator over the features in a view, which can tell whether its budget `left_anything_out()`.
-pub type Query = chart.Query
+pub type Query = query.Query
 
 // One result of a query, with its `kind`, `bounds`, `bytes`, `range`, `is_danger` and `points()`.
-pub type Feature = chart.Feature
+pub type Feature = feature.Feature
 
 // An iterator over the points of a piece of contour.
 pub type Points = points.Points

@@ -1,0 +1,198 @@
+// Hands out what a walk of the tree finds, a feature at a time.
+
+import ./budget { Budget }
+import ./chart { Chart }
+import ./feature { Feature }
+import ./format { entry_size }
+import ./model { Item, with_first_others }
+import ./walk {
+  Leaf, Search, Walk, are_pending, item_has_tag, leaf_has_item, narrowed_slots,
+  narrowing_finds_less, scan_finds, scan_for_dangers, scan_from, skip_rest, skip_to_slot,
+}
+import ./zoom { ZoomRange }
+
+// All that a result needs but its tag is in `file` and `leaf`, which stay in registers in the
+// caller's loop. The results so far are those before the feature numbered `from`.
+//
+// A budget pays for the dangers at the start, and `ration` is what that leaves for other results.
+// `unspent` counts it down. When it runs out, the walk carries on as a search for dangers, and
+// `unspent` becomes none. `search` and `ration` stay as they were at the start.
+pub type Query {
+  file: [u8],
+  leaf: Leaf,
+  walk: Walk,
+  from: ProofOnly<Int>,
+  search: Search,
+  internal ration: Budget?,
+  unspent: Budget?,
+}
+  claim @file == @walk.chart.file
+  claim @search.wants_dangers()
+  claim if @unspent is some(unspent) { unspent > 0 and @walk.search == @search }
+  claim if @walk.level == 0 {
+    @leaf.is_at(@walk.chart, @walk.node)
+      and are_pending(@walk.chart, @walk.search, 0, @walk.node, @from, @leaf.slots)
+      and (@leaf.slots == 0 or @walk.from <= @from)
+  } else {
+    @leaf.slots == 0
+  }
+
+internal inline fn Query.new(chart: Chart, search: Search) -> Query {
+  proved require search.wants_dangers()
+  claim result.unvisited() == chart.items().filter(item => search.finds(item))
+  claim result.walk.chart == chart and result.search == search and result.walk.search == search
+  claim result.ration is none and result.unspent is none
+
+  walk = Walk.new(chart, search)
+  Query {
+    file: chart.file,
+    leaf: walk.leaf(),
+    walk,
+    from: proof_only(0),
+    search,
+    ration: none,
+    unspent: none,
+  }
+}
+
+// The results that are still to come.
+pub spec fn Query.remaining(self) -> [Item] { rationed(@unvisited(), @unspent) }
+
+// What a query gives of all that it finds. With no ration, that's everything.
+spec fn rationed(items: [Item], ration: Int?) -> [Item] {
+  if ration is some(count) { with_first_others(items, count) } else { items }
+}
+
+// All that the search has yet to find, whatever the budget.
+spec fn Query.unvisited(self) -> [Item] {
+  scan_from(
+    @walk.chart,
+    @walk.search,
+    @walk.level,
+    if @walk.level == 0 { @from } else { @walk.from },
+  )
+}
+
+// Whether the budget gives fewer results in all than no budget would.
+pub spec fn Query.is_cut_short(self) -> Bool {
+  found = @walk.chart.items().filter(item => @search.finds(item))
+  rationed(found, @ration).size < found.size
+}
+
+// Returns whether the same query with no budget would give more. A loop doesn't advance a query
+// that has a name, so this searches again from the start, as far as the first result that's left
+// out. The answer is the same before, during and after the results.
+pub fn Query.left_anything_out(self) -> Bool {
+  claim result == @is_cut_short()
+  claim never allocates
+  claim never panics
+  claim terminates
+
+  var left: Budget = @ration else return false
+  for feature in Query.new(@walk.chart, @search) {
+    invariant @is_cut_short() == (rationed(_rest.remaining(), left).size < _rest.remaining().size)
+    decreases _rest.remaining().size
+
+    if feature.is_danger { continue }
+    if left == 0 { return true }
+    left -= 1
+  }
+
+  false
+}
+
+pub Query is Iterator {
+  inline fn next(edit self) -> Feature? {
+    claim if result is some(feature) {
+      (old self).remaining() == [feature.item()] + @remaining()
+    } else {
+      (old self).remaining() == [] and @remaining() == []
+    }
+
+    claim @is_cut_short() == (old self).is_cut_short()
+    claim never allocates
+    claim never panics
+    claim terminates
+
+    spec to_come = @unvisited()
+    if @leaf.slots == 0 {
+      proof if @walk.level == 0 { skip_rest(@walk.chart, @walk.search, 0, @walk.node, @from) }
+      prove @walk.remaining() == to_come
+      if not @walk.find_leaf() {
+        @from = proof_only(16 * @walk.node + 16)
+        return none
+      }
+
+      @leaf = @walk.leaf()
+      @from = proof_only(16 * @walk.node)
+    }
+
+    spec slots = @leaf.slots
+    slot = format.take_slot(edit @leaf.slots)
+    spec index = 16 * @walk.node + slot
+    proof skip_to_slot(@walk.chart, @walk.search, 0, @walk.node, @from, slots, slot)
+    proof scan_finds(@walk.chart, @walk.search, index)
+    proof leaf_has_item(@walk.chart, @walk.node, @leaf, slot)
+    proof item_has_tag(@walk.chart, index)
+    @from = proof_only(index + 1)
+    prove to_come == [@walk.chart.items()[index]] + @unvisited()
+
+    // This reads the tag for itself, so that a query with no budget doesn't have to.
+    if @unspent is some(unspent) and format.danger_number(@walk.tag(slot)) == 0 {
+      @allow_others(unspent - 1)
+    }
+
+    prove (old self).remaining() == [@walk.chart.items()[index]] + @remaining()
+    entry = format.load_entry(@leaf.entries[slot * entry_size..][..2 * entry_size], 0)
+
+    // This can't panic, so it costs nothing if the caller reads neither the range nor the mark.
+    tag = @walk.tag(slot)
+    prove tag == model.tag(@file, @walk.chart.layout, index)
+
+    Feature {
+      kind: entry.kind else never,
+      bounds: format.load_box(@leaf.boxes, 4 * slot) else never,
+      bytes: @file[entry.points_end..entry.end],
+      point_bytes: @file[entry.start..entry.points_end],
+      range: ZoomRange.between(format.first_zoom(tag), format.last_zoom(tag)),
+      is_danger: format.danger_number(tag) != 0,
+    }
+  }
+}
+
+// Lets this many more results come that aren't dangers. If it's 0, only dangers come from here on.
+internal inline fn Query.allow_others(edit self, count: Budget) {
+  proved require @walk.search == @search
+  claim @remaining() == rationed((old self).unvisited(), count)
+  claim @walk.chart == old @walk.chart and @search == old @search and @ration == old @ration
+
+  if count > 0 {
+    @unspent = count
+  } else {
+    proof model.only_others_are_left_out(@unvisited(), 0)
+    @unspent = none
+    @walk.keep_to_dangers()
+    spec slots = @leaf.slots
+    @leaf.slots &= @walk.pending[0]
+    proof if @walk.level == 0 and slots != 0 {
+      narrowed_slots(
+        @walk.chart,
+        @search,
+        0,
+        @walk.node,
+        @from,
+        slots,
+        @walk.from,
+        @walk.pending[0],
+      )
+    }
+
+    proof if @walk.level == 0 { narrowing_finds_less(@walk.chart, @search, 0) }
+    proof scan_for_dangers(
+      @walk.chart,
+      @search,
+      @walk.level,
+      if @walk.level == 0 { @from } else { @walk.from },
+    )
+  }
+}
