@@ -1,7 +1,8 @@
-// Shares a budget between the dangers in view and the other results.
+// Shares a budget between the dangers in view and the other results. The dangers are paid for
+// first, so all that a query has to keep to is a limit on the others.
 
 import ./chart { Chart }
-import ./model { dangers }
+import ./model { Item, budgeted, dangers, with_first_others }
 import ./walk { Search, Walk, scan_for_dangers }
 
 // How many results a display can afford.
@@ -10,22 +11,40 @@ pub type Budget = Int where it >= 0
 // More than any chart has. It's a number and not none, since that's what `Budget.of(-1)` returns.
 internal const no_budget = Int.max_value()
 
-// Returns what remains of a budget once each danger in view has spent one, or 0 if nothing does.
-internal fn left_after_dangers(chart: Chart, search: Search, budget: Budget) -> Budget {
-  spec all = dangers(chart.items().filter(item => search.finds(item)))
+// What a query gives of all that it finds.
+internal spec fn limited(found: [Item], max_others: Int) -> [Item] {
+  if max_others == no_budget { found } else { with_first_others(found, max_others) }
+}
+
+// Returns how many results a budget pays for besides the dangers. If it covers the whole chart it
+// can't run out, so the answer is `no_budget`, and nothing has to be counted.
+internal inline fn max_others(chart: Chart, search: Search, budget: Budget) -> Budget {
+  spec found = search.results_in(chart)
 
   proved require search.wants_dangers()
-  claim result == max(budget - all.size, 0)
+  claim limited(found, result) == budgeted(found, budget)
 
-  // They're counted a leaf at a time, since none has to be read.
-  var walk = Walk.new(chart, search.for_dangers()), left = budget - walk.count_in_leaf()
+  proof model.a_budget_thins(found, budget)
+  if budget >= chart.count() { return no_budget }
+  budget - count_dangers(chart, search, budget)
+}
+
+// Returns the number of dangers in view, but stops counting at the limit. They're counted a leaf at
+// a time, since none has to be read.
+fn count_dangers(chart: Chart, search: Search, limit: Size) -> Size {
+  spec all = dangers(search.results_in(chart))
+
+  proved require search.wants_dangers()
+  claim result == min(all.size, limit)
+
+  var walk = Walk.new(chart, search.for_dangers()), count = walk.count_in_leaf()
   proof scan_for_dangers(chart, search, 0, 0)
-  while left > 0 and walk.find_leaf() {
-    invariant left - walk.remaining().size == budget - all.size
-    decreases left
+  while count < limit and walk.find_leaf() {
+    invariant count + walk.remaining().size == all.size
+    decreases limit - count
 
-    left -= walk.count_in_leaf()
+    count += walk.count_in_leaf()
   }
 
-  max(left, 0)
+  min(count, limit)
 }

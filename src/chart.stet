@@ -1,6 +1,6 @@
 // Opens a chart file where it lies, and starts its queries.
 
-import ./budget { Budget, left_after_dangers, no_budget }
+import ./budget { Budget, max_others, no_budget }
 import ./format { Kind, Layout }
 import ./geometry { Rect }
 import ./model { Item, budgeted, full_scan, is_chart, is_sound, items_in, sifted, stated_layout }
@@ -49,7 +49,7 @@ pub fn Chart.query(self, view: Rect) -> Query {
   claim never panics
   claim terminates
 
-  Query.new(self, Search { view, wanted: none })
+  Query.new(self, Search { view, wanted: none }, no_budget)
 }
 
 // Returns those of the query's features that are dangers, or are of one of the kinds and have the
@@ -74,14 +74,5 @@ pub fn Chart.sift(
   search = Search { view, wanted: sieve.wanted(zoom, kinds) }
   proof walk.bits_do_the_sifting(self, search, zoom, kinds)
   proof model.a_budget_thins(by_hand, budget)
-  var results = Query.new(self, search)
-
-  // A budget that covers the whole chart can't run out.
-  if budget < @count() {
-    ration = left_after_dangers(self, search, budget)
-    results.ration = ration
-    results.allow_others(ration)
-  }
-
-  results
+  Query.new(self, search, max_others(self, search, budget))
 }

@@ -1,6 +1,6 @@
 // Hands out what a walk of the tree finds, a feature at a time.
 
-import ./budget { Budget }
+import ./budget { Budget, limited, no_budget }
 import ./chart { Chart }
 import ./feature { Feature }
 import ./format { entry_size }
@@ -14,21 +14,20 @@ import ./zoom { ZoomRange }
 // All that a result needs but its tag is in `file` and `leaf`, which stay in registers in the
 // caller's loop. The results so far are those before the feature numbered `from`.
 //
-// A budget pays for the dangers at the start, and `ration` is what that leaves for other results.
-// `unspent` counts it down. When it runs out, the walk carries on as a search for dangers, and
-// `unspent` becomes none. `search` and `ration` stay as they were at the start.
+// It gives every danger that its search finds, and the first `max_others` of the rest. Once it has
+// given that many, the walk looks for dangers alone. With `no_budget`, the others aren't counted.
 pub type Query {
   file: [u8],
   leaf: Leaf,
   walk: Walk,
   from: ProofOnly<Int>,
   search: Search,
-  internal ration: Budget?,
-  unspent: Budget?,
+  max_others: Budget,
+  others_given: Budget,
 }
   claim @file == @walk.chart.file
   claim @search.wants_dangers()
-  claim if @unspent is some(unspent) { unspent > 0 and @walk.search == @search }
+  claim if @others_given < @max_others { @walk.search == @search }
   claim if @walk.level == 0 {
     @leaf.is_at(@walk.chart, @walk.node)
       and are_pending(@walk.chart, @walk.search, 0, @walk.node, @from, @leaf.slots)
@@ -37,33 +36,42 @@ pub type Query {
     @leaf.slots == 0
   }
 
-internal inline fn Query.new(chart: Chart, search: Search) -> Query {
-  proved require search.wants_dangers()
-  claim result.unvisited() == chart.items().filter(item => search.finds(item))
-  claim result.walk.chart == chart and result.search == search and result.walk.search == search
-  claim result.ration is none and result.unspent is none
+internal inline fn Query.new(chart: Chart, search: Search, max_others: Budget) -> Query {
+  spec found = search.results_in(chart)
 
-  walk = Walk.new(chart, search)
+  proved require search.wants_dangers()
+  claim result.remaining() == limited(found, max_others)
+  claim result.is_cut_short() == (result.remaining().size < found.size)
+
+  walk = Walk.new(chart, if max_others > 0 { search } else { search.for_dangers() })
+  proof scan_for_dangers(chart, search, 0, 0)
+  proof model.only_others_are_left_out(found, 0)
   Query {
     file: chart.file,
     leaf: walk.leaf(),
     walk,
     from: proof_only(0),
     search,
-    ration: none,
-    unspent: none,
+    max_others,
+    others_given: 0,
   }
 }
 
-// The results that are still to come.
-pub spec fn Query.remaining(self) -> [Item] { rationed(@unvisited(), @unspent) }
-
-// What a query gives of all that it finds. With no ration, that's everything.
-spec fn rationed(items: [Item], ration: Int?) -> [Item] {
-  if ration is some(count) { with_first_others(items, count) } else { items }
+// Whether there's a budget, and it isn't spent yet.
+inline fn Query.is_counting(self) -> Bool {
+  @max_others != no_budget and @others_given < @max_others
 }
 
-// All that the search has yet to find, whatever the budget.
+// The results that are still to come.
+pub spec fn Query.remaining(self) -> [Item] {
+  if @is_counting() {
+    with_first_others(@unvisited(), @max_others - @others_given)
+  } else {
+    @unvisited()
+  }
+}
+
+// All that the walk has yet to find.
 spec fn Query.unvisited(self) -> [Item] {
   scan_from(
     @walk.chart,
@@ -75,8 +83,8 @@ spec fn Query.unvisited(self) -> [Item] {
 
 // Whether the budget gives fewer results in all than no budget would.
 pub spec fn Query.is_cut_short(self) -> Bool {
-  found = @walk.chart.items().filter(item => @search.finds(item))
-  rationed(found, @ration).size < found.size
+  found = @search.results_in(@walk.chart)
+  limited(found, @max_others).size < found.size
 }
 
 // Returns whether the same query with no budget would give more. A loop doesn't advance a query
@@ -88,14 +96,18 @@ pub fn Query.left_anything_out(self) -> Bool {
   claim never panics
   claim terminates
 
-  var left: Budget = @ration else return false
-  for feature in Query.new(@walk.chart, @search) {
-    invariant @is_cut_short() == (rationed(_rest.remaining(), left).size < _rest.remaining().size)
-    decreases _rest.remaining().size
+  if @max_others == no_budget { return false }
+  var others: Budget = 0
+  for feature in Query.new(@walk.chart, @search, no_budget) {
+    spec rest = _rest.remaining()
+
+    invariant others <= @max_others
+    invariant @is_cut_short() == (with_first_others(rest, @max_others - others).size < rest.size)
+    decreases rest.size
 
     if feature.is_danger { continue }
-    if left == 0 { return true }
-    left -= 1
+    if others == @max_others { return true }
+    others += 1
   }
 
   false
@@ -138,9 +150,7 @@ pub Query is Iterator {
     prove to_come == [@walk.chart.items()[index]] + @unvisited()
 
     // This reads the tag for itself, so that a query with no budget doesn't have to.
-    if @unspent is some(unspent) and format.danger_number(@walk.tag(slot)) == 0 {
-      @allow_others(unspent - 1)
-    }
+    if @is_counting() and format.danger_number(@walk.tag(slot)) == 0 { @count_other() }
 
     prove (old self).remaining() == [@walk.chart.items()[index]] + @remaining()
     entry = format.load_entry(@leaf.entries[slot * entry_size..][..2 * entry_size], 0)
@@ -160,17 +170,16 @@ pub Query is Iterator {
   }
 }
 
-// Lets this many more results come that aren't dangers. If it's 0, only dangers come from here on.
-internal inline fn Query.allow_others(edit self, count: Budget) {
-  proved require @walk.search == @search
-  claim @remaining() == rationed((old self).unvisited(), count)
-  claim @walk.chart == old @walk.chart and @search == old @search and @ration == old @ration
+// Counts a result that isn't a danger. If that spends the budget, only dangers come from here on.
+inline fn Query.count_other(edit self) {
+  proved require @is_counting()
+  claim @remaining()
+    == with_first_others((old self).unvisited(), @max_others - old @others_given - 1)
+  claim @walk.chart == old @walk.chart and @search == old @search and @max_others == old @max_others
 
-  if count > 0 {
-    @unspent = count
-  } else {
+  @others_given += 1
+  if @others_given == @max_others {
     proof model.only_others_are_left_out(@unvisited(), 0)
-    @unspent = none
     @walk.keep_to_dangers()
     spec slots = @leaf.slots
     @leaf.slots &= @walk.pending[0]

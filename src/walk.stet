@@ -34,8 +34,7 @@ internal type Walk {
 // Starts at the root.
 internal inline fn Walk.new(chart: Chart, search: Search) -> Walk {
   claim result.chart == chart and result.search == search and result.node == 0 and result.from == 0
-  claim scan_from(chart, search, result.level, result.from)
-    == chart.items().filter(item => search.finds(item))
+  claim scan_from(chart, search, result.level, result.from) == search.results_in(chart)
 
   root_level = chart.layout.root_level
   var pending = [u16(0); max_levels]

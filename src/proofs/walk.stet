@@ -13,8 +13,13 @@ spec fn Search.wants(self, summary: u64) -> Bool {
   if @wanted is some(bits) { summary & bits != 0 } else { true }
 }
 
-internal spec fn Search.finds(self, item: Item) -> Bool {
+spec fn Search.finds(self, item: Item) -> Bool {
   item.bounds.touches(@view) and @wants(item.summary())
+}
+
+// All that a search finds, whatever the budget.
+internal spec fn Search.results_in(self, chart: Chart) -> [Item] {
+  chart.items().filter(item => @finds(item))
 }
 
 spec fn is_worth_visiting(chart: Chart, search: Search, level: Level, index: Int) -> Bool {
@@ -93,7 +98,7 @@ internal spec fn Leaf.is_at(self, chart: Chart, node: Int) -> Bool {
 }
 
 proof fn scan_from_start(chart: Chart, search: Search, level: Level) {
-  claim scan_from(chart, search, level, 0) == chart.items().filter(item => search.finds(item))
+  claim scan_from(chart, search, level, 0) == search.results_in(chart)
 }
 
 proof fn scan_from_end(chart: Chart, search: Search, level: Level, from: Int) {
@@ -122,8 +127,7 @@ internal proof fn item_has_tag(chart: Chart, index: Int) {
 // Searching for the bits is the same as sifting a full scan by hand.
 internal proof fn bits_do_the_sifting(chart: Chart, search: Search, zoom: Zoom, kinds: [Kind]) {
   require search.wanted == sieve.bits_for(zoom, kinds)
-  claim chart.items().filter(item => search.finds(item))
-    == sifted(full_scan(chart.items(), search.view), zoom, kinds)
+  claim search.results_in(chart) == sifted(full_scan(chart.items(), search.view), zoom, kinds)
 
   items = chart.items()
   prove every index in 0..items.size {
