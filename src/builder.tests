@@ -1,5 +1,6 @@
 import crc
 import random
+import /tests/charts
 import /tests/plain
 import ./format { Layout }
 import ./geometry { Point }
@@ -66,7 +67,7 @@ fn expect_plain_file(part_size: Size, count: Size, seed: Int, place: fn(Int) -> 
   var rng = random.new(seed), builder = Builder { part_size }, features = List<plain.Feature>()
   for n in 0..count {
     bytes = concat(["{n}", rng.bytes(rng.below(40))])
-    (range, is_danger) = (plain.any_range(edit rng), rng.chance(0.05))
+    (range, is_danger) = (charts.any_range(edit rng), rng.chance(0.05))
     if rng.chance(0.1) {
       line = List.filled_by(rng.between(1, 70), _ => place(n))
       builder.add_contour(line, bytes, range, is_danger)

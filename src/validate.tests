@@ -1,4 +1,5 @@
-import /tests/charts
+import /tests/charts { sealed }
+import /tests/checks { refusal }
 import ./builder { Builder }
 import ./geometry { Point }
 import ./zoom { ZoomRange }
@@ -14,20 +15,9 @@ fn sample(count: Size) -> List<u8> {
   builder.pack()
 }
 
-// Gives a file the right checksum, as a faulty writer would.
-fn sealed(take file: List<u8>) -> List<u8> {
-  file.store_le32(format.checksum_at, format.checksum(file))
-  file
-}
-
 fn with_u32(take file: List<u8>, at: Size, value: Int) -> List<u8> {
   file.store_le32(at, u32.wrap(value))
   sealed(file)
-}
-
-fn refusal(file: [u8]) -> Refusal? {
-  _ = validate(file) catch e { return e }
-  none
 }
 
 test "what the builder packs is accepted" {

@@ -102,7 +102,7 @@ test "a budget below 0 panics" {
 
 test "each piece of a contour spends one" {
   var builder = Builder.new()
-  builder.add_contour(List.filled_by(100, x => Point { x: i32(x), y: 0 }), "~")
+  builder.add_contour(charts.long_line(), "~")
   file = builder.pack()
   chart = Chart.open(file)
   pieces = chart.sift(Rect.everywhere(), 0, Kind.all).list()
@@ -172,7 +172,7 @@ test "so does one that only touches the view's corner" {
 // The contour is a danger, in four pieces.
 fn contour_and_buoys() -> List<u8> {
   var builder = Builder.new()
-  builder.add_contour(List.filled_by(100, x => Point { x: i32(x), y: 0 }), "~", is_danger: true)
+  builder.add_contour(charts.long_line(), "~", is_danger: true)
   for name in ["A", "B", "C"] { builder.add(:buoy, Rect.at(Point { x: 0, y: 0 }), name) }
   builder.pack()
 }

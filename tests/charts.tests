@@ -1,6 +1,7 @@
-// Charts that several tests use.
+// Charts that several tests use, and the things that they're made of.
 
 import codec
+import crc
 import random
 import seachart { Builder, Chart, Kind, Point, Rect, ZoomRange }
 import ./plain
@@ -52,6 +53,21 @@ pub fn as_old(file: [u8]) -> List<u8> {
   plain.pack(features, version: 1)
 }
 
+// Gives a file the right checksum, as a faulty or hostile writer would.
+pub fn sealed(take file: List<u8>) -> List<u8> {
+  file.store_le32(12, crc.crc32c(0, file[16..]))
+  file
+}
+
+// The 100 points from (0, 0) to (99, 0), which make four pieces.
+pub fn long_line() -> List<Point> { List.filled_by(100, x => Point { x: i32(x), y: 0 }) }
+
+pub fn any_range(edit rng: random.Rng) -> ZoomRange {
+  (a, b) = (rng.below(16), rng.below(16))
+  ZoomRange.new(min(a, b), max(a, b))
+}
+
+// The sea is small, so that edges often meet, and it has the origin, where empty slots lie.
 pub fn any_rect(edit rng: random.Rng, max_side: Int) -> Rect {
   (x, y) = (rng.between(-60, 40), rng.between(-60, 40))
   (width, height) = (rng.below(max_side), rng.below(max_side))
@@ -61,9 +77,9 @@ pub fn any_rect(edit rng: random.Rng, max_side: Int) -> Rect {
 // Most features may be alike, so that whole nodes are hidden and the odd ones are easy to lose.
 pub fn any_chart(edit rng: random.Rng, count: Size, odd_share: F64) -> List<u8> {
   var builder = Builder.new()
-  usual = (Kind.all[rng.below(3)], plain.any_range(edit rng), false)
+  usual = (Kind.all[rng.below(3)], any_range(edit rng), false)
   for n in 0..count {
-    odd = (Kind.all[rng.below(3)], plain.any_range(edit rng), rng.chance(0.2))
+    odd = (Kind.all[rng.below(3)], any_range(edit rng), rng.chance(0.2))
     (kind, range, is_danger) = if rng.chance(odd_share) { odd } else { usual }
     builder.add(kind, any_rect(edit rng, 6), "{n}", range, is_danger)
   }

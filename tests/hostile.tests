@@ -1,10 +1,9 @@
 // Changes bytes of a file and then mends its checksum, as only a faulty or hostile writer would.
 
-import crc
 import random
 import seachart { Builder, Chart, Point, Rect, ZoomRange }
 import ./charts
-import ./plain
+import ./checks
 
 fn sample() -> List<u8> {
   var builder = Builder.new()
@@ -19,12 +18,12 @@ fn sample() -> List<u8> {
 }
 
 // Returns whether the file was accepted.
-fn expect_refused_or_sound(take file: List<u8>) -> Bool {
-  file.store_le32(12, crc.crc32c(0, file[16..]))
+fn expect_refused_or_sound(take changed: List<u8>) -> Bool {
+  file = charts.sealed(changed)
   chart = Chart.open(file) catch _ { return false }
   everything = chart.query(Rect.everywhere()).list()
   expect everything.size == chart.count()
-  expect plain.sifts_as_by_hand(chart, Rect.everywhere())
+  expect checks.sifts_as_by_hand(chart, Rect.everywhere())
   for feature in everything {
     expect feature.points().all(point => feature.bounds.has(point))
 
@@ -80,10 +79,10 @@ test "with any byte at any other value it's refused, or with its checksum mended
       changed[at] +%= u8(change)
       expect Chart.open(changed) fails _
 
-      changed.store_le32(12, crc.crc32c(0, changed[16..]))
+      changed = charts.sealed(changed)
       chart = Chart.open(changed) catch _ { continue }
-      expect plain.sifts_as_by_hand(chart, Rect.everywhere())
-      expect plain.sifts_as_by_hand(chart, Rect { min_x: 0, min_y: 0, max_x: 39, max_y: 39 })
+      expect checks.sifts_as_by_hand(chart, Rect.everywhere())
+      expect checks.sifts_as_by_hand(chart, Rect { min_x: 0, min_y: 0, max_x: 39, max_y: 39 })
       accepted += 1
     }
   }

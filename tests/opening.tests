@@ -3,31 +3,23 @@
 
 import crc
 import random
-import seachart { Builder, Chart, Kind, Point, Query, Rect, Refusal }
-import ./charts
+import seachart { Builder, Chart, Kind, Point, Query, Rect }
+import ./charts { sealed }
+import ./checks { refusal }
 import ./plain
 import /src/format { Layout }
 import /src/skim { skim }
-
-fn refusal(file: [u8]) -> Refusal? {
-  _ = Chart.open(file) catch e { return e }
-  none
-}
-
-fn sealed(take file: List<u8>) -> List<u8> {
-  file.store_le32(12, crc.crc32c(0, file[16..]))
-  file
-}
 
 fn any_point(edit rng: random.Rng) -> Point {
   Point { x: i32(rng.between(-99, 99)), y: i32(rng.between(-99, 99)) }
 }
 
-fn any_chart(edit rng: random.Rng, count: Size, is_old: Bool) -> List<u8> {
+// It has every sort of record, and about a quarter of them have points.
+fn chart_with_lines(edit rng: random.Rng, count: Size, is_old: Bool) -> List<u8> {
   var builder = Builder.new()
   for _ in 0..count {
     bytes = rng.bytes(rng.below(4))
-    (range, is_danger) = (plain.any_range(edit rng), rng.chance(0.05))
+    (range, is_danger) = (charts.any_range(edit rng), rng.chance(0.05))
     line = List.filled_by(rng.between(1, 33), _ => any_point(edit rng))
     match rng.below(4) {
       0 => builder.add_contour(line, bytes, range, is_danger)
@@ -105,14 +97,14 @@ test "the fast pass vouches for every full leaf of a sound file" {
   var rng = random.new(1)
   count = each(17, 31, 32, 33, 64, 255, 256, 257, 600, 5000)
   is_old = each(false, true)
-  file = any_chart(edit rng, count, is_old)
+  file = chart_with_lines(edit rng, count, is_old)
   skimmed = skim(file, Layout.new(count, has_tags: not is_old))
   expect skimmed.sound_leaves == count / 16 and skimmed.checksum == crc.crc32c(0, file[16..])
 }
 
 test "whichever byte is changed, the answer is the plain one" {
   var rng = random.new(2)
-  file = any_chart(edit rng, 32, is_old: each(false, true))
+  file = chart_with_lines(edit rng, 32, is_old: each(false, true))
   change = each(u8(1), 128, 255)
   for at in 0..file.size {
     var changed = copy file
@@ -125,7 +117,7 @@ test "whichever byte is changed, the answer is the plain one" {
 
 test "so is the answer for a larger file with several bytes changed" (count: u8, seed: Int) {
   var rng = random.new(seed)
-  file = any_chart(edit rng, 2 * Int(count), is_old: each(false, true))
+  file = chart_with_lines(edit rng, 2 * Int(count), is_old: each(false, true))
   for _ in 0..8 {
     var changed = copy file
     for _ in 0..rng.below(4) { changed[rng.below(file.size)] ^= u8(1) << rng.below(8) }

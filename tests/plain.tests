@@ -3,8 +3,6 @@
 // the rectangles and the Hilbert curve.
 
 import crc
-import random
-import /src/chart { Chart }
 import /src/format { Kind, Layout }
 import /src/geometry { Point, Rect }
 import /src/hilbert
@@ -18,11 +16,6 @@ pub data Feature {
   bytes: List<u8>,
   range: ZoomRange = ZoomRange.all(),
   is_danger: Bool = false,
-}
-
-pub fn any_range(edit rng: random.Rng) -> ZoomRange {
-  (a, b) = (rng.below(16), rng.below(16))
-  ZoomRange.new(min(a, b), max(a, b))
 }
 
 pub fn pieces(line: [Point], bytes: [u8], range: ZoomRange, is_danger: Bool) -> List<Feature> {
@@ -192,21 +185,4 @@ fn box_at(file: [u8], at: Size) -> Rect? {
   (min_x, min_y) = (i32.wrap(file.load_le32(at)), i32.wrap(file.load_le32(at + 64)))
   (max_x, max_y) = (i32.wrap(file.load_le32(at + 128)), i32.wrap(file.load_le32(at + 192)))
   if min_x <= max_x and min_y <= max_y { Rect { min_x, min_y, max_x, max_y } } else { none }
-}
-
-// Whether every level and every choice of kinds gives the plain query's results, sifted by hand.
-pub fn sifts_as_by_hand(chart: Chart, view: Rect) -> Bool {
-  in_view = chart.query(view).list()
-  for choice in 0..8 {
-    kinds = Kind.all.filter(kind => (choice >> Int(kind)) & 1 == 1)
-    for zoom in 0..=15 {
-      by_hand = in_view.filter(found => {
-        found.is_danger or (kinds.has(found.kind) and found.range.first <= zoom <= found.range.last)
-      })
-
-      if chart.sift(view, zoom, kinds).list() != by_hand { return false }
-    }
-  }
-
-  true
 }

@@ -2,6 +2,7 @@
 
 import random
 import seachart { Builder, Chart, Kind, Point, Rect }
+import ./charts
 
 data Supplied { kind: Kind, bounds: Rect, bytes: List<u8> }
 
@@ -44,22 +45,15 @@ fn expect_full_scans(features: [Supplied], views: [Rect]) {
   }
 }
 
-// The sea is small, so that edges often meet, and it has the origin, where empty slots lie.
-fn random_rect(edit rng: random.Rng, max_side: Int) -> Rect {
-  (x, y) = (rng.between(-60, 40), rng.between(-60, 40))
-  (width, height) = (rng.below(max_side), rng.below(max_side))
-  Rect { min_x: i32(x), min_y: i32(y), max_x: i32(x + width), max_y: i32(y + height) }
-}
-
 fn expect_full_scans_of_random_chart(count: Size, seed: Int) {
   var rng = random.new(seed)
   features = List.filled_by(count, i => Supplied {
     kind: Kind.all[rng.below(3)],
-    bounds: random_rect(edit rng, 6),
+    bounds: charts.any_rect(edit rng, 6),
     bytes: concat(["{i}", rng.bytes(i % 5)]),
   })
 
-  views = List.filled_by(8, _ => random_rect(edit rng, 40))
+  views = List.filled_by(8, _ => charts.any_rect(edit rng, 40))
   expect_full_scans(features, views + [Rect.at(Point { x: 0, y: 0 })])
 }
 

@@ -10,8 +10,6 @@ fn told(file: [u8]) -> List<Text> {
   })
 }
 
-fn long_line() -> List<Point> { List.filled_by(100, x => Point { x: i32(x), y: 0 }) }
-
 test "each result tells its range and its mark" {
   expect told(charts.approach()).sorted() == [
     "Coarse: 0 to 7",
@@ -44,7 +42,7 @@ test "every range and mark comes back as it was given" {
 
 test "every piece of a contour has its range and its mark" {
   var builder = Builder.new()
-  builder.add_contour(long_line(), "2 m", ZoomRange.new(15, 15), is_danger: true)
+  builder.add_contour(charts.long_line(), "2 m", ZoomRange.new(15, 15), is_danger: true)
   expect told(builder.pack()) == List.filled(4, Text("2 m: 15 to 15, danger"))
 }
 
@@ -53,7 +51,10 @@ test "a bad range is refused, and nothing is added" {
   place = Rect.at(Point { x: 0, y: 0 })
   var refused = List<BadRange>()
   builder.add(:buoy, place, "", ZoomRange.new(9, 8)) catch e { refused.push(e) }
-  builder.add_contour(long_line(), "", ZoomRange.new(0, 16)) catch BadRange(e) { refused.push(e) }
+  builder.add_contour(charts.long_line(), "", ZoomRange.new(0, 16)) catch BadRange(e) {
+    refused.push(e)
+  }
+
   expect refused == [BadRange { first: 9, last: 8 }, BadRange { first: 0, last: 16 }]
 
   builder.add(:buoy, place, "", ZoomRange.new(9, 9))

@@ -3,7 +3,7 @@
 import random
 import seachart { Builder, Chart, Feature, Kind, Point, Rect, Zoom, ZoomRange }
 import ./charts
-import ./plain
+import ./checks
 
 fn square(side: i32) -> Rect { Rect { min_x: 0, min_y: 0, max_x: side, max_y: side } }
 
@@ -54,8 +54,7 @@ test "a danger shows only if it touches the view" {
 
 fn close_contour(is_danger: Bool) -> List<u8> {
   var builder = Builder.new()
-  line = List.filled_by(100, x => Point { x: i32(x), y: 0 })
-  builder.add_contour(line, "2 m", ZoomRange.new(15, 15), is_danger)
+  builder.add_contour(charts.long_line(), "2 m", ZoomRange.new(15, 15), is_danger)
   builder.pack()
 }
 
@@ -89,9 +88,9 @@ fn expect_sifts_as_by_hand(count: Size, odd_share: F64, seed: Int) {
   var rng = random.new(seed)
   file = charts.any_chart(edit rng, count, odd_share)
   view = charts.any_rect(edit rng, 60)
-  expect plain.sifts_as_by_hand(Chart.open(file), Rect.everywhere())
-  expect plain.sifts_as_by_hand(Chart.open(file), view)
-  expect plain.sifts_as_by_hand(Chart.open(charts.as_old(file)), view)
+  expect checks.sifts_as_by_hand(Chart.open(file), Rect.everywhere())
+  expect checks.sifts_as_by_hand(Chart.open(file), view)
+  expect checks.sifts_as_by_hand(Chart.open(charts.as_old(file)), view)
 }
 
 test "any chart, old or new, is sifted as by hand" (count: u8, odd_bits: u8, seed: Int) {
