@@ -95,7 +95,7 @@ test "the file is the plain one, byte for byte, whatever the size of a part" (
   })
 }
 
-test "so it is if the features are in one place, in a few, in a row or at the curve's ends" {
+test "the file is the plain one for features in one place, a few, a row or the curve's ends" {
   (pattern, part_size) = (each(0..5), each(1, 700, 30_000, 1 << 20))
   (low, high) = (i32.min_value(), i32.max_value())
   expect_plain_file(part_size, 1100, pattern, n => match pattern {
@@ -107,7 +107,7 @@ test "so it is if the features are in one place, in a few, in a row or at the cu
   })
 }
 
-test "so it is for any features, even with no bytes" (
+test "the file is the plain one for any features, even with no bytes" (
   added: List<(Kind, Rect, List<u8>)>,
   part_size: u8,
 ) {

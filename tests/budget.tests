@@ -164,7 +164,7 @@ test "a danger spends the budget whatever its kind and range" {
   expect shown(buoys_and_dangers(), 3, [:buoy], 3) == "ACE+"
 }
 
-test "so does one that only touches the view's corner" {
+test "a danger that only touches the view's corner spends the budget" {
   wider = Rect { min_x: 0, min_y: 0, max_x: 50, max_y: 50 }
   expect shown(buoys_and_dangers(), 12, Kind.all, 4, wider) == "ACEF+"
 }
@@ -177,7 +177,7 @@ fn contour_and_buoys() -> List<u8> {
   builder.pack()
 }
 
-test "so does each piece of a contour that's a danger" {
+test "each piece of a contour that's a danger spends the budget" {
   (budget, expected) = each((4, "~~~~+"), (5, "A~~~~+"), (7, "ABC~~~~"))
   expect shown(contour_and_buoys(), 0, Kind.all, budget, Rect.everywhere()) == expected
 }
@@ -256,7 +256,7 @@ test "in any chart, old or new, a budget is spent as by hand" (count: u8, odd_bi
   expect_any_chart_spends_as_by_hand(2 * Int(count), 1.0 / F64(1 << (odd_bits % 8)), seed)
 }
 
-test "so it is if the last nodes are full, nearly full or nearly empty" {
+test "a budget is spent as by hand if the last nodes are full, nearly full or nearly empty" {
   count = each(0, 1, 15, 16, 17, 255, 256, 257, 4095, 4096, 4097, 4096 + 257)
   expect_any_chart_spends_as_by_hand(count, each(0.02, 1.0), count)
 }

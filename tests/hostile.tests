@@ -51,7 +51,7 @@ test "whichever byte is changed, the file is refused or its queries are still ex
   expect 0 < accepted < file.size
 }
 
-test "so is a file with several bytes changed" (seed: Int) {
+test "a file with several bytes changed is refused, or its queries are still exact" (seed: Int) {
   var rng = random.new(seed), file = sample()
   for _ in 0..20 {
     var changed = copy file

@@ -115,7 +115,10 @@ test "whichever byte is changed, the answer is the plain one" {
   }
 }
 
-test "so is the answer for a larger file with several bytes changed" (count: u8, seed: Int) {
+test "a larger file with several bytes changed gets the plain checks' answer" (
+  count: u8,
+  seed: Int,
+) {
   var rng = random.new(seed)
   file = chart_with_lines(edit rng, 2 * Int(count), is_old: each(false, true))
   for _ in 0..8 {

@@ -97,7 +97,7 @@ test "any chart, old or new, is sifted as by hand" (count: u8, odd_bits: u8, see
   expect_sifts_as_by_hand(2 * Int(count), 1.0 / F64(1 << (odd_bits % 8)), seed)
 }
 
-test "so is one whose last nodes are full, nearly full or nearly empty" {
+test "a chart whose last nodes are full, nearly full or nearly empty is sifted as by hand" {
   count = each(0, 1, 15, 16, 17, 255, 256, 257, 4095, 4096, 4097, 4096 + 257)
   expect_sifts_as_by_hand(count, each(0.003, 1.0), count)
 }
