@@ -158,7 +158,7 @@ Packing:
 - Which `Refusal` a bad file gets, and the offset that it names. They're compared with the plain checks in tests/plain.tests, on files with each byte changed.
 - That the file is the same byte for byte as the plain packer's, whatever the size of a part. test/passage.sh also checks that the benchmark's file hasn't changed since the format did, and that its results are what they were before the package was tuned.
 - That the fast pass vouches for every full leaf of a sound file. If it gave up early, opening would only be slower.
-- The speed. test/two_million.sh fails if packing takes over 10 s, or the mean harbour view over 0.5 ms. test/sifting.sh and test/budget.sh fail if the median sifted view takes 1 ms.
+- The speed. test/pack_and_query.sh fails if packing takes over 10 s, or the mean harbour view over 0.5 ms. test/sifting.sh and test/budget.sh fail if the median sifted view takes 1 ms.
 - That a budget below 0 panics, and that one that may be absent doesn't build (test/budget_from_outside.sh).
 - That a feature that's added with no range or mark gets 0 to 15 and isn't a danger, and that a file is no more than four bytes a feature and 1 KB larger than an old one.
 - That packing fits the limit on memory that's given above, with features from no bytes to hundreds of megabytes (tests/memory.tests). The peak of 497 MB was only measured.

@@ -3,24 +3,18 @@
 // millisecond.
 
 import random
-import seachart { Builder, Chart, Kind, Point, Rect }
+import seachart { Builder, Chart, Kind, Rect }
+import ./measure { Missed, time_redraws }
+import ./sea { feature_count }
 import /src/format { Layout }
 
-const feature_count = 2_000_000
 const budget = 1000
-const sea_width = 10_000_000
-
-data Missed { what: Text }
-
-Missed is Shown {
-  fn text(self) -> Text { @what }
-}
 
 // A buoy's bytes are its id. The ids have nothing to do with the places, so dangers are scattered.
 fn make_up(is_danger: fn(Int) -> Bool) -> List<u8> {
   var builder = Builder.new(), rng = random.new(1)
   for id in 0..feature_count {
-    place = Point { x: i32(rng.below(sea_width)), y: i32(rng.below(sea_width)) }
+    place = sea.north_east(edit rng)
     builder.add(:buoy, Rect.at(place), u32(id).le_bytes(), is_danger: is_danger(id))
   }
 
@@ -71,13 +65,9 @@ fn time_chart(name: Str, file: [u8]) {
     if found.is_danger or others <= for_others { expected.push(found.bytes.load_le32(0)) }
   }
 
-  // The median isn't thrown by a busy machine.
-  times = List.filled_by(101, _ => time_view(chart, expected))
-  median = times.sorted()[times.size / 2]
-  Console.print(
-    "{name}: {expected.size} results, {times[0].micros()} us at first, then {median.micros()} us"
-  )
-  if median >= 1ms { fail Missed { what: "a view with a budget is too slow" } }
+  times = time_redraws(() => time_view(chart, expected))
+  Console.print("{name}: {expected.size} results, {times}")
+  if times.median >= 1ms { fail Missed { what: "a view with a budget is too slow" } }
 }
 
 fn main() {

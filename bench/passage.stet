@@ -5,40 +5,22 @@
 import crc
 import random
 import seachart { Builder, Chart, Kind, Point, Rect }
+import ./sea { anywhere, feature_count, near, square }
 
-const feature_count = 2_000_000
 const harbour_count = 500
 const open_count = 20
 const redraw_count = 200_000
-
-// These are in millionths of a degree.
-const sea_width = 10_000_000
 const harbour_width = 60_000
 
-table Zoom | width: Int {
-  harbour  | 20_000
-  open_sea | 70_000
-  coast    | 1_200_000
+// How much of the sea is in view.
+table Scale | width: Int {
+  harbour   | 20_000
+  open_sea  | 70_000
+  coast     | 1_200_000
 }
 
 // A contour has a line, and the others have only a box.
 data Supplied { kind: Kind, bounds: Rect, line: List<Point>, bytes: List<u8> }
-
-fn near(edit rng: random.Rng, centre: Point, width: Int) -> Point {
-  x = centre.x + rng.below(width) - width / 2
-  y = centre.y + rng.below(width) - width / 2
-  Point { x: i32(x), y: i32(y) }
-}
-
-fn anywhere(edit rng: random.Rng) -> Point { near(edit rng, Point { x: 0, y: 0 }, sea_width) }
-
-fn square(centre: Point, width: Int) -> Rect {
-  half = i32(width / 2)
-  Rect.spanning(
-    Point { x: centre.x - half, y: centre.y - half },
-    Point { x: centre.x + half, y: centre.y + half },
-  )
-}
 
 fn far_from(edit rng: random.Rng, harbours: [Point]) -> Point {
   loop {
@@ -105,31 +87,31 @@ fn build(edit rng: random.Rng, harbours: [Point]) -> List<u8> {
   file
 }
 
-// The passage is made of legs of some 25 redraws. Each leg jumps to a new place and zoom, and then
+// The passage is made of legs of some 25 redraws. Each leg jumps to a new place and scale, and then
 // moves a fiftieth of the view at a time.
-fn plan_passage(edit rng: random.Rng, harbours: [Point]) -> List<(Zoom, List<Rect>)> {
-  var legs = List<(Zoom, List<Rect>)>(), left = redraw_count
+fn plan_passage(edit rng: random.Rng, harbours: [Point]) -> List<(Scale, List<Rect>)> {
+  var legs = List<(Scale, List<Rect>)>(), left = redraw_count
   while left > 0 {
-    zoom: Zoom = match legs.size % 100 {
+    scale: Scale = match legs.size % 100 {
       0 => :coast
       n if n % 10 == 5 => :open_sea
       else => :harbour
     }
 
-    var centre = if zoom == :open_sea {
+    var centre = if scale == :open_sea {
       far_from(edit rng, harbours)
     } else {
       near(edit rng, harbours[rng.below(harbours.size)], harbour_width / 2)
     }
 
-    heading = near(edit rng, Point { x: 0, y: 0 }, zoom.width / 25)
+    heading = near(edit rng, Point { x: 0, y: 0 }, scale.width / 25)
     views = List.filled_by(min(rng.between(1, 49), left), _ => {
       centre = Point { x: centre.x + heading.x, y: centre.y + heading.y }
-      square(centre, zoom.width)
+      square(centre, scale.width)
     })
 
     left -= views.size
-    legs.push((zoom, views))
+    legs.push((scale, views))
   }
 
   legs
@@ -154,24 +136,24 @@ fn Tally.redraw(edit self, chart: Chart, view: Rect) {
   @digest = digest
 }
 
-fn sail(chart: Chart, legs: [(Zoom, List<Rect>)]) {
-  var tallies = Zoom.all.map(_ => Tally {})
-  for (zoom, views) in legs {
-    edit tally = tallies[Int(zoom)]
+fn sail(chart: Chart, legs: [(Scale, List<Rect>)]) {
+  var tallies = Scale.all.map(_ => Tally {})
+  for (scale, views) in legs {
+    edit tally = tallies[Int(scale)]
     start = Clock.monotonic()
     for view in views { tally.redraw(chart, view) }
     tally.time += Clock.monotonic() - start
   }
 
-  for zoom in Zoom.all {
-    tally = tallies[Int(zoom)]
+  for scale in Scale.all {
+    tally = tallies[Int(scale)]
     each_has = tally.results / tally.views
-    Console.print("{zoom.name}: {tally.views} views of {each_has} features, digest {tally.digest}")
+    Console.print("{scale.name}: {tally.views} views of {each_has} features, digest {tally.digest}")
   }
 
-  Log.line("harbour views: {tallies[Int(Zoom.harbour)].time.ms()} ms")
-  Log.line("open sea views: {tallies[Int(Zoom.open_sea)].time.ms()} ms")
-  Log.line("coast views: {tallies[Int(Zoom.coast)].time.ms()} ms")
+  Log.line("harbour views: {tallies[Int(Scale.harbour)].time.ms()} ms")
+  Log.line("open sea views: {tallies[Int(Scale.open_sea)].time.ms()} ms")
+  Log.line("coast views: {tallies[Int(Scale.coast)].time.ms()} ms")
 }
 
 fn main() {

@@ -2,22 +2,16 @@
 // Exits with 1 if an answer is wrong, or if a view takes a millisecond.
 
 import random
-import seachart { Builder, Chart, Kind, Point, Rect, ZoomRange }
+import seachart { Builder, Chart, Kind, Rect, ZoomRange }
+import ./measure { Missed, time_redraws }
+import ./sea { feature_count }
 
-const feature_count = 2_000_000
 const shown_count = 1000
-const sea_width = 10_000_000
 
 // Every view is at this level, with wrecks alone.
 const zoom = 3
 
 type Hiding = by_level | by_kind | some_by_each | all_but_dangers
-
-data Missed { what: Text }
-
-Missed is Shown {
-  fn text(self) -> Text { @what }
-}
 
 // Returns a feature's kind and range, and whether it's a danger.
 fn Hiding.feature(self, id: Int, is_shown: Bool) -> (Kind, ZoomRange, Bool) {
@@ -35,7 +29,7 @@ fn Hiding.feature(self, id: Int, is_shown: Bool) -> (Kind, ZoomRange, Bool) {
 fn make_up(edit rng: random.Rng, hiding: Hiding, shown: Set<Int>) -> List<u8> {
   var builder = Builder.new()
   for id in 0..feature_count {
-    place = Point { x: i32(rng.below(sea_width)), y: i32(rng.below(sea_width)) }
+    place = sea.north_east(edit rng)
     (kind, range, is_danger) = hiding.feature(id, shown.has(id))
     builder.add(kind, Rect.at(place), u32(id).le_bytes(), range, is_danger)
   }
@@ -62,13 +56,8 @@ fn main() {
     while shown.size < shown_count { shown.add(2 * rng.below(feature_count / 2) + 1) }
     file = make_up(edit rng, hiding, shown)
     chart = Chart.open(file)
-
-    // The median isn't thrown by a busy machine.
-    times = List.filled_by(101, _ => time_view(chart, shown))
-    median = times.sorted()[times.size / 2]
-    Console.print(
-      "hidden {hiding.name}: {times[0].micros()} us at first, then {median.micros()} us"
-    )
-    if median >= 1ms { fail Missed { what: "a sifted view is too slow" } }
+    times = time_redraws(() => time_view(chart, shown))
+    Console.print("hidden {hiding.name}: {times}")
+    if times.median >= 1ms { fail Missed { what: "a sifted view is too slow" } }
   }
 }

@@ -4,33 +4,13 @@
 
 import random
 import seachart { Builder, Chart, Kind, Point, Rect }
+import ./measure { Missed }
+import ./sea { anywhere, feature_count, near, sea_width, square }
 
-const feature_count = 2_000_000
-
-// These are in millionths of a degree, so a harbour is some 3 km across.
-const sea_width = 10_000_000
+// A harbour is some 3 km across.
 const harbour_width = 30_000
 
 data Supplied { kind: Kind, bounds: Rect }
-data Missed { what: Text }
-
-Missed is Shown {
-  fn text(self) -> Text { @what }
-}
-
-fn near(edit rng: random.Rng, centre: Point, width: Int) -> Point {
-  x = centre.x + rng.below(width) - width / 2
-  y = centre.y + rng.below(width) - width / 2
-  Point { x: i32(x), y: i32(y) }
-}
-
-fn square(centre: Point, width: Int) -> Rect {
-  half = i32(width / 2)
-  Rect.spanning(
-    Point { x: centre.x - half, y: centre.y - half },
-    Point { x: centre.x + half, y: centre.y + half },
-  )
-}
 
 fn record(id: Int) -> Text { "{id} is made up" }
 
@@ -40,7 +20,7 @@ fn make_up(edit rng: random.Rng, harbours: [Point], edit builder: Builder) -> Li
     place = if rng.chance(0.5) {
       near(edit rng, harbours[rng.below(harbours.size)], 2 * harbour_width)
     } else {
-      near(edit rng, Point { x: 0, y: 0 }, sea_width)
+      anywhere(edit rng)
     }
 
     kind = Kind.all[rng.below(3)]
@@ -112,8 +92,7 @@ fn time_views(name: Str, chart: Chart, views: [Rect]) -> Duration {
 
 fn main() {
   var rng = random.new(1), builder = Builder.new()
-  origin = Point { x: 0, y: 0 }
-  harbours = List.filled_by(1000, _ => near(edit rng, origin, sea_width))
+  harbours = List.filled_by(1000, _ => anywhere(edit rng))
   start = Clock.monotonic()
   supplied = make_up(edit rng, harbours, edit builder)
   added = Clock.monotonic()
@@ -126,7 +105,7 @@ fn main() {
   Console.print("open: {(opened - packed).ms()} ms")
 
   in_harbour = harbours.map(centre => square(centre, harbour_width))
-  at_sea = List.filled_by(10_000, _ => square(near(edit rng, origin, sea_width), harbour_width))
+  at_sea = List.filled_by(10_000, _ => square(anywhere(edit rng), harbour_width))
   coasts = harbours[..100].map(centre => square(centre, sea_width / 10))
   harbour_time = time_views("a new harbour", chart, in_harbour)
   _ = time_views("the same harbour again", chart, List.filled(1000, in_harbour[0]))
