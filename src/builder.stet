@@ -9,7 +9,7 @@ import ./model {
   Item, dot, edges, extent, hull, is_chart, is_hilbert_sort, items_in, stated_layout,
 }
 import ./pack { pack }
-import ./pile { Pile, full_size, items_of }
+import ./pile { Pile, default_part_size, items_of }
 import ./zoom { ZoomRange }
 
 // Shorter pieces have tighter boxes, so less is drawn outside the view, but they take more room.
@@ -28,7 +28,7 @@ pub type Builder {
   full_piles: List<Pile> = [],
   pile: Pile = Pile.new(),
   sample: List<u64> = [],
-  part_size: Size = full_size,
+  part_size: Size = default_part_size,
 }
   claim 0 < @part_size <= 1 << 32
   claim @pile.has_short_offsets() and every full in @full_piles { full.has_short_offsets() }
@@ -79,12 +79,17 @@ inline fn Builder.push(
   proved require item.is_sound()
   claim @items() == (old self).items() + [item]
 
+  // A pile is full once it's as large as a part. The feature that fills it gets just the room that
+  // it needs, since a list doubles when it runs out, and a full pile would never use the rest.
   if @pile.size() >= @part_size {
     @full_piles.push(replace(edit @pile, Pile.with_room(@part_size)))
   }
 
+  size = pile.size_needed(line, bytes)
+  if @pile.size() + size >= @part_size { @pile.reserve_exact(size) }
+
   if @pile.count % features_per_sample == 0 { @sample.push(hilbert.position(bounds.centre())) }
-  @pile.push(kind, bounds, line, bytes, range, is_danger, closing_size: @part_size)
+  @pile.push(kind, bounds, line, bytes, range, is_danger)
 }
 
 // Adds a contour line, in pieces of up to 32 segments. Each piece starts at the point where the one

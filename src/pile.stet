@@ -39,7 +39,7 @@ pub fn Pile.new() -> Pile {
 const returned_block_size = 32 << 20
 
 // A pile of this size nearly fills such a block, and seldom has to grow for its last feature.
-pub const full_size = returned_block_size - (2 << 20)
+pub const default_part_size = returned_block_size - (2 << 20)
 
 // Returns an empty pile with room for this many bytes. Spare room counts against a caller's limit
 // on memory, so it's rounded up to a returned block only if it would fill most of one.
@@ -76,7 +76,18 @@ pub fn total_size(piles: [Pile]) -> Count {
   total
 }
 
-// Adds a feature. One that brings the pile to `closing_size` is taken to be its last.
+// Returns how many of a pile's bytes a feature would take.
+pub inline fn size_needed(line: [Point], bytes: [u8]) -> Size {
+  header_size + record_size(line, bytes)
+}
+
+inline fn record_size(line: [Point], bytes: [u8]) -> Count {
+  within_limit(line.size * point_size + bytes.size)
+}
+
+// Makes room for this many more bytes, and no more.
+pub inline fn Pile.reserve_exact(edit self, size: Size) { @bytes.reserve_exact(size) }
+
 internal inline fn Pile.push(
   edit self,
   kind: Kind,
@@ -85,7 +96,6 @@ internal inline fn Pile.push(
   bytes: [u8],
   range: ZoomRange,
   is_danger: Bool,
-  closing_size: Size,
 ) {
   spec item = Item { kind, bounds: edges(bounds), line, bytes }.tagged(range, is_danger)
 
@@ -93,12 +103,9 @@ internal inline fn Pile.push(
   proved require item.is_sound()
   claim @items == old @items + [item] and @offsets == old @offsets + [old @size()]
 
-  size = within_limit(line.size * point_size + bytes.size)
+  size = record_size(line, bytes)
   header = header_of(kind, bounds, u8(line.size), size, format.tag(range, is_danger))
   spec before = @bytes
-
-  // A list doubles when it runs out of room, and a full pile would never use the rest.
-  if @size() + header_size + size >= closing_size { @bytes.reserve_exact(header_size + size) }
   @bytes.extend(header)
   points.put_points(edit @bytes, line)
   spec point_bytes = @bytes[before.size + header_size..]
