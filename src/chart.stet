@@ -3,7 +3,9 @@
 import ./budget { Budget, max_others, no_budget }
 import ./format { Kind, Layout }
 import ./geometry { Rect }
-import ./model { Item, budgeted, full_scan, is_chart, is_sound, items_in, sifted, stated_layout }
+import ./model {
+  Item, budgeted, full_scan, is_chart, is_sound_file, items_in, sifted, stated_layout,
+}
 import ./query { Query }
 import ./sieve
 import ./validate { Refusal, validate }
@@ -16,13 +18,13 @@ pub type Chart {
   internal readonly layout: Layout,
   internal readonly tags: [u8],
 }
-  claim is_sound(@file, @layout) and @tags == @file[@layout.tag_at(0)..@layout.tags_end()]
+  claim is_sound_file(@file, @layout) and @tags == @file[@layout.tag_at(0)..@layout.tags_end()]
 
 // Checks the whole file, so that no query has to.
 pub fn Chart.open(file: [u8]) -> Chart fails Refusal {
   claim succeeds == is_chart(file)
   claim if succeeds { result.items() == items_in(file, stated_layout(file)) }
-  claim if is_sound(file, stated_layout(file)) { succeeds or fails :bad_checksum }
+  claim if is_sound_file(file, stated_layout(file)) { succeeds or fails :bad_checksum }
   claim never allocates
   claim never panics
   claim terminates

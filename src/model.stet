@@ -344,7 +344,7 @@ pub spec fn has_sound_header(file: [u8], layout: Layout) -> Bool {
 }
 
 // The file is a chart with this layout, apart from its checksum.
-pub spec fn is_sound(file: [u8], layout: Layout) -> Bool {
+pub spec fn is_sound_file(file: [u8], layout: Layout) -> Bool {
   has_sound_header(file, layout)
     and has_sound_tree(file, layout)
     and has_sound_features(file, layout)
@@ -358,7 +358,7 @@ pub spec fn has_right_checksum(file: [u8]) -> Bool {
 
 // These are the files that open.
 pub spec fn is_chart(file: [u8]) -> Bool {
-  is_sound(file, stated_layout(file)) and has_right_checksum(file)
+  is_sound_file(file, stated_layout(file)) and has_right_checksum(file)
 }
 
 // The layout that follows from the header, if any file could have that many features.

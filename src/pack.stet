@@ -46,7 +46,7 @@ internal fn pack(take parts: List<Pile>) -> List<u8> {
 
     invariant every later in next..given.size { parts[later] == given[later] }
     invariant is_stored_up_to(file, layout, starts[next], index)
-    invariant is_hilbert_sort(items_in(index.features), items_of(given[..next]))
+    invariant is_hilbert_sort(indexed_items(index.features), items_of(given[..next]))
 
     end = min(first + parts_at_once, parts.size)
     spec (before, earlier) = (file, index.features)
@@ -56,7 +56,7 @@ internal fn pack(take parts: List<Pile>) -> List<u8> {
     index.store(edit file, layout, indexed)
   }
 
-  proof all_are_counted(items_in(index.features), given, given.size)
+  proof all_are_counted(indexed_items(index.features), given, given.size)
   finish(edit file, layout, index)
   file
 }
@@ -105,7 +105,7 @@ fn store_records(edit records: [u8], records_at: Size, part: Pile) -> List<Index
   var filled: Size = 0
   spec var done = List<Indexed>()
   features = List.filled_by(order.size, n => {
-    invariant done.size == n and items_in(done) == items[..n]
+    invariant done.size == n and indexed_items(done) == items[..n]
     invariant filled == items[..n].sum(item => item.size()) and filled <= records.size
 
     // The records so far follow one another, each where its entry points.
@@ -204,12 +204,12 @@ fn Index.store(edit self, edit file: [u8], layout: Layout, parts: [List<Indexed>
 
     prove entries_of(file, layout) == entries_of(middle, layout)
     prove boxes_of(@features + features) == boxes_of(@features) + boxes_of(features)
-    prove has_entries(entries_of(middle, layout), @features + features) by {
+    prove holds_entries(entries_of(middle, layout), @features + features) by {
       more_entries(entries_of(before, layout), entries_of(middle, layout), @features, features)
     }
 
     prove tags_of(file, layout) == tags_of(middle, layout)
-    prove has_tags(tags_of(middle, layout), @features + features) by {
+    prove holds_tags(tags_of(middle, layout), @features + features) by {
       more_tags(tags_of(before, layout), tags_of(middle, layout), @features, features)
     }
 
@@ -222,7 +222,7 @@ fn Index.store(edit self, edit file: [u8], layout: Layout, parts: [List<Indexed>
 fn store_entries(edit entries: [u8], first: Size, features: [Indexed]) {
   require (first + features.size) * entry_size <= entries.size
   claim entries[..8 * first] == (old entries)[..8 * first]
-  claim has_entries(entries[8 * first..], features)
+  claim holds_entries(entries[8 * first..], features)
 
   edit stretch = entries[first * entry_size..][..features.size * entry_size]
   for n, feature in features {
@@ -236,7 +236,7 @@ fn store_entries(edit entries: [u8], first: Size, features: [Indexed]) {
 fn store_tags(edit tags: [u8], first: Size, features: [Indexed]) {
   require (first + features.size) * tag_size <= tags.size
   claim tags[..2 * first] == (old tags)[..2 * first]
-  claim has_tags(tags[2 * first..], features)
+  claim holds_tags(tags[2 * first..], features)
 
   edit stretch = tags[first * tag_size..][..features.size * tag_size]
   for n, feature in features { stretch.store_le16(n * tag_size, feature.tag) }
@@ -253,15 +253,15 @@ fn store_leaves(
   spec all = stored + boxes_of(features)
 
   proved require first == stored.size and (all.size + 15) / 16 * 256 <= nodes.size
-  proved require has_boxes(nodes, stored) and leaves.map(edges) == parents(stored)
-  claim has_boxes(nodes, all) and leaves.map(edges) == parents(all)
+  proved require holds_boxes(nodes, stored) and leaves.map(edges) == parents(stored)
+  claim holds_boxes(nodes, all) and leaves.map(edges) == parents(all)
 
   // A part may begin or end in the middle of a leaf.
   end = first + features.size
   for leaf in first / node_slots..end.ceil_div(node_slots) {
     spec done = all[..max(min(16 * leaf, end), first)]
 
-    invariant has_boxes(nodes, done) and leaves.map(edges) == parents(done)
+    invariant holds_boxes(nodes, done) and leaves.map(edges) == parents(done)
 
     from = max(leaf * node_slots, first)
     in_leaf = features[from - first..min((leaf + 1) * node_slots, end) - first]
@@ -295,14 +295,14 @@ inline fn add_to_leaf(
   spec all = stored + boxes_of(features)
 
   proved require node.size == node_size and first_slot == stored.size and 1 <= all.size <= 16
-  proved require has_boxes(node, stored)
+  proved require holds_boxes(node, stored)
   proved require edges(so_far) == if first_slot > 0 { hull(stored, first_slot) } else { all[0] }
-  claim has_boxes(node, all) and edges(result) == hull(all, all.size)
+  claim holds_boxes(node, all) and edges(result) == hull(all, all.size)
 
   proof if first_slot > 0 { same_hull(stored, all, first_slot) }
   var union = so_far
   for n, feature in features {
-    invariant has_boxes(node, all[..first_slot + n])
+    invariant holds_boxes(node, all[..first_slot + n])
       and edges(union) == hull(all, max(first_slot + n, 1))
 
     spec before = node
@@ -320,7 +320,7 @@ fn finish(edit file: [u8], layout: Layout, take index: Index) {
   proved require is_stored_up_to(file, layout, file.size, index) and index.count == layout.count
   proved require layout == Layout.new(layout.count) and file.size < format.max_file_size
   claim layout == model.stated_layout(file) and model.is_chart(file)
-  claim model.items_in(file, layout) == items_in(index.features)
+  claim model.items_in(file, layout) == indexed_items(index.features)
 
   spec (before, features) = (file, index.features)
   file.store_le64(layout.entry_at(layout.count), u64(file.size))
@@ -372,8 +372,8 @@ fn store_upper_levels(
 }
 
 fn store_level(edit nodes: [u8], boxes: [Rect]) {
-  proved require (boxes.size + 15) / 16 * 256 <= nodes.size and has_boxes(nodes, [])
-  claim has_boxes(nodes, boxes.map(edges))
+  proved require (boxes.size + 15) / 16 * 256 <= nodes.size and holds_boxes(nodes, [])
+  claim holds_boxes(nodes, boxes.map(edges))
 
   for index, box in boxes {
     spec before = nodes

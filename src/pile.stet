@@ -1,8 +1,9 @@
 // Features that are waiting to be packed, one after another in a list of bytes.
 //
-// Each has its box (four i32s), its entry, its tag and then its record. The entry is as it will be
-// in the file, except that it has the record's size in place of its offset. So a feature moves with
-// one copy, and a pile is one block of memory, which can be given back as soon as it's been packed.
+// Each has a prefix, of its box (four i32s), its entry and its tag, and then its record. The entry
+// is as it will be in the file, except that it has the record's size in place of its offset. So a
+// feature moves with one copy, and a pile is one block of memory, which can be given back as soon
+// as it's been packed.
 
 part proofs/pile
 
@@ -13,9 +14,9 @@ import ./model { Edges, Item, edges, i32_at, offset_in, u16_at, u64_at }
 import ./points { point_size }
 import ./zoom { ZoomRange }
 
-const entry_at = 16
-const tag_at = entry_at + entry_size
-const header_size = tag_at + tag_size
+const entry_in_prefix = 16
+const tag_in_prefix = entry_in_prefix + entry_size
+const prefix_size = tag_in_prefix + tag_size
 
 // A feature is known by its offset in `bytes`.
 pub type Pile {
@@ -26,7 +27,7 @@ pub type Pile {
 }
   claim @items.size == @count and @offsets.size == @count
   claim are_stored(@bytes, @offsets, @items)
-  claim @bytes.size == header_size * @count + @items.sum(item => item.size())
+  claim @bytes.size == prefix_size * @count + @items.sum(item => item.size())
 
 pub fn Pile.new() -> Pile {
   claim result.items == []
@@ -57,7 +58,7 @@ pub fn Pile.size(self) -> Size { @bytes.size }
 pub fn Pile.records_size(self) -> Size {
   claim result == @items.sum(item => item.size())
 
-  @bytes.size - @count * header_size
+  @bytes.size - @count * prefix_size
 }
 
 pub fn total_count(piles: [Pile]) -> Count {
@@ -78,7 +79,7 @@ pub fn total_size(piles: [Pile]) -> Count {
 
 // Returns how many of a pile's bytes a feature would take.
 pub inline fn size_needed(line: [Point], bytes: [u8]) -> Size {
-  header_size + record_size(line, bytes)
+  prefix_size + record_size(line, bytes)
 }
 
 inline fn record_size(line: [Point], bytes: [u8]) -> Count {
@@ -104,42 +105,42 @@ internal inline fn Pile.push(
   claim @items == old @items + [item] and @offsets == old @offsets + [old @size()]
 
   size = record_size(line, bytes)
-  header = header_of(kind, bounds, u8(line.size), size, format.tag(range, is_danger))
+  prefix = prefix_of(kind, bounds, u8(line.size), size, format.tag(range, is_danger))
   spec before = @bytes
-  @bytes.extend(header)
+  @bytes.extend(prefix)
   points.put_points(edit @bytes, line)
-  spec point_bytes = @bytes[before.size + header_size..]
+  spec point_bytes = @bytes[before.size + prefix_size..]
   @bytes.extend(bytes)
   spec stored = @bytes[before.size..]
 
   // What has just been written is the feature that was given.
-  proof reads_back(header, point_bytes, item)
+  proof reads_back(prefix, point_bytes, item)
   proof one_more(before, @offsets, @items, stored, item)
   @offsets = proof_only(@offsets + [before.size])
   @items = proof_only(@items + [item])
   @count += 1
 }
 
-inline fn header_of(
+inline fn prefix_of(
   kind: Kind,
   bounds: Rect,
   point_count: u8,
   size: Size,
   tag: u16,
-) -> [u8; header_size] {
+) -> [u8; prefix_size] {
   require size < format.max_file_size
   claim bounds_in(result) == edges(bounds)
-  claim u64_at(result, entry_at) == format.entry(size, kind, point_count)
-  claim u16_at(result, tag_at) == tag
+  claim u64_at(result, entry_in_prefix) == format.entry(size, kind, point_count)
+  claim u16_at(result, tag_in_prefix) == tag
 
-  var header = [u8(0); header_size]
+  var prefix = [u8(0); prefix_size]
   for n, edge in [bounds.min_x, bounds.min_y, bounds.max_x, bounds.max_y] {
-    header.store_le32(4 * n, u32.wrap(edge))
+    prefix.store_le32(4 * n, u32.wrap(edge))
   }
 
-  header.store_le64(entry_at, format.entry(size, kind, point_count))
-  header.store_le16(tag_at, tag)
-  header
+  prefix.store_le64(entry_in_prefix, format.entry(size, kind, point_count))
+  prefix.store_le16(tag_in_prefix, tag)
+  prefix
 }
 
 // Copies in a feature of another pile.
@@ -159,7 +160,7 @@ internal inline fn Pile.bounds(self, at: Size) -> Rect {
   proved require @has_item(at)
   claim edges(result) == @item(at).bounds
 
-  box = @bytes[at..][..entry_at]
+  box = @bytes[at..][..entry_in_prefix]
   Rect {
     min_x: i32.wrap(box.load_le32(0)),
     min_y: i32.wrap(box.load_le32(4)),
@@ -171,34 +172,34 @@ internal inline fn Pile.bounds(self, at: Size) -> Rect {
 internal inline fn Pile.entry(self, at: Size) -> u64 {
   proved require @has_item(at)
 
-  @bytes.load_le64(at + entry_at)
+  @bytes.load_le64(at + entry_in_prefix)
 }
 
 internal inline fn Pile.tag(self, at: Size) -> u16 {
   proved require @has_item(at)
 
-  @bytes.load_le16(at + tag_at)
+  @bytes.load_le16(at + tag_in_prefix)
 }
 
 internal inline fn Pile.record(self, at: Size) -> [u8] {
   proved require @has_item(at)
 
-  @bytes[at + header_size..@end_of(at)]
+  @bytes[at + prefix_size..@end_of(at)]
 }
 
 // Returns how many of the pile's bytes a feature takes.
 internal inline fn Pile.size_of(self, at: Size) -> Count {
   proved require @has_item(at)
-  claim result == header_size + @item(at).size()
+  claim result == prefix_size + @item(at).size()
 
   @end_of(at) - at
 }
 
 inline fn Pile.end_of(self, at: Size) -> Size {
   proved require @has_item(at)
-  claim result == at + header_size + @item(at).size() and result <= @size()
+  claim result == at + prefix_size + @item(at).size() and result <= @size()
 
-  at + header_size + format.record_start(@entry(at))
+  at + prefix_size + format.record_start(@entry(at))
 }
 
 // Asks for a feature to be fetched from memory, or its first 256 bytes.

@@ -38,11 +38,11 @@ pub Refusal is Shown {
 pub fn validate(file: [u8]) -> Layout fails Refusal {
   claim if succeeds { has_stated_size(file) }
   claim if succeeds {
-    result == stated_layout(file) and model.is_sound(file, result)
+    result == stated_layout(file) and model.is_sound_file(file, result)
   }
 
   claim succeeds == model.is_chart(file)
-  claim if model.is_sound(file, stated_layout(file)) { succeeds or fails :bad_checksum }
+  claim if model.is_sound_file(file, stated_layout(file)) { succeeds or fails :bad_checksum }
 
   layout = check_header(file)
 
@@ -186,9 +186,9 @@ fn check_entries(file: [u8], layout: Layout, first: Count) fails Refusal {
     at = layout.entry_at(index)
     entry = format.load_entry(file, at)
     box = format.load_box(file, layout.box_at(0, index))
-    prove is_sound(file, entry, box) == is_sound_feature(file, layout, index)
+    prove is_valid_record(file, entry, box) == is_sound_feature(file, layout, index)
 
-    if entry.start != expected or not is_sound(file, entry, box) { fail :inconsistent(at) }
+    if entry.start != expected or not is_valid_record(file, entry, box) { fail :inconsistent(at) }
     expected = entry.end
   }
 
@@ -198,7 +198,7 @@ fn check_entries(file: [u8], layout: Layout, first: Count) fails Refusal {
   }
 }
 
-fn is_sound(file: [u8], entry: Entry, box: Rect?) -> Bool {
+fn is_valid_record(file: [u8], entry: Entry, box: Rect?) -> Bool {
   if entry.kind is none or entry.points_end > entry.end or entry.end > file.size { return false }
   if entry.points_end == entry.start { return true }
 

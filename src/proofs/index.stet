@@ -56,17 +56,17 @@ spec fn box_or_blank(boxes: [Edges], index: Int) -> Edges {
 }
 
 // Some nodes have these boxes, and their other slots are empty.
-spec fn has_boxes(nodes: [u8], boxes: [Edges]) -> Bool {
+spec fn holds_boxes(nodes: [u8], boxes: [Edges]) -> Bool {
   opaque
 
   every index in 0..nodes.size / 256 * 16 { box_in(nodes, index) == box_or_blank(boxes, index) }
 }
 
-spec fn has_entries(entries: [u8], features: [Indexed]) -> Bool {
+spec fn holds_entries(entries: [u8], features: [Indexed]) -> Bool {
   every n in 0..features.size { model.u64_at(entries, 8 * n) == features[n].entry }
 }
 
-spec fn has_tags(tags: [u8], features: [Indexed]) -> Bool {
+spec fn holds_tags(tags: [u8], features: [Indexed]) -> Bool {
   every n in 0..features.size { model.u16_at(tags, 2 * n) == features[n].tag }
 }
 
@@ -75,7 +75,7 @@ spec fn has_levels(file: [u8], layout: Layout, lowest: [Edges], done: Int) -> Bo
   1 <= done <= layout.root_level + 1
     and layout.entries_start <= file.size
     and (every level in 0..done {
-      has_boxes(nodes_of(file, layout, level), level_of(lowest, level))
+      holds_boxes(nodes_of(file, layout, level), level_of(lowest, level))
     })
     and every at in model.node_start(
       layout,
@@ -90,23 +90,23 @@ spec fn has_levels(file: [u8], layout: Layout, lowest: [Edges], done: Int) -> Bo
 spec fn has_index(file: [u8], layout: Layout, features: [Indexed]) -> Bool {
   model.records_start(layout) <= file.size
     and has_levels(file, layout, boxes_of(features), 1)
-    and has_entries(entries_of(file, layout), features)
+    and holds_entries(entries_of(file, layout), features)
     and layout.has_tags
-    and has_tags(tags_of(file, layout), features)
+    and holds_tags(tags_of(file, layout), features)
 }
 
 proof fn more_entries(before: [u8], entries: [u8], earlier: [Indexed], later: [Indexed]) {
   require before.size == entries.size, 8 * (earlier.size + later.size) <= entries.size
-  require has_entries(before, earlier), entries[..8 * earlier.size] == before[..8 * earlier.size]
-  require has_entries(entries[8 * earlier.size..], later)
-  claim has_entries(entries, earlier + later)
+  require holds_entries(before, earlier), entries[..8 * earlier.size] == before[..8 * earlier.size]
+  require holds_entries(entries[8 * earlier.size..], later)
+  claim holds_entries(entries, earlier + later)
 }
 
 proof fn more_tags(before: [u8], tags: [u8], earlier: [Indexed], later: [Indexed]) {
   require before.size == tags.size, 2 * (earlier.size + later.size) <= tags.size
-  require has_tags(before, earlier), tags[..2 * earlier.size] == before[..2 * earlier.size]
-  require has_tags(tags[2 * earlier.size..], later)
-  claim has_tags(tags, earlier + later)
+  require holds_tags(before, earlier), tags[..2 * earlier.size] == before[..2 * earlier.size]
+  require holds_tags(tags[2 * earlier.size..], later)
+  claim holds_tags(tags, earlier + later)
 }
 
 proof fn same_hull(a: [Edges], b: [Edges], count: Int) {
@@ -117,13 +117,13 @@ proof fn same_hull(a: [Edges], b: [Edges], count: Int) {
 proof fn one_more_box(before: [u8], nodes: [u8], boxes: [Edges], index: Int) {
   spec at = index / 16 * 256 + 4 * (index % 16)
 
-  require 0 <= index < boxes.size, before.size == nodes.size, has_boxes(before, boxes[..index])
+  require 0 <= index < boxes.size, before.size == nodes.size, holds_boxes(before, boxes[..index])
   require edges_at(nodes, at) == boxes[index]
   require every n in 0..nodes.size {
     nodes[n] == before[n] or (at <= n < at + 196 and (n - at) % 64 < 4)
   }
 
-  claim has_boxes(nodes, boxes[..index + 1])
+  claim holds_boxes(nodes, boxes[..index + 1])
 
   prove every other in 0..nodes.size / 256 * 16 {
     box_in(nodes, other) == box_or_blank(boxes[..index + 1], other)
@@ -138,8 +138,8 @@ proof fn one_more_box(before: [u8], nodes: [u8], boxes: [Edges], index: Int) {
 }
 
 proof fn last_node(nodes: [u8], boxes: [Edges], node: Int) {
-  require 0 <= 16 * node <= boxes.size, 256 * node + 256 <= nodes.size, has_boxes(nodes, boxes)
-  claim has_boxes(nodes[256 * node..256 * node + 256], boxes[16 * node..])
+  require 0 <= 16 * node <= boxes.size, 256 * node + 256 <= nodes.size, holds_boxes(nodes, boxes)
+  claim holds_boxes(nodes[256 * node..256 * node + 256], boxes[16 * node..])
 
   prove every slot in 0..16 {
     box_in(nodes[256 * node..256 * node + 256], slot) == box_or_blank(boxes[16 * node..], slot)
@@ -151,11 +151,11 @@ proof fn last_node_grows(before: [u8], nodes: [u8], earlier: [Edges], boxes: [Ed
 
   require 0 <= 16 * node <= earlier.size <= boxes.size <= 16 * node + 16,
     earlier == boxes[..earlier.size]
-  require end <= nodes.size, before.size == nodes.size, has_boxes(before, earlier)
+  require end <= nodes.size, before.size == nodes.size, holds_boxes(before, earlier)
   require nodes[..start] == before[..start], nodes[end..] == before[end..]
-  require has_boxes(nodes[start..end], boxes[16 * node..])
+  require holds_boxes(nodes[start..end], boxes[16 * node..])
 
-  claim has_boxes(nodes, boxes)
+  claim holds_boxes(nodes, boxes)
 
   prove every index in 0..nodes.size / 256 * 16 {
     box_in(nodes, index) == box_or_blank(boxes, index)
@@ -182,7 +182,7 @@ proof fn one_more_level(before: [u8], file: [u8], layout: Layout, lowest: [Edges
     before.size == file.size,
     has_levels(before, layout, lowest, level)
   require file[..start] == before[..start], file[end..] == before[end..]
-  require has_boxes(nodes_of(file, layout, level), level_of(lowest, level))
+  require holds_boxes(nodes_of(file, layout, level), level_of(lowest, level))
 
   claim has_levels(file, layout, lowest, level + 1)
 }
@@ -205,7 +205,7 @@ proof fn has_box(file: [u8], layout: Layout, lowest: [Edges], level: Level, inde
   require 0 <= index < 16 * node_count(layout, level)
   claim model.box(file, layout, level, index) == box_or_blank(level_of(lowest, level), index)
 
-  prove has_boxes(nodes_of(file, layout, level), level_of(lowest, level))
+  prove holds_boxes(nodes_of(file, layout, level), level_of(lowest, level))
 }
 
 proof fn node_is_sound(file: [u8], layout: Layout, lowest: [Edges], level: Level, node: Int) {
@@ -260,7 +260,7 @@ proof fn features_are_sound(file: [u8], layout: Layout, features: [Indexed]) {
   require model.entry(file, layout, layout.count) == file.size
 
   claim model.has_sound_features(file, layout)
-    and model.items_in(file, layout) == items_in(features)
+    and model.items_in(file, layout) == indexed_items(features)
   claim model.has_sound_tags(file, layout)
 
   prove every n in 0..layout.count {

@@ -64,7 +64,7 @@ proof fn key_is_position(order: [Ranked], part: Pile, position: u64) {
 
 spec fn Indexed.item(self) -> Item { model.item_of(edges(@bounds), @entry, @tag, @record) }
 
-spec fn items_in(features: [Indexed]) -> [Item] { features.map(feature => feature.item()) }
+spec fn indexed_items(features: [Indexed]) -> [Item] { features.map(feature => feature.item()) }
 
 // Where a feature's record starts, or after the last one, where the records end.
 spec fn start_of(features: [Indexed], n: Int, end: Int) -> Int {
@@ -101,7 +101,7 @@ proof fn placed_end_to_end(
 spec fn is_stored_part(records: [u8], records_at: Int, features: [Indexed], part: Pile) -> Bool {
   opaque
 
-  are_placed(records, records_at, features) and is_hilbert_sort(items_in(features), part.items)
+  are_placed(records, records_at, features) and is_hilbert_sort(indexed_items(features), part.items)
 }
 
 // Each part has just the room that its records need.
@@ -165,7 +165,7 @@ proof fn parts_follow(
   require before.size == file.size, are_starts(starts, parts, file.size), start <= starts[first]
   require file[..starts[first]] == before[..starts[first]], has_index(before, layout, earlier)
   require are_placed(before[start..starts[first]], start, earlier)
-  require is_hilbert_sort(items_in(earlier), items_of(parts[..first]))
+  require is_hilbert_sort(indexed_items(earlier), items_of(parts[..first]))
   require every n in first..end {
     is_stored_part(file[starts[n]..starts[n + 1]], starts[n], indexed[n - first], parts[n])
   }
@@ -174,7 +174,7 @@ proof fn parts_follow(
 
   claim has_index(file, layout, earlier) and start <= starts[end]
   claim are_placed(file[start..starts[end]], start, earlier + joined(indexed))
-  claim is_hilbert_sort(items_in(earlier + joined(indexed)), items_of(parts[..end]))
+  claim is_hilbert_sort(indexed_items(earlier + joined(indexed)), items_of(parts[..end]))
   claim (earlier + joined(indexed)).size <= parts.sum(part => part.count)
 
   if first < end {
@@ -202,15 +202,15 @@ proof fn parts_follow(
     )
     earlier_parts_precede(parts, end - 1, end - 1)
     sorted_end_to_end(
-      items_in(so_far),
+      indexed_items(so_far),
       items_of(parts[..end - 1]),
-      items_in(last),
+      indexed_items(last),
       parts[end - 1].items,
     )
-    prove items_in(so_far + last) == items_in(so_far) + items_in(last)
+    prove indexed_items(so_far + last) == indexed_items(so_far) + indexed_items(last)
   }
 
-  all_are_counted(items_in(earlier + joined(indexed)), parts, end)
+  all_are_counted(indexed_items(earlier + joined(indexed)), parts, end)
 }
 
 proof fn earlier_parts_precede(parts: [Pile], done: Int, later: Int) {

@@ -9,7 +9,7 @@ pub spec fn Pile.item(self, at: Int) -> Item { item_in(stored_at(@bytes, at)) }
 
 // The bytes of the feature at this offset, or none at all if they'd run past the end.
 spec fn stored_at(bytes: [u8], at: Int) -> [u8] {
-  end = at + header_size + offset_in(u64_at(bytes, at + entry_at))
+  end = at + prefix_size + offset_in(u64_at(bytes, at + entry_in_prefix))
   if 0 <= at and end <= bytes.size { bytes[at..end] } else { [] }
 }
 
@@ -29,9 +29,9 @@ spec fn item_in(stored: [u8]) -> Item {
 
   model.item_of(
     bounds_in(stored),
-    u64_at(stored, entry_at),
-    u16_at(stored, tag_at),
-    stored[min(header_size, stored.size)..],
+    u64_at(stored, entry_in_prefix),
+    u16_at(stored, tag_in_prefix),
+    stored[min(prefix_size, stored.size)..],
   )
 }
 
@@ -39,11 +39,11 @@ spec fn item_in(stored: [u8]) -> Item {
 spec fn is_stored(stored: [u8]) -> Bool {
   opaque
 
-  claim if result { stored.size == header_size + item_in(stored).size() }
+  claim if result { stored.size == prefix_size + item_in(stored).size() }
 
-  entry = u64_at(stored, entry_at)
-  stored.size == header_size + offset_in(entry)
-    and model.fits(entry, u16_at(stored, tag_at), stored[header_size..])
+  entry = u64_at(stored, entry_in_prefix)
+  stored.size == prefix_size + offset_in(entry)
+    and model.fits(entry, u16_at(stored, tag_in_prefix), stored[prefix_size..])
     and item_in(stored).is_sound()
 }
 
@@ -81,13 +81,13 @@ proof fn stays_stored(bytes: [u8], more: [u8], at: Int, end: Int, item: Item) {
 }
 
 // What `push` writes is the feature that it was given.
-proof fn reads_back(header: [u8], point_bytes: [u8], item: Item) {
-  spec entry = u64_at(header, entry_at)
-  spec tag = u16_at(header, tag_at)
-  spec stored = header + point_bytes + item.bytes
+proof fn reads_back(prefix: [u8], point_bytes: [u8], item: Item) {
+  spec entry = u64_at(prefix, entry_in_prefix)
+  spec tag = u16_at(prefix, tag_in_prefix)
+  spec stored = prefix + point_bytes + item.bytes
 
-  require header.size == header_size, stored.size <= 1 << 48, item.is_sound()
-  require bounds_in(header) == item.bounds, offset_in(entry) == item.size()
+  require prefix.size == prefix_size, stored.size <= 1 << 48, item.is_sound()
+  require bounds_in(prefix) == item.bounds, offset_in(entry) == item.size()
   require model.kind_in(entry) == Int(item.kind), model.point_count_in(entry) == item.line.size
   require point_bytes.size == 8 * item.line.size, model.points_in(point_bytes) == item.line
   require model.first_in(tag) == item.first_zoom, model.last_in(tag) == item.last_zoom
@@ -109,7 +109,7 @@ pub proof fn has_each_item(pile: Pile) {
     0 <= at < pile.size()
       and pile.has_item(at)
       and pile.item(at) == pile.items[n]
-      and pile.offset(n + 1) == at + header_size + pile.items[n].size()
+      and pile.offset(n + 1) == at + prefix_size + pile.items[n].size()
   }
 }
 
