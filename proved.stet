@@ -10,13 +10,13 @@ import ./src/model { Item, budgeted, dot, full_scan, is_chart, is_thinned, sifte
 import ./src/zoom { Zoom, ZoomRange }
 
 // Of a file and a shorter start of it, at most one opens.
-pub fn both_open(file: [u8], cut_at: Size) -> Bool {
+pub fn at_most_one_opens(file: [u8], cut_at: Size) -> Bool {
   require cut_at < file.size
-  claim not result
+  claim result
 
-  _ = Chart.open(file) catch _ { return false }
-  _ = Chart.open(file[..cut_at]) catch _ { return false }
-  true
+  _ = Chart.open(file) catch _ { return true }
+  _ = Chart.open(file[..cut_at]) catch _ { return true }
+  false
 }
 
 // A loop over a query ends, doesn't panic, and gets what a full scan would, in the same order.

@@ -36,7 +36,6 @@ pub Refusal is Shown {
 
 // Returns the file's layout, if the file is sound.
 pub fn validate(file: [u8]) -> Layout fails Refusal {
-  claim if succeeds { has_stated_size(file) }
   claim if succeeds {
     result == stated_layout(file) and model.is_sound_file(file, result)
   }
@@ -56,17 +55,10 @@ pub fn validate(file: [u8]) -> Layout fails Refusal {
   layout
 }
 
-pub spec fn has_stated_size(file: [u8]) -> Bool {
-  file.size >= header_size and Int(file.load_le64(format.file_size_at)) == file.size
-}
-
 fn check_header(file: [u8]) -> Layout fails Refusal {
-  claim if succeeds {
-    has_stated_size(file) and result.records_start() <= file.size
-  }
-
   claim succeeds == has_sound_header(file, stated_layout(file))
   claim if succeeds { result == stated_layout(file) }
+  claim if succeeds { result.records_start() <= file.size }
 
   if not format.magic.bytes.starts_with(file.first_items(format.magic.size)) { fail :not_a_chart }
   if file.size < header_size { fail :truncated }

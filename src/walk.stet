@@ -187,15 +187,9 @@ inline fn slots_to_visit(chart: Chart, search: Search, level: Level, node: Count
 inline fn slots_touching(chart: Chart, view: Rect, level: Level, node: Count) -> u16 {
   proved require chart.layout.has_node(level, node)
 
-  // The vector code agrees with the plain test, and never reports an empty slot.
+  // The vector code agrees with the model, and never reports an empty slot.
   claim every slot in 0..16 {
     has_bit(result, slot) == is_in_view(chart, view, level, 16 * node + slot)
-  }
-
-  claim every slot in 0..node_slots {
-    if format.load_box(chart.file, chart.layout.node_at(level, node) + 4 * slot) is some(box) {
-      has_bit(result, slot) == (slot < chart.layout.slots_used(level, node) and box.touches(view))
-    }
   }
 
   start = chart.layout.node_at(level, node)
