@@ -11,8 +11,7 @@
 //          record, the next 8 are its kind, and the top 8 are its number of points. One more u64
 //          repeats the file's size, so each record ends where the next entry points.
 // tags     A u16 for each feature. Its low four bits are the first zoom level of the feature's
-// range,
-//          and the next four are the last. Its high byte is 1 for a danger, and otherwise 0.
+//          range, and the next four are the last. Its high byte is 1 for a danger, and otherwise 0.
 // summary  A u64 for each node, in the same order, which says when anything under the node shows.
 //          It has bit 16 * kind + zoom if a feature of that kind has that zoom level in its range,
 //          and bit 48 if any feature is a danger. Its other bits are zero.

@@ -1,6 +1,6 @@
-// The plain ways to pack and to check a file, as they were done before the tuning. They're models
-// for the fast code, so they write and read the bytes for themselves, and share only the layout,
-// the rectangles and the Hilbert curve.
+// The plain ways to pack and to check a file, in either version of the format. They're models for
+// the fast code, so they write and read the bytes for themselves. Besides its plain types, they
+// share only the package's layout, its rectangles and its Hilbert curve.
 
 import crc
 import /src/format { Kind, Layout }

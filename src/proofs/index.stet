@@ -1,4 +1,4 @@
-// Why the nodes and entries that are stored make a sound file.
+// Why the nodes, entries and tags that are stored make a sound file.
 
 part of pack
 
