@@ -155,6 +155,13 @@ pub Query is Iterator {
     prove (old self).remaining() == [@walk.chart.items()[index]] + @remaining()
     entry = format.load_entry(@leaf.entries[slot * entry_size..][..2 * entry_size], 0)
 
+    // The leaf's entries say where the model's record is.
+    spec word = model.entry(@file, @walk.chart.layout, index)
+    prove entry.start == model.offset_in(word)
+      and entry.points_end == entry.start + 8 * model.point_count_in(word)
+      and entry.end == model.offset_in(model.entry(@file, @walk.chart.layout, index + 1))
+      and entry.kind == @walk.chart.items()[index].kind
+
     // This can't panic, so it costs nothing if the caller reads neither the range nor the mark.
     tag = @walk.tag(slot)
     prove tag == model.tag(@file, @walk.chart.layout, index)

@@ -60,18 +60,24 @@ pub simd fn skim(file: [u8], layout: Layout) -> Skimmed {
   var nodes_sum = Sum {}, entries_sum = Sum {}, tags_sum = Sum {}, records_sum = Sum {}
   var lookahead = Lookahead.new(records_start), leaf: Count = 0
   while leaf < layout.count / node_slots {
-    // The leaves so far are sound.
+    // The leaves so far have sound boxes.
     invariant every done in 0..leaf { is_sound_node(file, layout, 0, done) }
+
+    // Their records are sound.
     invariant every index in 0..16 * leaf { is_sound_feature(file, layout, index) }
 
-    // So are their tags and summaries.
+    // So are their tags.
     invariant model.has_sound_tags_before(file, layout, 16 * leaf)
+
+    // So are their summaries, if the file has any.
     invariant not layout.has_tags
       or every done in 0..leaf { model.is_sound_summary(file, layout, 0, done) }
 
     // Each sum is right as far as it's got.
-    invariant nodes_sum.is_of(nodes) and entries_sum.is_of(entries) and records_sum.is_of(records)
-    invariant tags_sum.is_of(tags_and_summaries)
+    invariant nodes_sum.is_of(nodes)
+      and entries_sum.is_of(entries)
+      and records_sum.is_of(records)
+      and tags_sum.is_of(tags_and_summaries)
 
     boxes = file[layout.node_at(0, leaf)..][..node_size]
     words = file[layout.entry_at(leaf * node_slots)..][..leaf_entries_size]
